@@ -1,0 +1,1 @@
+// Spreads a live video's packets over several unreliable mobile connections.
