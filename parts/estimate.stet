@@ -1,0 +1,109 @@
+// Learns a link's speed and delay from its acknowledgments.
+
+// The estimate stays above zero so that it can be divided by, and below 100 Gbit/s.
+const min_speed = 1_000
+const max_speed = 12_500_000_000
+
+// Bytes per second.
+pub type Speed = Int where min_speed <= it <= max_speed
+
+// What one acknowledgment showed.
+pub data Sample {
+  round_trip: Duration,
+  // What the packet cost.
+  bytes: Int,
+  // What the link was already carrying when the packet was sent.
+  bytes_ahead: Int,
+  // What was acknowledged while the packet was on its way, including the packet itself.
+  bytes_delivered: Int,
+}
+
+pub type Estimate {
+  pub readonly speed: Speed,
+  // The round trip with no backlog. These three are guesses until a probe is answered.
+  pub readonly base_trip: Duration = 400ms,
+  pub readonly round_trip: Duration = 400ms,
+  pub readonly jitter: Duration = 0s,
+  // The share of recent packets that were lost, from 0 to 1.
+  pub readonly loss: F64 = 0.0,
+  usual_speed: Speed,
+}
+
+pub fn Estimate.new(usual_speed: Speed) -> Estimate { Estimate { speed: usual_speed, usual_speed } }
+
+pub fn Estimate.time_to_send(self, bytes: Int) -> Duration { 1s * bytes / @speed }
+
+// Returns how much backlog the link may be given. Packets beyond that wait in the library, where
+// an essential one can still overtake them. It grows with the round trip, since this is also the
+// headroom in which a higher speed can show itself.
+pub fn Estimate.backlog_limit(self) -> Duration { max(50ms, @base_trip / 2) }
+
+// Returns how long a packet should take to reach the receiver, with a margin for jitter. The way
+// back is taken to be half of the base trip, and to have no backlog.
+pub fn Estimate.time_to_arrive(self, backlog: Duration, bytes: Int) -> Duration {
+  modeled = backlog + @time_to_send(bytes) + @base_trip
+  max(modeled, @round_trip) - @base_trip / 2 + @jitter * 2
+}
+
+// Returns how long to wait for a packet's acknowledgment before taking the packet as lost.
+pub fn Estimate.patience(self, backlog: Duration, bytes: Int) -> Duration {
+  @time_to_arrive(backlog, bytes) + @base_trip / 2 + max(100ms, @jitter * 2)
+}
+
+// Learns from a packet that was acknowledged in time.
+pub fn Estimate.note_delivery(edit self, sample: Sample) {
+  // A longer path looks just like a backlog, except to a packet that had the link to itself.
+  @base_trip = if sample.bytes_ahead == 0 {
+    sample.round_trip
+  } else {
+    min(@base_trip, sample.round_trip)
+  }
+
+  @jitter += ((sample.round_trip - @round_trip).abs() - @jitter) / 8
+  @round_trip += (sample.round_trip - @round_trip) / 8
+  @loss -= @loss * loss_weight
+  @note_speed(sample)
+}
+
+const loss_weight = 1.0 / 32.0
+
+pub fn Estimate.note_loss(edit self) { @loss += (1.0 - @loss) * loss_weight }
+
+// Learns from a probe. The link was quiet or stalled, so what was known of it is out of date.
+pub fn Estimate.note_probe(edit self, round_trip: Duration) {
+  @base_trip = round_trip
+  @round_trip = round_trip
+  @jitter = min(@jitter, round_trip / 8)
+  @loss /= 2.0
+
+  // A probe is too small to measure speed. But a link that's thought to be too slow for any
+  // deadline gets no traffic to prove itself with, so it has to be given another chance.
+  if @speed < @usual_speed { @speed = min(@speed * 2, @usual_speed) }
+}
+
+// Learns only the speed from a packet, which a late one shows as well as any.
+pub fn Estimate.note_speed(edit self, sample: Sample) {
+  if sample.round_trip <= 0s { return }
+
+  // A link is at least as fast as it has delivered. It's only known to be no faster than that if
+  // it was struggling, since otherwise it may just have had little to carry.
+  measured = min(F64(sample.bytes_delivered) / sample.round_trip.float_seconds(), F64(max_speed))
+  speed = F64(@speed)
+  change = if measured > speed {
+    (measured - speed) / 4.0
+  } else if @was_struggling(sample) {
+    (max(measured, speed / 2.0) - speed) / 8.0
+  } else {
+    0.0
+  }
+
+  @speed = (speed + change).to_int_clamped(min_speed, max_speed)
+}
+
+// A link that's given too much either queues it or drops it. Either can also happen by chance,
+// so it only counts if the link had something to carry.
+fn Estimate.was_struggling(self, sample: Sample) -> Bool {
+  waited = sample.round_trip - @base_trip - @time_to_send(sample.bytes)
+  was_loaded = @time_to_send(sample.bytes_ahead) >= @base_trip / 2
+  was_loaded and (waited > @backlog_limit() or @loss > 0.15)
+}

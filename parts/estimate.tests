@@ -1,0 +1,71 @@
+// 100 kB/s, with a round trip of 100 ms.
+fn probed() -> Estimate {
+  var estimate = Estimate.new(100_000)
+  estimate.note_probe(100ms)
+  estimate
+}
+
+// A packet of 1,000 bytes in a steady flow.
+fn flowing(speed: Int, round_trip: Duration) -> Sample {
+  carried = speed * round_trip.ms() / 1000
+  Sample { round_trip, bytes: 1000, bytes_ahead: carried - 1000, bytes_delivered: carried }
+}
+
+fn Estimate.repeat(edit self, sample: Sample) {
+  for _ in 0..100 { @note_delivery(sample) }
+}
+
+test "a packet arrives after the backlog, its own bytes and half a round trip" {
+  expect probed().time_to_arrive(30ms, 1000) == 30ms + 10ms + 50ms
+  expect probed().patience(30ms, 1000) == 30ms + 10ms + 100ms + 100ms
+}
+
+test "the speed rises to what the link delivers" {
+  var estimate = probed()
+  estimate.repeat(flowing(300_000, 100ms))
+  expect 299_000 <= estimate.speed <= 300_000
+}
+
+test "a link with little to carry isn't taken for a slow one" {
+  var estimate = probed()
+  estimate.repeat(flowing(20_000, 100ms))
+  estimate.note_delivery(flowing(4_000, 500ms))
+  expect estimate.speed == 100_000
+}
+
+test "the speed falls to what the link delivers once packets queue up" {
+  var estimate = probed()
+  estimate.repeat(flowing(40_000, 300ms))
+  expect 39_000 <= estimate.speed <= 41_000
+  expect estimate.base_trip == 100ms and estimate.time_to_arrive(0s, 1000) >= 249ms
+}
+
+test "the speed falls on a link that drops its excess without queueing it" {
+  var estimate = probed()
+  for _ in 0..100 {
+    estimate.note_loss()
+    estimate.note_delivery(flowing(60_000, 100ms))
+  }
+
+  expect 59_000 <= estimate.speed <= 61_000 and 0.45 < estimate.loss < 0.55
+}
+
+test "a packet that had the link to itself shows a longer path" {
+  var estimate = probed()
+  estimate.note_delivery(flowing(4_000, 250ms))
+  expect estimate.base_trip == 250ms
+}
+
+test "probes bring a slow link back to its usual speed, and no further" {
+  var estimate = probed()
+  estimate.repeat(flowing(10_000, 2s))
+  expect estimate.speed < 11_000
+  for _ in 0..5 { estimate.note_probe(100ms) }
+  expect estimate.speed == 100_000 and estimate.round_trip == 100ms
+}
+
+test "an acknowledgment that takes no time says nothing about speed" {
+  var estimate = probed()
+  estimate.note_delivery(Sample { round_trip: 0s, bytes: 9, bytes_ahead: 0, bytes_delivered: 9 })
+  expect estimate.speed == 100_000
+}
