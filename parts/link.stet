@@ -7,6 +7,12 @@ import ./packet { Packet }
 // The size of a probe, before overhead.
 pub const probe_size = 16
 
+// How long a flight that was taken as lost is remembered, in case it was only late.
+const memory = 10s
+
+// A link that's untested or stalled is only given probes, and is working once it answers one.
+pub type Health = untested | working | stalled
+
 // One transmission that hasn't been acknowledged.
 type Flight {
   sequence: Size,
@@ -14,6 +20,8 @@ type Flight {
   packet: Packet?,
   bytes: Int,
   sent_at: Moment,
+  // It's taken as lost after this.
+  due: Moment,
   // The link's load and its total of deliveries when this was sent.
   bytes_ahead: Int,
   delivered_before: Int,
@@ -22,8 +30,12 @@ type Flight {
 pub type Link {
   pub readonly meter: Meter,
   pub readonly estimate: Estimate,
-  // Oldest first.
+  pub readonly health: Health = :untested,
+  // Both of these have the oldest first.
   in_flight: Deque<Flight> = Deque(),
+  missing: Deque<Flight> = Deque(),
+  last_sent_at: Moment? = none,
+  stalled_at: Moment? = none,
   next_sequence: Size = 0,
   newest_acknowledged: Int = -1,
   pub readonly bytes_delivered: Int = 0,
@@ -67,12 +79,14 @@ pub fn Link.transmit(edit self, packet: Packet?, now: Moment) -> Size {
     packet,
     bytes: @meter.cost(size),
     sent_at: now,
+    due: now + @estimate.patience(@backlog(now), @meter.cost(size)),
     bytes_ahead,
     delivered_before: @bytes_delivered,
   })
 
   @meter.charge(size)
   @next_sequence += 1
+  @last_sent_at = now
   sequence
 }
 
@@ -80,7 +94,8 @@ fn size_of(packet: Packet?) -> PacketSize { packet?.size else probe_size }
 
 // Returns the packet that arrived, or none for a probe or a sequence number that isn't awaited.
 pub fn Link.acknowledge(edit self, sequence: Int, now: Moment) -> Packet? {
-  flight = try remove_flight(edit @in_flight, sequence)
+  awaited = remove_flight(edit @in_flight, sequence)
+  flight = try (awaited else remove_flight(edit @missing, sequence))
   @bytes_delivered += flight.bytes
   sample = Sample {
     round_trip: now - flight.sent_at,
@@ -89,10 +104,16 @@ pub fn Link.acknowledge(edit self, sequence: Int, now: Moment) -> Packet? {
     bytes_delivered: @bytes_delivered - flight.delivered_before,
   }
 
-  if flight.packet is not none {
+  if flight.packet is none {
+    if not @is_overtaken(flight) {
+      @estimate.note_probe(sample.round_trip)
+      (@health, @stalled_at) = (:working, none)
+    }
+  } else if awaited is not none {
     @estimate.note_delivery(sample)
-  } else if not @is_overtaken(flight) {
-    @estimate.note_probe(sample.round_trip)
+  } else {
+    // Its delay was the stall's, and says nothing about the link's next packet.
+    @estimate.note_speed(sample)
   }
 
   @newest_acknowledged = max(@newest_acknowledged, sequence)
@@ -105,4 +126,35 @@ fn remove_flight(edit flights: Deque<Flight>, sequence: Int) -> Flight? {
   }
 
   none
+}
+
+// Stops waiting for the flights that are overdue, and returns their packets. One that was overtaken
+// is just a loss. If nothing has got past it, the link has stalled, and all that it has is given
+// up.
+pub fn Link.give_up_overdue(edit self, now: Moment) -> List<Packet> {
+  while @missing.first() is some(oldest) and now - oldest.sent_at > memory { @missing.pop_front() }
+
+  var lost = List<Packet>(), has_stalled = false
+  while @in_flight.first() is some(oldest) and (has_stalled or oldest.due < now) {
+    if @is_overtaken(oldest) { @estimate.note_loss() } else { has_stalled = true }
+    if oldest.packet is some(packet) { lost.push(packet) }
+    @missing.push_back(oldest)
+    @in_flight.pop_front()
+  }
+
+  if has_stalled { (@health, @stalled_at) = (:stalled, @stalled_at else now) }
+  lost
+}
+
+// Returns whether the link has been quiet for long enough to be tested, and can pay for that.
+pub fn Link.wants_probe(self, now: Moment) -> Bool {
+  if not @meter.can_afford(probe_size) { return false }
+  last_sent_at = @last_sent_at else return true
+  now - last_sent_at >= @probe_interval(now)
+}
+
+// Most stalls are short, so a link is watched closely at first.
+fn Link.probe_interval(self, now: Moment) -> Duration {
+  if @stalled_at is some(start) and now - start < 5s { return 250ms }
+  if @meter.is_nearly_used_up() { 5s } else { 1s }
 }

@@ -44,3 +44,72 @@ test "an acknowledgment counts once, and an unknown one not at all" {
   expect link.bytes_delivered == 56 + 1000
   expect link.acknowledge(1, at(122)) == packet(1)
 }
+
+test "a link is untested until it answers a probe" {
+  expect new_link().health == :untested and new_link().wants_probe(at(0))
+  expect probed().health == :working
+}
+
+test "an overtaken packet is lost without stalling the link" {
+  var link = carrying(2)
+  _ = link.acknowledge(2, at(120))
+  expect link.give_up_overdue(at(200)) == []
+  expect link.give_up_overdue(at(300)) == [packet(1)]
+  expect link.health == :working and link.estimate.loss > 0.0
+}
+
+test "a silent link stalls, and gives up even the packets that aren't due yet" {
+  var link = carrying(1)
+  _ = link.transmit(packet(2), at(290))
+  expect link.give_up_overdue(at(300)) == [packet(1), packet(2)]
+  expect link.health == :stalled and link.backlog(at(300)) == 0s
+}
+
+test "a late packet still counts as delivered, but only a probe ends a stall" {
+  var link = carrying(2)
+  _ = link.give_up_overdue(at(300))
+  expect link.acknowledge(1, at(2000)) == packet(1)
+  expect link.health == :stalled and link.estimate.round_trip == 100ms
+  _ = link.acknowledge(link.transmit(none, at(2000)), at(2080))
+  expect link.health == :working and link.estimate.round_trip == 80ms
+}
+
+test "a link whose round trip is longer than was guessed still gets to work" {
+  var link = new_link()
+  probe = link.transmit(none, at(0))
+  _ = link.give_up_overdue(at(900))
+  expect link.health == :stalled
+  _ = link.acknowledge(probe, at(1000))
+  expect link.health == :working and link.estimate.round_trip == 1s
+}
+
+test "a lost packet is forgotten after ten seconds" {
+  var link = carrying(2)
+  for ms in [300, 10_000] { _ = link.give_up_overdue(at(ms)) }
+  expect link.acknowledge(1, at(10_000)) == packet(1)
+  _ = link.give_up_overdue(at(10_001))
+  expect link.acknowledge(2, at(10_001)) is none
+}
+
+test "a quiet link is probed each second, and less often once its plan is nearly used up" {
+  var link = probed()
+  expect not link.wants_probe(at(899)) and link.wants_probe(at(900))
+  link.set_allowance(56)
+  expect not link.wants_probe(at(4899)) and link.wants_probe(at(4900))
+  link.set_allowance(55)
+  expect not link.wants_probe(at(60_000))
+}
+
+test "a stalled link is probed four times a second, for five seconds" {
+  var link = carrying(1)
+  var probes = List<Int>()
+  for ms in 300..=8000 by 50 {
+    _ = link.give_up_overdue(at(ms))
+    if link.wants_probe(at(ms)) {
+      _ = link.transmit(none, at(ms))
+      probes.push(ms)
+    }
+  }
+
+  expect probes[..3] == [300, 550, 800] and probes.last_items(3) == [5050, 6050, 7050]
+}
