@@ -1,0 +1,88 @@
+// Holds each packet from when it's submitted until it's delivered or its deadline passes.
+
+import ./packet { Packet }
+
+// The links that a packet is on now. A link that has lost it no longer counts.
+pub type Carriers = nobody | one(Size)
+
+pub data Held {
+  packet: Packet,
+  submitted_at: Moment,
+  carriers: Carriers = :nobody,
+  was_sent: Bool = false,
+}
+
+// What a packet is waiting for. All but the last wait for a link, and are served in this order.
+pub type Stage = critical | essential | optional | sent
+
+pub fn Held.stage(self) -> Stage {
+  match (@carriers, @packet.importance) {
+    (:nobody, :critical) => :critical
+    (:nobody, :essential) => :essential
+    (:nobody, :optional) => :optional
+    (:one(_), _) => :sent
+  }
+}
+
+pub fn Held.note_sent(edit self, link: Size) { (@carriers, @was_sent) = (:one(link), true) }
+
+pub fn Held.note_lost(edit self, link: Size) {
+  if @carriers == :one(link) { @carriers = :nobody }
+}
+
+// A queue for each stage, with the earliest deadline first. Video's deadlines mostly rise, so
+// packets go in near the back and come out near the front, where a Deque is quick.
+pub type Queues { pub readonly by_stage: [Deque<Held>; 4] }
+
+pub fn Queues.new() -> Queues { Queues { by_stage: [Deque(), Deque(), Deque(), Deque()] } }
+
+pub fn Queues.put(edit self, held: Held) {
+  edit queue = @by_stage[Int(held.stage())]
+  queue.insert(place_for(queue, held.packet), held)
+}
+
+pub fn Queues.remove_at(edit self, stage: Stage, index: Size) -> Held {
+  require index < @by_stage[Int(stage)].size
+
+  @by_stage[Int(stage)].remove(index)
+}
+
+// Returns none if the packet is no longer held.
+pub fn Queues.remove(edit self, packet: Packet) -> Held? {
+  for stage in Stage.all {
+    index = place_for(@by_stage[Int(stage)], packet)
+    if @by_stage[Int(stage)].get(index) is some(held) and held.packet == packet {
+      return @remove_at(stage, index)
+    }
+  }
+
+  none
+}
+
+// Removes one packet whose deadline has passed, if there is one.
+pub fn Queues.remove_expired(edit self, now: Moment) -> Held? {
+  for stage in Stage.all {
+    if @by_stage[Int(stage)].first() is some(held) and held.packet.deadline < now {
+      return @remove_at(stage, 0)
+    }
+  }
+
+  none
+}
+
+// Returns the index where a packet is, or would go.
+fn place_for(queue: Deque<Held>, packet: Packet) -> Size {
+  claim result <= queue.size
+
+  var low = 0, high = queue.size
+  while low < high {
+    middle = (low + high) / 2
+    if is_before(queue[middle].packet, packet) { low = middle + 1 } else { high = middle }
+  }
+
+  low
+}
+
+fn is_before(a: Packet, b: Packet) -> Bool {
+  a.deadline < b.deadline or (a.deadline == b.deadline and a.number < b.number)
+}
