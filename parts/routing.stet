@@ -1,0 +1,91 @@
+// Chooses the next packet to send, and the link for it.
+
+import ./estimate { Estimate }
+import ./link { Link }
+import ./meter { Meter }
+import ./packet { Packet }
+import ./queues { Held, Queues, Stage }
+
+// A working link, as it is at one moment.
+pub data Route { link: Size, meter: Meter, estimate: Estimate, backlog: Duration }
+
+pub fn working_routes(links: [Link], now: Moment) -> List<Route> {
+  var routes = List<Route>()
+  for index, link in links {
+    if link.health == :working {
+      backlog = link.backlog(now)
+      routes.push(Route { link: index, meter: link.meter, estimate: link.estimate, backlog })
+    }
+  }
+
+  routes
+}
+
+// This doesn't depend on a packet's size, so small packets can't keep a large one waiting.
+fn Route.has_room(self) -> Bool { @backlog < @estimate.backlog_limit() }
+
+fn Route.delay(self, packet: Packet) -> Duration {
+  @estimate.time_to_arrive(@backlog, @meter.cost(packet.size))
+}
+
+// Returns whether the plan can pay for the packet, and it's predicted to arrive in time. The
+// deadline is also tested by itself, so that keeping to it doesn't rest on an estimate.
+pub fn Route.can_deliver(self, packet: Packet, now: Moment) -> Bool {
+  @meter.can_afford(packet.size)
+    and now <= packet.deadline
+    and @delay(packet) <= packet.deadline - now
+}
+
+// Lower is better. A loss costs about two round trips, to notice it and send the packet again.
+fn Route.rank(self, packet: Packet) -> (Bool, F64) {
+  risk = @estimate.loss * 2.0 * @estimate.round_trip.float_seconds()
+  (@meter.is_nearly_used_up(), @delay(packet).float_seconds() + risk)
+}
+
+// A reserve is for an essential packet that no other plan can deliver, or that has already spent a
+// third of its time waiting for one.
+fn needs_reserve(held: Held, routes: [Route], now: Moment) -> Bool {
+  (now - held.submitted_at) * 3 > held.packet.deadline - held.submitted_at
+    or not routes.any(route => {
+      not route.meter.is_nearly_used_up() and route.can_deliver(held.packet, now)
+    })
+}
+
+fn may_carry(route: Route, held: Held, routes: [Route], now: Moment) -> Bool {
+  if not route.has_room() or not route.can_deliver(held.packet, now) { return false }
+  match held.stage() {
+    :critical | :essential =>
+      not route.meter.is_nearly_used_up() or needs_reserve(held, routes, now)
+    :optional => route.meter.can_spare(held.packet.size)
+    :sent => false
+  }
+}
+
+fn best_route(held: Held, routes: [Route], now: Moment) -> Route? {
+  var best: Route? = none
+  for route in routes {
+    if not may_carry(route, held, routes, now) { continue }
+    if best is some(other) and other.rank(held.packet) <= route.rank(held.packet) { continue }
+    best = route
+  }
+
+  best
+}
+
+// A packet, by its place in the queues, and where it should go.
+pub data Choice { stage: Stage, index: Size, route: Route }
+
+const serving_order: [Stage; 3] = [:critical, :essential, :optional]
+
+// A packet that can't go now doesn't hold up those behind it. That's how a slow link gets packets
+// with time to spare, while the urgent ones wait for a quick link.
+pub fn choose(queues: Queues, routes: [Route], now: Moment) -> Choice? {
+  if not routes.any(route => route.has_room()) { return none }
+  for stage in serving_order {
+    for index, held in queues.by_stage[Int(stage)] {
+      if best_route(held, routes, now) is some(route) { return Choice { stage, index, route } }
+    }
+  }
+
+  none
+}

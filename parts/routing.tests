@@ -1,0 +1,75 @@
+import ./packet { Importance }
+
+fn at(ms: Int) -> Moment { Moment.epoch() + 1ms * ms }
+
+// This takes 10 ms for each packet, and has a reserve of 5,000 bytes.
+fn route(
+  link: Size,
+  round_trip: Duration,
+  backlog: Duration = 0s,
+  allowance: Size = 99_000,
+) -> Route {
+  var estimate = Estimate.new(100_000)
+  estimate.note_probe(round_trip)
+  Route { link, meter: Meter.new(allowance, 5000, 0), estimate, backlog }
+}
+
+fn held(number: Size, importance: Importance, deadline: Int = 900) -> Held {
+  Held {
+    packet: Packet { number, size: 1000, importance, deadline: at(deadline) },
+    submitted_at: at(0),
+  }
+}
+
+// Returns the number of the packet that's chosen, and its link.
+fn chosen(packets: [Held], routes: [Route], now: Int = 0) -> (Int, Int)? {
+  var queues = Queues.new()
+  for packet in packets { queues.put(packet) }
+  choice = try choose(queues, routes, at(now))
+  (queues.by_stage[Int(choice.stage)][choice.index].packet.number, choice.route.link)
+}
+
+test "a packet takes the link that will deliver it soonest" {
+  expect chosen([held(0, :essential)], [route(0, 140ms), route(1, 100ms)]) == (0, 1)
+  expect chosen([held(0, :essential)], [route(0, 140ms), route(1, 100ms, 30ms)]) == (0, 0)
+}
+
+test "a link that loses packets gives way to a slightly slower one" {
+  var lossy = route(0, 100ms)
+  for _ in 0..8 { lossy.estimate.note_loss() }
+  expect chosen([held(0, :essential)], [lossy, route(1, 140ms)]) == (0, 1)
+}
+
+test "a packet isn't sent on a link that's full, too slow or out of data" {
+  expect chosen([held(0, :essential, 60)], [route(0, 100ms)]) == (0, 0)
+  expect chosen([held(0, :essential, 59)], [route(0, 100ms)]) is none
+  expect chosen([held(0, :essential)], [route(0, 100ms, 50ms)]) is none
+  expect chosen([held(0, :essential)], [route(0, 100ms, allowance: 999)]) is none
+}
+
+test "importance comes before deadlines" {
+  packets = [held(0, :optional, 100), held(1, :essential, 200), held(2, :critical, 300)]
+  expect chosen(packets, [route(0, 100ms)]) == (2, 0)
+  expect chosen(packets[..2], [route(0, 100ms)]) == (1, 0)
+}
+
+test "an optional packet may use a link that's too slow for the essential one" {
+  packets = [held(0, :essential, 200), held(1, :optional)]
+  expect chosen(packets, [route(0, 100ms, 50ms), route(1, 600ms)]) == (1, 1)
+}
+
+test "a plan that's nearly used up is passed over for a slower one" {
+  expect chosen([held(0, :critical)], [route(0, 20ms, allowance: 5000), route(1, 600ms)]) == (0, 1)
+}
+
+test "an essential packet waits a while for another plan before it uses a reserve" {
+  routes = [route(0, 100ms, allowance: 5000), route(1, 100ms, 50ms)]
+  expect chosen([held(0, :essential)], routes, 300) is none
+  expect chosen([held(0, :essential)], routes, 301) == (0, 0)
+  expect chosen([held(0, :essential, 100)], routes) == (0, 0)
+}
+
+test "an optional packet never uses a reserve" {
+  expect chosen([held(0, :optional)], [route(0, 100ms, allowance: 6000)]) == (0, 0)
+  expect chosen([held(0, :optional)], [route(0, 100ms, allowance: 5999)], 800) is none
+}
