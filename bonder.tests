@@ -1,0 +1,111 @@
+fn at(ms: Int) -> Moment { Moment.epoch() + 1ms * ms }
+
+const roomy = Plan { allowance: 1_000_000, reserve: 0, overhead: 40, usual_speed: 100_000 }
+
+// Returns all that there is to do at one time.
+fn Bonder.actions(edit self, ms: Int) -> List<Action> {
+  var actions = List<Action>()
+  loop {
+    action = @next(at(ms))
+    if action == :idle { return actions }
+    actions.push(action)
+  }
+}
+
+// Submits a packet that costs 1,000 bytes, which is 10 ms of a link's time.
+fn Bonder.add(edit self, importance: Importance, deadline: Int = 1000) {
+  _ = @submit(960, importance, at(deadline), @now)
+}
+
+// Every link has answered its first probe by time 0. Link 0 took 100 ms, and link 1 took 200.
+fn ready(plans: [Plan]) -> Bonder {
+  var bonder = Bonder.new(at(-1000))
+  for index, plan in plans { expect bonder.add_link(plan) == index }
+  expect bonder.actions(-200).size == plans.size
+  for index in 0..plans.size { bonder.acknowledge(index, 0, at(-100 + 100 * index)) }
+  expect bonder.actions(0) == []
+  bonder
+}
+
+fn send(packet: Size, link: Size, sequence: Size) -> Action {
+  :send(Send { packet, link, sequence })
+}
+
+fn probe(link: Size, sequence: Size) -> Action { :probe(Probe { link, sequence, size: 16 }) }
+fn release(packet: Size, outcome: Outcome) -> Action { :release(Release { packet, outcome }) }
+
+test "a link is probed, and then a packet is sent, acknowledged and released" {
+  var bonder = Bonder.new(at(0))
+  _ = bonder.add_link(roomy)
+  bonder.add(:essential)
+  expect bonder.actions(0) == [probe(0, 0)]
+  bonder.acknowledge(0, 0, at(100))
+  expect bonder.actions(100) == [send(0, 0, 1)]
+  bonder.acknowledge(0, 1, at(210))
+  expect bonder.actions(210) == [release(0, :delivered)]
+  expect bonder.link_status(0)?.allowance == 1_000_000 - 56 - 1000
+}
+
+test "with no links, packets are dropped at their deadline" {
+  var bonder = Bonder.new(at(0))
+  bonder.add(:critical)
+  expect bonder.actions(1000) == [] and bonder.actions(1001) == [release(0, :dropped)]
+}
+
+test "a packet that's already late is dropped, even if the clock then goes back" {
+  var bonder = ready([roomy])
+  _ = bonder.submit(960, :critical, at(400), at(500))
+  expect bonder.actions(0) == [release(0, :dropped)]
+}
+
+test "a packet that's sent and not acknowledged in time is unconfirmed, and released only once" {
+  var bonder = ready([roomy])
+  bonder.add(:essential, 80)
+  expect bonder.actions(0) == [send(0, 0, 1)] and bonder.actions(81) == [release(0, :unconfirmed)]
+  bonder.acknowledge(0, 1, at(110))
+  expect bonder.actions(110) == []
+}
+
+test "an essential packet overtakes optional ones that are waiting for room" {
+  var bonder = ready([roomy])
+  for _ in 0..8 { bonder.add(:optional) }
+  expect bonder.actions(0).size == 5
+  bonder.add(:essential, 2000)
+  expect bonder.actions(10) == [send(8, 0, 6)] and bonder.actions(20) == [send(5, 0, 7)]
+}
+
+test "a plan's last bytes go to the essential packet, and a top-up frees the rest" {
+  var bonder = ready([Plan { ..roomy, allowance: 56 + 1000 }])
+  bonder.add(:optional)
+  bonder.add(:essential)
+  expect bonder.actions(0) == [send(1, 0, 1)] and bonder.link_status(0)?.allowance == 0
+  expect bonder.set_allowance(0, 1000) and bonder.actions(0) == [send(0, 0, 2)]
+}
+
+test "packets move off a stalled link, which is used again once it answers a probe" {
+  var bonder = ready([roomy, roomy])
+  bonder.add(:essential)
+  bonder.add(:optional)
+  expect bonder.actions(0) == [send(0, 0, 1), send(1, 0, 2)]
+  expect bonder.actions(300) == [send(0, 1, 1), send(1, 1, 2), probe(0, 3)]
+  expect bonder.link_status(0)?.health == :stalled
+  bonder.acknowledge(0, 3, at(400))
+  bonder.add(:essential)
+  expect bonder.actions(400) == [send(2, 0, 4)]
+}
+
+test "a packet that was only late isn't sent again" {
+  var bonder = ready([roomy])
+  bonder.add(:essential)
+  expect bonder.actions(0) == [send(0, 0, 1)] and bonder.actions(300) == [probe(0, 2)]
+  for sequence in [1, 2] { bonder.acknowledge(0, sequence, at(400)) }
+  expect bonder.actions(400) == [release(0, :delivered)]
+}
+
+test "an unknown link is ignored" {
+  var bonder = ready([roomy])
+  link = each(-1, 1, Int.max_value())
+  bonder.acknowledge(link, 0, at(0))
+  expect not bonder.set_allowance(link, 5) and bonder.link_status(link) is none
+  expect bonder.actions(0) == []
+}
