@@ -17,12 +17,12 @@ fn Bonder.add(edit self, importance: Importance, deadline: Int = 1000) {
   _ = @submit(960, importance, at(deadline), @now)
 }
 
-// Every link has answered its first probe by time 0. Link 0 took 100 ms, and link 1 took 200.
+// Every link has answered its first probe by time 0. They took 100, 200 and 300 ms.
 fn ready(plans: [Plan]) -> Bonder {
   var bonder = Bonder.new(at(-1000))
   for index, plan in plans { expect bonder.add_link(plan) == index }
-  expect bonder.actions(-200).size == plans.size
-  for index in 0..plans.size { bonder.acknowledge(index, 0, at(-100 + 100 * index)) }
+  expect bonder.actions(-300).size == plans.size
+  for index in 0..plans.size { bonder.acknowledge(index, 0, at(-200 + 100 * index)) }
   expect bonder.actions(0) == []
   bonder
 }
@@ -108,4 +108,26 @@ test "an unknown link is ignored" {
   bonder.acknowledge(link, 0, at(0))
   expect not bonder.set_allowance(link, 5) and bonder.link_status(link) is none
   expect bonder.actions(0) == []
+}
+
+test "a critical packet goes on the two best links, and no other packet is duplicated" {
+  var bonder = ready([roomy, roomy, roomy])
+  for importance in Importance.all { bonder.add(importance) }
+  expect bonder.actions(0) == [send(2, 0, 1), send(1, 0, 2), send(2, 1, 1), send(0, 0, 3)]
+  for link in [1, 0] { bonder.acknowledge(link, 1, at(150)) }
+  expect bonder.actions(150) == [release(2, :delivered)]
+}
+
+test "a duplicate never shares its link or uses a reserve, and doesn't hold up other packets" {
+  var bonder = ready(each([roomy][..], [roomy, Plan { ..roomy, reserve: 999_000 }][..]))
+  bonder.add(:critical)
+  bonder.add(:optional)
+  expect bonder.actions(0) == [send(0, 0, 1), send(1, 0, 2)]
+}
+
+test "a critical packet gets a new duplicate when one of its links stalls" {
+  var bonder = ready([roomy, roomy, roomy])
+  bonder.add(:critical)
+  expect bonder.actions(0) == [send(0, 0, 1), send(0, 1, 1)]
+  expect bonder.actions(250) == [send(0, 2, 1), probe(0, 2)]
 }

@@ -3,7 +3,7 @@
 import ./packet { Packet }
 
 // The links that a packet is on now. A link that has lost it no longer counts.
-pub type Carriers = nobody | one(Size)
+pub type Carriers = nobody | one(Size) | two(Size, Size)
 
 pub data Held {
   packet: Packet,
@@ -12,29 +12,41 @@ pub data Held {
   was_sent: Bool = false,
 }
 
-// What a packet is waiting for. All but the last wait for a link, and are served in this order.
-pub type Stage = critical | essential | optional | sent
+// What a packet is waiting for. All but the last wait for a link, and are served in this order. A
+// `duplicate` is a critical packet that's on one link, and waits for a second.
+pub type Stage = critical | essential | duplicate | optional | sent
 
 pub fn Held.stage(self) -> Stage {
   match (@carriers, @packet.importance) {
     (:nobody, :critical) => :critical
     (:nobody, :essential) => :essential
     (:nobody, :optional) => :optional
-    (:one(_), _) => :sent
+    (:one(_), :critical) => :duplicate
+    (:one(_), :essential | :optional) | (:two(_, _), _) => :sent
   }
 }
 
-pub fn Held.note_sent(edit self, link: Size) { (@carriers, @was_sent) = (:one(link), true) }
+pub fn Held.note_sent(edit self, link: Size) {
+  @carriers = if @carriers is :one(first) { :two(first, link) } else { :one(link) }
+  @was_sent = true
+}
 
 pub fn Held.note_lost(edit self, link: Size) {
-  if @carriers == :one(link) { @carriers = :nobody }
+  @carriers = match @carriers {
+    :one(only) if only == link => :nobody
+    :two(first, second) if first == link => :one(second)
+    :two(first, second) if second == link => :one(first)
+    else => @carriers
+  }
 }
 
 // A queue for each stage, with the earliest deadline first. Video's deadlines mostly rise, so
 // packets go in near the back and come out near the front, where a Deque is quick.
-pub type Queues { pub readonly by_stage: [Deque<Held>; 4] }
+pub type Queues { pub readonly by_stage: [Deque<Held>; 5] }
 
-pub fn Queues.new() -> Queues { Queues { by_stage: [Deque(), Deque(), Deque(), Deque()] } }
+pub fn Queues.new() -> Queues {
+  Queues { by_stage: [Deque(), Deque(), Deque(), Deque(), Deque()] }
+}
 
 pub fn Queues.put(edit self, held: Held) {
   edit queue = @by_stage[Int(held.stage())]

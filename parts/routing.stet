@@ -56,6 +56,7 @@ fn may_carry(route: Route, held: Held, routes: [Route], now: Moment) -> Bool {
   match held.stage() {
     :critical | :essential =>
       not route.meter.is_nearly_used_up() or needs_reserve(held, routes, now)
+    :duplicate => route.meter.can_spare(held.packet.size) and held.carriers != :one(route.link)
     :optional => route.meter.can_spare(held.packet.size)
     :sent => false
   }
@@ -75,7 +76,7 @@ fn best_route(held: Held, routes: [Route], now: Moment) -> Route? {
 // A packet, by its place in the queues, and where it should go.
 pub data Choice { stage: Stage, index: Size, route: Route }
 
-const serving_order: [Stage; 3] = [:critical, :essential, :optional]
+const serving_order: [Stage; 4] = [:critical, :essential, :duplicate, :optional]
 
 // A packet that can't go now doesn't hold up those behind it. That's how a slow link gets packets
 // with time to spare, while the urgent ones wait for a quick link.
