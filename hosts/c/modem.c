@@ -1,0 +1,43 @@
+#include "modem.h"
+#include <stddef.h>
+
+static int64_t random_below(Modem *modem, int64_t limit) {
+  modem->random = modem->random * 6364136223846793005u + 1442695040888963407u;
+  return (int64_t)(modem->random >> 33) % limit;
+}
+
+static Datagram *slot(Modem *modem, int64_t position) { return &modem->ring[position % RING_SIZE]; }
+
+void modem_send(Modem *modem, Datagram datagram) {
+  modem->billed += datagram.bytes;
+  bool is_full = modem->queued_bytes + datagram.bytes > modem->buffer ||
+                 modem->queued - modem->acknowledged == RING_SIZE;
+  if (is_full || random_below(modem, 100) < modem->loss_percent) return;
+  *slot(modem, modem->queued++) = datagram;
+  modem->queued_bytes += datagram.bytes;
+}
+
+void modem_tick(Modem *modem, int64_t now) {
+  modem->credit += modem->speed / 1000.0;
+  while (modem->launched < modem->queued && slot(modem, modem->launched)->bytes <= modem->credit) {
+    Datagram *datagram = slot(modem, modem->launched++);
+    modem->credit -= datagram->bytes;
+    modem->queued_bytes -= datagram->bytes;
+    datagram->arrives_at = now + modem->delay + random_below(modem, modem->jitter + 1);
+    datagram->acknowledged_at = datagram->arrives_at + modem->delay;
+  }
+
+  // An idle link can't save up its speed for later.
+  if (modem->launched == modem->queued) modem->credit = 0;
+}
+
+const Datagram *modem_next_arrival(Modem *modem, int64_t now) {
+  if (modem->arrived == modem->launched || slot(modem, modem->arrived)->arrives_at > now) return NULL;
+  return slot(modem, modem->arrived++);
+}
+
+const Datagram *modem_next_acknowledgment(Modem *modem, int64_t now) {
+  if (modem->acknowledged == modem->arrived) return NULL;
+  if (slot(modem, modem->acknowledged)->acknowledged_at > now) return NULL;
+  return slot(modem, modem->acknowledged++);
+}

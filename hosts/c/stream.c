@@ -1,0 +1,127 @@
+#include "stream.h"
+#include <assert.h>
+#include <stdlib.h>
+
+Stream *stream_open(int64_t rate, uint64_t seed) {
+  static const int64_t speeds[LINKS] = {250000, 150000, 100000};
+  static const int64_t delays[LINKS] = {30 * MS, 45 * MS, 70 * MS};
+
+  Stream *stream = calloc(1, sizeof *stream);
+  if (!stream) abort();
+  stream->rate = rate;
+  stream->latency = 1 * SECOND;
+  bonder_Bonder_new(stream->now, &stream->bonder);
+
+  for (int link = 0; link < LINKS; link++) {
+    bonder_Plan plan = {.allowance = 1000000000, .reserve = 5000000, .overhead = OVERHEAD, .usual_speed = 125000};
+    bonder_Bonder_add_link(&stream->bonder, &plan);
+    stream->modems[link] = (Modem){.speed = speeds[link], .delay = delays[link], .jitter = 20 * MS,
+                                   .buffer = 300000, .loss_percent = 1, .random = seed * LINKS + link};
+  }
+
+  return stream;
+}
+
+void stream_close(Stream *stream) {
+  bonder_drop_Bonder(&stream->bonder);
+  free(stream);
+}
+
+static Packet *find_packet(Stream *stream, int64_t number) { return &stream->packets[number % MAX_HELD]; }
+
+static void submit(Stream *stream, int64_t bytes, bonder_Importance importance) {
+  for (; bytes > 0; bytes -= MAX_PACKET) {
+    int64_t size = bytes < MAX_PACKET ? bytes : MAX_PACKET, deadline = stream->now + stream->latency;
+    int64_t number = bonder_Bonder_submit(&stream->bonder, size, importance, deadline, stream->now);
+    assert(!find_packet(stream, number)->is_held);
+    *find_packet(stream, number) = (Packet){.size = size, .deadline = deadline, .importance = importance, .is_held = true};
+    stream->submitted++;
+    stream->bytes_submitted += size;
+  }
+}
+
+// The sound is critical. The picture has 25 frames a second, with a large key frame every two
+// seconds. Nothing refers to the odd frames, so they're optional.
+static void encode(Stream *stream) {
+  enum { SOUND_PACKET = 80, SOUND_RATE = 50 * SOUND_PACKET, GROUP = 50, KEY_WEIGHT = 6 };
+
+  if (stream->rate == 0) return;
+  if (stream->now % (20 * MS) == 0) submit(stream, SOUND_PACKET, bonder_Importance_critical);
+  if (stream->now % (40 * MS) != 0) return;
+
+  int64_t frame = stream->now / (40 * MS) % GROUP;
+  int64_t bytes = (stream->rate - SOUND_RATE) * 2 / (GROUP - 1 + KEY_WEIGHT);
+  submit(stream, frame == 0 ? bytes * KEY_WEIGHT : bytes,
+         frame % 2 ? bonder_Importance_optional : bonder_Importance_essential);
+}
+
+static void receive(Stream *stream, int link) {
+  Modem *modem = &stream->modems[link];
+  const Datagram *datagram;
+  modem_tick(modem, stream->now);
+
+  while ((datagram = modem_next_arrival(modem, stream->now))) {
+    if (datagram->packet >= stream->judged) find_packet(stream, datagram->packet)->has_arrived = true;
+  }
+
+  while ((datagram = modem_next_acknowledgment(modem, stream->now))) {
+    bonder_Bonder_acknowledge(&stream->bonder, link, datagram->sequence, stream->now);
+  }
+}
+
+// Does what the library says, until it has nothing more.
+static void transmit(Stream *stream) {
+  for (;;) {
+    bonder_Action action = bonder_Bonder_next(&stream->bonder, stream->now);
+    switch (action.kind) {
+      case bonder_Action_idle:
+        return;
+      case bonder_Action_send: {
+        const Packet *packet = find_packet(stream, action.send.packet);
+        assert(packet->is_held && stream->now <= packet->deadline);
+        modem_send(&stream->modems[action.send.link],
+                   (Datagram){.sequence = action.send.sequence, .packet = action.send.packet, .bytes = packet->size + OVERHEAD});
+        break;
+      }
+      case bonder_Action_probe:
+        modem_send(&stream->modems[action.probe.link],
+                   (Datagram){.sequence = action.probe.sequence, .packet = NO_PACKET, .bytes = action.probe.size + OVERHEAD});
+        break;
+      case bonder_Action_release:
+        assert(find_packet(stream, action.release.packet)->is_held);
+        find_packet(stream, action.release.packet)->is_held = false;
+        break;
+    }
+  }
+}
+
+// Plays the viewer, who needs each packet by its deadline.
+static void judge(Stream *stream) {
+  while (stream->judged < stream->submitted && find_packet(stream, stream->judged)->deadline <= stream->now) {
+    const Packet *packet = find_packet(stream, stream->judged++);
+    stream->tallies[packet->importance].packets++;
+    stream->tallies[packet->importance].on_time += packet->has_arrived;
+  }
+}
+
+void stream_run(Stream *stream, int64_t duration) {
+  for (int64_t end = stream->now + duration; stream->now < end; stream->now += MS) {
+    for (int link = 0; link < LINKS; link++) receive(stream, link);
+    judge(stream);
+    if (stream->now % (5 * MS) != 0) continue;
+    encode(stream);
+    transmit(stream);
+  }
+}
+
+bonder_LinkStatus stream_link(const Stream *stream, int link) {
+  bonder_LinkStatusOrNone status = bonder_Bonder_link_status(&stream->bonder, link);
+  assert(status.is_some);
+  return status.value;
+}
+
+double stream_take_score(Stream *stream, bonder_Importance importance) {
+  Tally tally = stream->tallies[importance];
+  stream->tallies[importance] = (Tally){0, 0};
+  return tally.packets ? 100.0 * tally.on_time / tally.packets : 100.0;
+}

@@ -1,0 +1,42 @@
+// A reporter's program in small: an encoder, three modems, and the library between them.
+#ifndef STREAM_H
+#define STREAM_H
+#include "bonder.h"
+#include "modem.h"
+
+enum { LINKS = 3, OVERHEAD = 80, MAX_PACKET = 1200, MAX_HELD = 1 << 16, IMPORTANCES = 3 };
+
+// A real program would keep the packet's contents here too.
+typedef struct {
+  int64_t size, deadline;
+  bonder_Importance importance;
+  bool is_held, has_arrived;
+} Packet;
+
+// Counts the packets of one importance whose deadline has passed.
+typedef struct { int64_t packets, on_time; } Tally;
+
+typedef struct {
+  bonder_Bonder bonder;
+  Modem modems[LINKS];
+  int64_t now;
+  int64_t rate;     // The encoder's, in bytes per second.
+  int64_t latency;  // How long each packet has to arrive.
+
+  Packet packets[MAX_HELD];  // By number, going round.
+  int64_t submitted, judged;
+  Tally tallies[IMPORTANCES];
+  int64_t bytes_submitted;
+} Stream;
+
+// Starts with 2, 1.2 and 0.8 Mbit/s of modems, and 1 GB on each plan, of which 5 MB is a reserve.
+Stream *stream_open(int64_t rate, uint64_t seed);
+void stream_run(Stream *stream, int64_t duration);
+void stream_close(Stream *stream);
+
+bonder_LinkStatus stream_link(const Stream *stream, int link);
+
+// Returns the percentage that have arrived on time since it was last asked, or 100 if none were due.
+double stream_take_score(Stream *stream, bonder_Importance importance);
+
+#endif
