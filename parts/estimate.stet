@@ -75,9 +75,11 @@ pub fn Estimate.note_probe(edit self, round_trip: Duration) {
   @round_trip = round_trip
   @jitter = min(@jitter, round_trip / 8)
   @loss /= 2.0
+}
 
-  // A probe is too small to measure speed. But a link that's thought to be too slow for any
-  // deadline gets no traffic to prove itself with, so it has to be given another chance.
+// A probe is too small to measure speed. But a link that's thought to be too slow for any deadline
+// gets no traffic to prove itself with, so it has to be given another chance.
+pub fn Estimate.restore_speed(edit self) {
   if @speed < @usual_speed { @speed = min(@speed * 2, @usual_speed) }
 }
 

@@ -56,12 +56,12 @@ test "a packet that had the link to itself shows a longer path" {
   expect estimate.base_trip == 250ms
 }
 
-test "probes bring a slow link back to its usual speed, and no further" {
+test "a slow link is restored to its usual speed, and no further" {
   var estimate = probed()
   estimate.repeat(flowing(10_000, 2s))
   expect estimate.speed < 11_000
-  for _ in 0..5 { estimate.note_probe(100ms) }
-  expect estimate.speed == 100_000 and estimate.round_trip == 100ms
+  for _ in 0..5 { estimate.restore_speed() }
+  expect estimate.speed == 100_000
 }
 
 test "an acknowledgment that takes no time says nothing about speed" {

@@ -22,7 +22,8 @@ type Flight {
   sent_at: Moment,
   // It's taken as lost after this.
   due: Moment,
-  // The link's load and its total of deliveries when this was sent.
+  // The link's health, load and total of deliveries when this was sent.
+  health: Health,
   bytes_ahead: Int,
   delivered_before: Int,
 }
@@ -80,6 +81,7 @@ pub fn Link.transmit(edit self, packet: Packet?, now: Moment) -> Size {
     bytes: @meter.cost(size),
     sent_at: now,
     due: now + @estimate.patience(@backlog(now), @meter.cost(size)),
+    health: @health,
     bytes_ahead,
     delivered_before: @bytes_delivered,
   })
@@ -107,6 +109,9 @@ pub fn Link.acknowledge(edit self, sequence: Int, now: Moment) -> Packet? {
   if flight.packet is none {
     if not @is_overtaken(flight) {
       @estimate.note_probe(sample.round_trip)
+
+      // A link that has just stalled may have done so from being given too much.
+      if flight.health == :working { @estimate.restore_speed() }
       (@health, @stalled_at) = (:working, none)
     }
   } else if awaited is not none {

@@ -113,3 +113,16 @@ test "a stalled link is probed four times a second, for five seconds" {
 
   expect probes[..3] == [300, 550, 800] and probes.last_items(3) == [5050, 6050, 7050]
 }
+
+test "a probe raises the speed of a link that was quiet, but not of one that had stalled" {
+  var link = carrying(20)
+  _ = link.give_up_overdue(at(300))
+  for sequence in 1..=20 { _ = link.acknowledge(sequence, at(100 + 100 * sequence)) }
+  slow = link.estimate.speed
+  expect slow < 50_000
+  probes = [link.transmit(none, at(2750)), link.transmit(none, at(3000))]
+  for probe in probes { _ = link.acknowledge(probe, at(3100)) }
+  expect link.estimate.speed == slow
+  _ = link.acknowledge(link.transmit(none, at(4000)), at(4100))
+  expect link.estimate.speed == slow * 2
+}
