@@ -2,12 +2,13 @@
 // encoder, the sockets and the clock. It describes each packet to `submit`, passes on each
 // acknowledgment, and does what `next` says.
 
+import ./parts/advisor { Advisor }
 import ./parts/estimate { Speed }
 import ./parts/link { Health, Link, probe_size }
 import ./parts/meter { ByteCount, Meter, Overhead, PacketSize }
 import ./parts/packet { Importance, Packet }
 import ./parts/queues { Held, Queues }
-import ./parts/routing
+import ./parts/routing { Route }
 
 // A link's data plan.
 pub data Plan {
@@ -35,7 +36,17 @@ pub type Outcome = delivered | unconfirmed | dropped
 // This packet will never be asked for again, so its buffer can be freed.
 pub data Release { packet: Size, outcome: Outcome }
 
-pub type Action = idle | send(Send) | probe(Probe) | release(Release)
+pub type Action =
+  | idle
+  | send(Send)
+  | probe(Probe)
+  | release(Release)
+  // The links can't keep up. Set the encoder to at most this many bytes per second, or as near as
+  // it goes. It's 0 if every link is stalled or out of data.
+  | lower_rate(Int)
+  // The links are keeping up. If the encoder is below this many bytes per second, it may go up to
+  // it.
+  | raise_rate(Int)
 
 pub data LinkStatus {
   health: Health,
@@ -54,6 +65,7 @@ pub data LinkStatus {
 pub type Bonder {
   links: List<Link> = [],
   queues: Queues,
+  advisor: Advisor,
   // The numbers of packets that were acknowledged, and are still to be released.
   delivered: Deque<Size> = Deque(),
   next_number: Size = 0,
@@ -62,7 +74,9 @@ pub type Bonder {
 }
 
 // Times are microseconds on any one clock that doesn't jump, such as CLOCK_MONOTONIC.
-export fn Bonder.new(now: Moment) -> Bonder { Bonder { queues: Queues.new(), now } }
+export fn Bonder.new(now: Moment) -> Bonder {
+  Bonder { queues: Queues.new(), advisor: Advisor.new(now), now }
+}
 
 // Adds a link, and returns its number. Links are numbered from 0.
 export fn Bonder.add_link(edit self, plan: Plan) -> Size {
@@ -90,6 +104,7 @@ export fn Bonder.submit(
   number = @next_number
   @queues.put(Held { packet: Packet { number, size, importance, deadline }, submitted_at: @now })
   @next_number += 1
+  @advisor.note_offer(size, deadline - @now)
   number
 }
 
@@ -108,9 +123,16 @@ export fn Bonder.next(edit self, now: Moment) -> Action {
   @now = max(@now, now)
   if @next_release() is some(release) { return :release(release) }
   @requeue_lost()
-  if @next_send() is some(send) { return :send(send) }
+  routes = routing.working_routes(@links, @now)
+  if @next_send(routes) is some(send) { return :send(send) }
   if @next_probe() is some(probe) { return :probe(probe) }
-  :idle
+
+  if @queues.is_falling_behind(@now) { @advisor.note_strain() }
+  match @advisor.review(routes, @now) {
+    some(:lower(rate)) => :lower_rate(rate)
+    some(:raise(rate)) => :raise_rate(rate)
+    none => :idle
+  }
 }
 
 // Returns what's known of a link, or none if there's no such link.
@@ -130,6 +152,7 @@ export fn Bonder.link_status(self, link: Int) -> LinkStatus? {
 fn Bonder.next_release(edit self) -> Release? {
   if @delivered.pop_front() is some(packet) { return Release { packet, outcome: :delivered } }
   held = try @queues.remove_expired(@now)
+  if not held.was_sent { @advisor.note_strain() }
   Release {
     packet: held.packet.number,
     outcome: if held.was_sent { :unconfirmed } else { :dropped },
@@ -146,11 +169,12 @@ fn Bonder.requeue_lost(edit self) {
   }
 }
 
-fn Bonder.next_send(edit self) -> Send? {
-  choice = try routing.choose(@queues, routing.working_routes(@links, @now), @now)
+fn Bonder.next_send(edit self, routes: [Route]) -> Send? {
+  choice = try routing.choose(@queues, routes, @now)
   link = choice.route.link
   var held = @queues.remove_at(choice.stage, choice.index)
   sequence = @links[link].transmit(held.packet, @now)
+  @advisor.note_send(held, choice.route.meter)
   held.note_sent(link)
   @queues.put(held)
   Send { packet: held.packet.number, link, sequence }

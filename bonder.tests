@@ -49,7 +49,8 @@ test "a link is probed, and then a packet is sent, acknowledged and released" {
 test "with no links, packets are dropped at their deadline" {
   var bonder = Bonder.new(at(0))
   bonder.add(:critical)
-  expect bonder.actions(1000) == [] and bonder.actions(1001) == [release(0, :dropped)]
+  expect bonder.actions(1000) == [:lower_rate(0)]
+  expect bonder.actions(1001) == [release(0, :dropped)]
 }
 
 test "a packet that's already late is dropped, even if the clock then goes back" {
@@ -130,4 +131,10 @@ test "a critical packet gets a new duplicate when one of its links stalls" {
   bonder.add(:critical)
   expect bonder.actions(0) == [send(0, 0, 1), send(0, 1, 1)]
   expect bonder.actions(250) == [send(0, 2, 1), probe(0, 2)]
+}
+
+test "the encoder is told to lower its rate before any packet is dropped" {
+  var bonder = ready([roomy])
+  for _ in 0..200 { bonder.add(:essential, 1200) }
+  expect bonder.actions(500).last() == :lower_rate(81_600)
 }

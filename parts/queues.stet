@@ -26,6 +26,11 @@ pub fn Held.stage(self) -> Stage {
   }
 }
 
+// Returns whether the packet has used up more than a third of its time.
+pub fn Held.is_running_late(self, now: Moment) -> Bool {
+  (now - @submitted_at) * 3 > @packet.deadline - @submitted_at
+}
+
 pub fn Held.note_sent(edit self, link: Size) {
   @carriers = if @carriers is :one(first) { :two(first, link) } else { :one(link) }
   @was_sent = true
@@ -80,6 +85,13 @@ pub fn Queues.remove_expired(edit self, now: Moment) -> Held? {
   }
 
   none
+}
+
+// Returns whether a packet at the front of a queue is running late for want of a link.
+pub fn Queues.is_falling_behind(self, now: Moment) -> Bool {
+  @by_stage.any(
+    queue => queue.first() is some(held) and not held.was_sent and held.is_running_late(now)
+  )
 }
 
 // Returns the index where a packet is, or would go.

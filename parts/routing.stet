@@ -42,13 +42,12 @@ fn Route.rank(self, packet: Packet) -> (Bool, F64) {
   (@meter.is_nearly_used_up(), @delay(packet).float_seconds() + risk)
 }
 
-// A reserve is for an essential packet that no other plan can deliver, or that has already spent a
-// third of its time waiting for one.
+// A reserve is for an essential packet that no other plan can deliver, or that's running late
+// from waiting for one.
 fn needs_reserve(held: Held, routes: [Route], now: Moment) -> Bool {
-  (now - held.submitted_at) * 3 > held.packet.deadline - held.submitted_at
-    or not routes.any(route => {
-      not route.meter.is_nearly_used_up() and route.can_deliver(held.packet, now)
-    })
+  held.is_running_late(now) or not routes.any(route => {
+    not route.meter.is_nearly_used_up() and route.can_deliver(held.packet, now)
+  })
 }
 
 fn may_carry(route: Route, held: Held, routes: [Route], now: Moment) -> Bool {

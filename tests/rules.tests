@@ -103,6 +103,7 @@ fn Books.act(edit self) -> Action {
       expect (release.outcome == :delivered and entry.is_acknowledged)
         or (release.outcome != :delivered and entry.deadline < @now)
     }
+    :lower_rate(rate) | :raise_rate(rate) => { expect rate >= 0 }
     :idle => {
       expect @entries.all(entry => entry.is_released or @now <= entry.deadline)
     }

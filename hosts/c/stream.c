@@ -8,7 +8,8 @@ Stream *stream_open(int64_t rate, uint64_t seed) {
 
   Stream *stream = calloc(1, sizeof *stream);
   if (!stream) abort();
-  stream->rate = rate;
+  stream->rate = stream->max_rate = rate;
+  stream->min_rate = 25000;
   stream->latency = 1 * SECOND;
   bonder_Bonder_new(stream->now, &stream->bonder);
 
@@ -69,6 +70,10 @@ static void receive(Stream *stream, int link) {
   }
 }
 
+static void set_rate(Stream *stream, int64_t rate) {
+  stream->rate = rate > stream->max_rate ? stream->max_rate : rate < stream->min_rate ? stream->min_rate : rate;
+}
+
 // Does what the library says, until it has nothing more.
 static void transmit(Stream *stream) {
   for (;;) {
@@ -90,6 +95,12 @@ static void transmit(Stream *stream) {
       case bonder_Action_release:
         assert(find_packet(stream, action.release.packet)->is_held);
         find_packet(stream, action.release.packet)->is_held = false;
+        break;
+      case bonder_Action_lower_rate:
+        if (action.lower_rate < stream->rate) set_rate(stream, action.lower_rate);
+        break;
+      case bonder_Action_raise_rate:
+        if (action.raise_rate > stream->rate) set_rate(stream, action.raise_rate);
         break;
     }
   }

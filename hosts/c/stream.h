@@ -20,7 +20,8 @@ typedef struct {
   bonder_Bonder bonder;
   Modem modems[LINKS];
   int64_t now;
-  int64_t rate;     // The encoder's, in bytes per second.
+  int64_t rate;  // The encoder's, in bytes per second.
+  int64_t min_rate, max_rate;
   int64_t latency;  // How long each packet has to arrive.
 
   Packet packets[MAX_HELD];  // By number, going round.
@@ -29,7 +30,8 @@ typedef struct {
   int64_t bytes_submitted;
 } Stream;
 
-// Starts with 2, 1.2 and 0.8 Mbit/s of modems, and 1 GB on each plan, of which 5 MB is a reserve.
+// Starts with 2, 1.2 and 0.8 Mbit/s of modems, and 1 GB on each plan, of which 5 MB is a reserve. The
+// encoder can go from 200 kbit/s up to `rate`.
 Stream *stream_open(int64_t rate, uint64_t seed);
 void stream_run(Stream *stream, int64_t duration);
 void stream_close(Stream *stream);

@@ -1,0 +1,65 @@
+import ./estimate { Estimate }
+import ./packet { Packet }
+
+fn at(ms: Int) -> Moment { Moment.epoch() + 1ms * ms }
+
+// This carries 100 kB/s, and has a reserve of 5,000 bytes.
+fn route(allowance: Size = 99_000, round_trip: Duration = 100ms) -> Route {
+  var estimate = Estimate.new(100_000)
+  estimate.note_probe(round_trip)
+  Route { link: 0, meter: Meter.new(allowance, 5000, 0), estimate, backlog: 0s }
+}
+
+// Offers half a second of packets at this many kB/s.
+fn Advisor.offer(edit self, rate: Size) {
+  for _ in 0..rate / 2 { @note_offer(1000, 1s) }
+}
+
+fn advice_under_strain(rate: Size, routes: [Route]) -> Advice? {
+  var advisor = Advisor.new(at(0))
+  advisor.offer(rate)
+  advisor.note_strain()
+  expect advisor.review(routes, at(499)) is none
+  advisor.review(routes, at(500))
+}
+
+test "under strain, the rate is lowered to what the links can carry" {
+  expect advice_under_strain(300, [route(), route()]) == :lower(170_000)
+  expect advice_under_strain(300, []) == :lower(0)
+}
+
+test "a rate that already fits isn't lowered" {
+  expect advice_under_strain(160, [route(), route()]) is none
+  expect advice_under_strain(0, []) is none
+}
+
+test "a link that's too slow or nearly used up doesn't count, unless there's none better" {
+  expect advice_under_strain(300, [route(round_trip: 3s)]) == :lower(85_000)
+  expect advice_under_strain(300, [route(), route(round_trip: 3s), route(5000)]) == :lower(85_000)
+  expect advice_under_strain(300, [route(5000), route(5000), route(999)]) == :lower(170_000)
+}
+
+test "overhead and duplicates come out of the rate, and resends don't" {
+  var advisor = Advisor.new(at(0))
+  advisor.offer(300)
+  packet = Packet { number: 0, size: 1000, importance: :critical, deadline: at(1000) }
+  first = Held { packet, submitted_at: at(0) }
+  resend = Held { ..first, was_sent: true }
+  for held in [first, Held { ..resend, carriers: :one(0) }, resend] {
+    advisor.note_send(held, Meter.new(99_000, 0, 1000))
+  }
+
+  advisor.note_strain()
+  expect advisor.review([route()], at(500)) == :lower(21_250)
+}
+
+test "after two calm seconds the rate may rise, by a tenth to a half" {
+  (rate, raised) = each((20, 30_000), (70, 85_000), (200, 220_000))
+  var advisor = Advisor.new(at(0))
+  advisor.note_strain()
+  for ms in 500..=2500 by 500 {
+    advisor.offer(if ms == 500 { 0 } else { rate })
+    expect advisor.review([route()], at(ms))
+      == if ms == 2500 { some(Advice.raise(raised)) } else { none }
+  }
+}
