@@ -1,0 +1,203 @@
+// Runs the library through streams that go wrong in different ways, each with several seeds.
+#include <stdio.h>
+#include <string.h>
+#include "stream.h"
+
+static const char *scenario;
+static int seed, failures;
+
+static void expect_between(double low, double value, double high, const char *what, int line) {
+  if (low <= value && value <= high) return;
+  printf("FAILED: %s, seed %d, line %d: %s is %g, and not from %g to %g\n", scenario, seed, line, what, value, low, high);
+  failures++;
+}
+
+#define BETWEEN(low, value, high) expect_between(low, value, high, #value, __LINE__)
+#define EQUAL(value, wanted) expect_between(wanted, value, wanted, #value, __LINE__)
+
+// The least percentage of sound, essential and optional packets on time, since it was last checked.
+#define ON_TIME(sound, essential, optional)                                          \
+  do {                                                                               \
+    BETWEEN(sound, stream_take_score(stream, bonder_Importance_critical), 100);      \
+    BETWEEN(essential, stream_take_score(stream, bonder_Importance_essential), 100); \
+    BETWEEN(optional, stream_take_score(stream, bonder_Importance_optional), 100);   \
+  } while (0)
+
+static void run(Stream *stream, int seconds) { stream_run(stream, seconds * SECOND); }
+
+static int64_t total_billed(const Stream *stream) {
+  return stream->modems[0].billed + stream->modems[1].billed + stream->modems[2].billed;
+}
+
+static void more_than_any_one_link(Stream *stream) {
+  run(stream, 60);
+  ON_TIME(100, 100, 100);
+  EQUAL(stream->rate, 300000);
+
+  // Headers alone add 8%.
+  BETWEEN(1.08, (double)total_billed(stream) / stream->bytes_submitted, 1.15);
+}
+
+static void stall(Stream *stream) {
+  run(stream, 8);
+  stream->modems[0].speed = 0;
+  stream_run(stream, 400 * MS);
+  EQUAL(stream_link(stream, 0).health, bonder_Health_stalled);
+
+  int64_t billed = stream->modems[0].billed;
+  run(stream, 10);
+  BETWEEN(1, stream->modems[0].billed - billed, 3000);
+  ON_TIME(100, 99.5, 90);
+
+  stream->modems[0].speed = 250000;
+  run(stream, 8);
+  EQUAL(stream->rate, 300000);
+  ON_TIME(100, 99.5, 95);
+}
+
+static void links_take_turns_to_vanish(Stream *stream) {
+  stream->rate = stream->max_rate = 150000;
+  for (int turn = 0; turn < 12; turn++) {
+    stream->modems[turn % LINKS].loss_percent = 100;
+    run(stream, 3);
+    stream->modems[turn % LINKS].loss_percent = 1;
+    run(stream, 1);
+  }
+
+  ON_TIME(100, 99.5, 95);
+}
+
+static void every_link_goes_down(Stream *stream) {
+  run(stream, 5);
+  for (int link = 0; link < LINKS; link++) stream->modems[link].speed = 0;
+  run(stream, 20);
+  EQUAL(stream->rate, stream->min_rate);
+
+  for (int link = 0; link < LINKS; link++) stream->modems[link].speed = 200000;
+  run(stream, 3);
+  memset(stream->tallies, 0, sizeof stream->tallies);  // Nothing could arrive during the outage.
+  run(stream, 20);
+  ON_TIME(100, 99.5, 99.5);
+  EQUAL(stream->rate, 300000);
+}
+
+static void slow_down(Stream *stream) {
+  for (int link = 0; link < LINKS; link++) stream->modems[link].speed = 70000;
+}
+
+static void crowd(Stream *stream) {
+  run(stream, 5);
+  slow_down(stream);
+  run(stream, 2);
+  BETWEEN(50000, stream->rate, 210000);
+
+  int64_t before = stream->bytes_submitted;
+  run(stream, 60);
+  BETWEEN(150000, (stream->bytes_submitted - before) / 60.0, 210000);
+  ON_TIME(100, 99.5, 95);
+}
+
+static void encoder_ignores_the_advice(Stream *stream) {
+  stream->min_rate = stream->rate;
+  run(stream, 5);
+  slow_down(stream);
+  run(stream, 60);
+  ON_TIME(100, 99, 10);
+  for (int link = 0; link < LINKS; link++) {
+    BETWEEN(60000, stream_link(stream, link).speed, 85000);
+    BETWEEN(0, stream->modems[link].queued_bytes, 70000 / 4);
+  }
+}
+
+static void shallow_buffers(Stream *stream) {
+  for (int link = 0; link < LINKS; link++) stream->modems[link].buffer = 4000;
+  run(stream, 5);
+  slow_down(stream);
+  run(stream, 60);
+  ON_TIME(99.9, 98, 85);
+  BETWEEN(1, (double)total_billed(stream) / stream->bytes_submitted, 1.4);
+  BETWEEN(120000, stream->bytes_submitted / 65.0, 210000);
+}
+
+static void heavy_loss_and_jitter(Stream *stream) {
+  stream->rate = stream->max_rate = 150000;
+  for (int link = 0; link < LINKS; link++) {
+    stream->modems[link].loss_percent = 10;
+    stream->modems[link].jitter = 100 * MS;
+  }
+
+  run(stream, 60);
+  ON_TIME(99.5, 98, 95);
+  BETWEEN(120000, stream->bytes_submitted / 60.0, 151000);
+}
+
+static void path_gets_longer(Stream *stream) {
+  stream->latency = 2 * SECOND;
+  run(stream, 5);
+  for (int link = 0; link < LINKS; link++) stream->modems[link].delay += 300 * MS;
+  run(stream, 60);
+  ON_TIME(99, 98, 95);
+  EQUAL(stream->rate, 300000);
+}
+
+static void one_link_too_far_for_the_deadline(Stream *stream) {
+  stream->modems[0].delay = 1200 * MS;
+  run(stream, 60);
+  ON_TIME(100, 99.5, 95);
+  BETWEEN(1, stream->modems[0].billed, 10000);
+}
+
+static void plan_nearly_used_up(Stream *stream) {
+  bonder_Bonder_set_allowance(&stream->bonder, 0, 6000000);
+  run(stream, 120);
+  ON_TIME(100, 99.5, 95);
+  BETWEEN(4500000, stream_link(stream, 0).allowance, 5000000);
+
+  // It's still there when it's needed.
+  stream->modems[1].speed = stream->modems[2].speed = 0;
+  run(stream, 10);
+  ON_TIME(99, 95, 0);
+}
+
+static void plans_run_out(Stream *stream) {
+  for (int link = 0; link < LINKS; link++) bonder_Bonder_set_allowance(&stream->bonder, link, 500000);
+  run(stream, 60);
+  for (int link = 0; link < LINKS; link++) {
+    BETWEEN(500000 - 96, stream->modems[link].billed, 500000);
+    EQUAL(stream_link(stream, link).allowance, 500000 - stream->modems[link].billed);
+  }
+}
+
+static void nothing_to_send(Stream *stream) {
+  stream->rate = 0;
+  for (int link = 0; link < LINKS; link++) stream->modems[link].loss_percent = 0;
+  run(stream, 60);
+  EQUAL(total_billed(stream), LINKS * 60 * (16 + OVERHEAD));
+  stream->modems[2].speed = 0;
+  run(stream, 2);
+  EQUAL(stream_link(stream, 2).health, bonder_Health_stalled);
+}
+
+#define SCENARIO(name) {#name, name}
+
+int main(void) {
+  static const struct { const char *name; void (*run)(Stream *); } scenarios[] = {
+    SCENARIO(more_than_any_one_link), SCENARIO(stall), SCENARIO(links_take_turns_to_vanish),
+    SCENARIO(every_link_goes_down), SCENARIO(crowd), SCENARIO(encoder_ignores_the_advice),
+    SCENARIO(shallow_buffers), SCENARIO(heavy_loss_and_jitter), SCENARIO(path_gets_longer),
+    SCENARIO(one_link_too_far_for_the_deadline), SCENARIO(plan_nearly_used_up), SCENARIO(plans_run_out),
+    SCENARIO(nothing_to_send),
+  };
+
+  for (size_t index = 0; index < sizeof scenarios / sizeof *scenarios; index++) {
+    scenario = scenarios[index].name;
+    for (seed = 1; seed <= 10; seed++) {
+      Stream *stream = stream_open(300000, seed);
+      scenarios[index].run(stream);
+      stream_close(stream);
+    }
+  }
+
+  if (!failures) puts("Every scenario passed.");
+  return failures != 0;
+}
