@@ -13,15 +13,27 @@ import ./parts/routing { Route }
 // A link's data plan.
 pub data Plan {
   // How many bytes are left.
-  allowance: ByteCount,
+  allowance: Int,
   // The plan is nearly used up once only this many are left, and is then kept for essential
   // packets.
-  reserve: ByteCount,
+  reserve: Int,
   // What the carrier bills for each packet beyond its size: all headers, and the acknowledgment.
-  overhead: Overhead,
-  // A first guess at the link's speed, in bytes per second, from 1,000 to 12,500,000,000.
-  usual_speed: Speed,
+  overhead: Int,
+  // A first guess at the link's speed, in bytes per second.
+  usual_speed: Int,
 }
+
+// Why a call was refused. A refused call changes nothing.
+pub type Problem =
+  | unknown_link
+  // An allowance or a reserve is below zero.
+  | negative_allowance
+  // The overhead isn't from 0 to 65,535.
+  | bad_overhead
+  // The speed isn't from 1,000 to 12,500,000,000.
+  | bad_speed
+  // The size isn't from 1 to 65,535.
+  | bad_size
 
 // Send this packet on this link now. The receiver acknowledges it by the link and the sequence.
 pub data Send { packet: Size, link: Size, sequence: Size }
@@ -79,27 +91,31 @@ export fn Bonder.new(now: Moment) -> Bonder {
 }
 
 // Adds a link, and returns its number. Links are numbered from 0.
-export fn Bonder.add_link(edit self, plan: Plan) -> Size {
-  @links.push(Link.new(Meter.new(plan.allowance, plan.reserve, plan.overhead), plan.usual_speed))
+export fn Bonder.add_link(edit self, plan: Plan) -> Size fails Problem {
+  allowance = ByteCount.of(plan.allowance) else fail :negative_allowance
+  reserve = ByteCount.of(plan.reserve) else fail :negative_allowance
+  overhead = Overhead.of(plan.overhead) else fail :bad_overhead
+  speed = Speed.of(plan.usual_speed) else fail :bad_speed
+  @links.push(Link.new(Meter.new(allowance, reserve, overhead), speed))
   @links.size - 1
 }
 
-// Replaces what a plan has left, as after a top-up. Returns false if there's no such link.
-export fn Bonder.set_allowance(edit self, link: Int, allowance: ByteCount) -> Bool {
-  if not 0 <= link < @links.size { return false }
-  @links[link].set_allowance(allowance)
-  true
+// Replaces what a plan has left, as after a top-up.
+export fn Bonder.set_allowance(edit self, link: Int, allowance: Int) fails Problem {
+  if not 0 <= link < @links.size { fail :unknown_link }
+  @links[link].set_allowance(ByteCount.of(allowance) else fail :negative_allowance)
 }
 
 // Queues a packet that has to reach the receiver by `deadline`, and returns its number. Packets
 // are numbered from 0. Keep its contents until `next` releases that number.
 export fn Bonder.submit(
   edit self,
-  size: PacketSize,
+  bytes: Int,
   importance: Importance,
   deadline: Moment,
   now: Moment,
-) -> Size {
+) -> Size fails Problem {
+  size = PacketSize.of(bytes) else fail :bad_size
   @now = max(@now, now)
   number = @next_number
   @queues.put(Held { packet: Packet { number, size, importance, deadline }, submitted_at: @now })

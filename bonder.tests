@@ -80,7 +80,8 @@ test "a plan's last bytes go to the essential packet, and a top-up frees the res
   bonder.add(:optional)
   bonder.add(:essential)
   expect bonder.actions(0) == [send(1, 0, 1)] and bonder.link_status(0)?.allowance == 0
-  expect bonder.set_allowance(0, 1000) and bonder.actions(0) == [send(0, 0, 2)]
+  bonder.set_allowance(0, 1000)
+  expect bonder.actions(0) == [send(0, 0, 2)]
 }
 
 test "packets move off a stalled link, which is used again once it answers a probe" {
@@ -107,7 +108,8 @@ test "an unknown link is ignored" {
   var bonder = ready([roomy])
   link = each(-1, 1, Int.max_value())
   bonder.acknowledge(link, 0, at(0))
-  expect not bonder.set_allowance(link, 5) and bonder.link_status(link) is none
+  expect bonder.set_allowance(link, 5) fails :unknown_link
+  expect bonder.link_status(link) is none
   expect bonder.actions(0) == []
 }
 
@@ -137,4 +139,37 @@ test "the encoder is told to lower its rate before any packet is dropped" {
   var bonder = ready([roomy])
   for _ in 0..200 { bonder.add(:essential, 1200) }
   expect bonder.actions(500).last() == :lower_rate(81_600)
+}
+
+test "a number that's out of range is refused, and changes nothing" {
+  var bonder = ready([roomy])
+  before = bonder
+  expect bonder.submit(each(-1, 0, 65_536), :essential, at(900), at(5)) fails :bad_size
+  expect bonder.set_allowance(0, -1) fails :negative_allowance
+  expect bonder.add_link(Plan { ..roomy, allowance: -1 }) fails :negative_allowance
+  expect bonder.add_link(Plan { ..roomy, reserve: -1 }) fails :negative_allowance
+  expect bonder.add_link(Plan { ..roomy, overhead: each(-1, 65_536) }) fails :bad_overhead
+  expect bonder.add_link(Plan { ..roomy, usual_speed: each(999, 12_500_000_001) }) fails :bad_speed
+  expect bonder.now == before.now and bonder.links.size == 1 and bonder.next_number == 0
+  expect bonder.link_status(0) == before.link_status(0)
+}
+
+test "the largest numbers and the most distant times are handled" {
+  first = Moment.checked_from_micros(-(1 << 59)) else panic("in range")
+  last = Moment.checked_from_micros(1 << 59) else panic("in range")
+  var bonder = Bonder.new(first)
+  usual_speed = each(1000, 12_500_000_000)
+  _ = bonder.add_link(Plan {
+    allowance: Int.max_value(),
+    reserve: 0,
+    overhead: 65_535,
+    usual_speed,
+  })
+
+  expect bonder.next(first) == probe(0, 0)
+  bonder.acknowledge(0, 0, first + 1us)
+  _ = bonder.submit(65_535, :critical, last, first)
+  expect bonder.next(first) == send(0, 0, 1)
+  bonder.acknowledge(0, 1, last)
+  expect bonder.next(last) == release(0, :delivered) and bonder.next(last) == probe(0, 2)
 }

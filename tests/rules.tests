@@ -62,7 +62,7 @@ fn Books.run(edit self, steps: [Step]) {
       }
       :answer(link, sequence) => @answer(link, sequence)
       :top_up(link, allowance) => {
-        expect @bonder.set_allowance(link, allowance)
+        @bonder.set_allowance(link, allowance)
         @accounts[link].left = allowance
       }
       :act => _ = @act()

@@ -15,7 +15,7 @@ Stream *stream_open(int64_t rate, uint64_t seed) {
 
   for (int link = 0; link < LINKS; link++) {
     bonder_Plan plan = {.allowance = 1000000000, .reserve = 5000000, .overhead = OVERHEAD, .usual_speed = 125000};
-    bonder_Bonder_add_link(&stream->bonder, &plan);
+    if (bonder_Bonder_add_link(&stream->bonder, &plan).kind != bonder_IntOrProblem_ok) abort();
     stream->modems[link] = (Modem){.speed = speeds[link], .delay = delays[link], .jitter = 20 * MS,
                                    .buffer = 300000, .loss_percent = 1, .random = seed * LINKS + link};
   }
@@ -33,9 +33,9 @@ static Packet *find_packet(Stream *stream, int64_t number) { return &stream->pac
 static void submit(Stream *stream, int64_t bytes, bonder_Importance importance) {
   for (; bytes > 0; bytes -= MAX_PACKET) {
     int64_t size = bytes < MAX_PACKET ? bytes : MAX_PACKET, deadline = stream->now + stream->latency;
-    int64_t number = bonder_Bonder_submit(&stream->bonder, size, importance, deadline, stream->now);
-    assert(!find_packet(stream, number)->is_held);
-    *find_packet(stream, number) = (Packet){.size = size, .deadline = deadline, .importance = importance, .is_held = true};
+    bonder_IntOrProblem number = bonder_Bonder_submit(&stream->bonder, size, importance, deadline, stream->now);
+    assert(number.kind == bonder_IntOrProblem_ok && !find_packet(stream, number.ok)->is_held);
+    *find_packet(stream, number.ok) = (Packet){.size = size, .deadline = deadline, .importance = importance, .is_held = true};
     stream->submitted++;
     stream->bytes_submitted += size;
   }

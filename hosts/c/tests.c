@@ -178,6 +178,17 @@ static void nothing_to_send(Stream *stream) {
   EQUAL(stream_link(stream, 2).health, bonder_Health_stalled);
 }
 
+static void bad_numbers_are_refused(Stream *stream) {
+  bonder_IntOrProblem number = bonder_Bonder_submit(&stream->bonder, 0, bonder_Importance_essential, SECOND, 0);
+  EQUAL(number.kind, bonder_IntOrProblem_failed);
+  EQUAL(number.failed, bonder_Problem_bad_size);
+  EQUAL(bonder_Bonder_set_allowance(&stream->bonder, 0, -1).failed, bonder_Problem_negative_allowance);
+  bonder_Bonder_acknowledge(&stream->bonder, INT64_MIN, INT64_MAX, 0);
+  bonder_Bonder_acknowledge(&stream->bonder, 0, INT64_MAX, 0);
+  run(stream, 5);
+  ON_TIME(100, 100, 100);
+}
+
 #define SCENARIO(name) {#name, name}
 
 int main(void) {
@@ -186,7 +197,7 @@ int main(void) {
     SCENARIO(every_link_goes_down), SCENARIO(crowd), SCENARIO(encoder_ignores_the_advice),
     SCENARIO(shallow_buffers), SCENARIO(heavy_loss_and_jitter), SCENARIO(path_gets_longer),
     SCENARIO(one_link_too_far_for_the_deadline), SCENARIO(plan_nearly_used_up), SCENARIO(plans_run_out),
-    SCENARIO(nothing_to_send),
+    SCENARIO(nothing_to_send), SCENARIO(bad_numbers_are_refused),
   };
 
   for (size_t index = 0; index < sizeof scenarios / sizeof *scenarios; index++) {
