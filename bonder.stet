@@ -7,8 +7,8 @@ import ./parts/estimate { Speed }
 import ./parts/link { Health, Link, probe_size }
 import ./parts/meter { ByteCount, Meter, Overhead, PacketSize }
 import ./parts/packet { Importance, Packet }
-import ./parts/queues { Held, Queues }
-import ./parts/routing { Route }
+import ./parts/queues { Queues }
+import ./parts/routing
 
 // A link's data plan.
 pub data Plan {
@@ -80,9 +80,39 @@ pub type Bonder {
   advisor: Advisor,
   // The numbers of packets that were acknowledged, and are still to be released.
   delivered: Deque<Size> = Deque(),
-  next_number: Size = 0,
   // The latest time that the caller has given, so that time never runs backward here.
   now: Moment,
+}
+  // **Allowance.** Only these three touch a plan, and their own claims say how.
+  claim every pub method except [add_link, set_allowance, next] {
+    has_same_meters(@links, old @links)
+  }
+  // What a packet was submitted with is never changed.
+  claim every pub method except [submit] { @queues.submitted == old @queues.submitted }
+
+spec fn has_same_meters(links: [Link], before: [Link]) -> Bool {
+  links.size == before.size
+    and every link in 0..links.size { links[link].meter == before[link].meter }
+}
+
+// Returns what the carrier bills a link for an action.
+spec fn bill(action: Action, link: Int, overhead: Int, submitted: [Packet]) -> Int {
+  match action {
+    :send(send) if send.link == link and send.packet < submitted.size =>
+      submitted[send.packet].size + overhead
+    :probe(probe) if probe.link == link => probe.size + overhead
+    else => 0
+  }
+}
+
+// Says that an action's bill came off the allowances, and that no plan changed in any other way.
+spec fn is_billed(action: Action, links: [Link], before: [Link], submitted: [Packet]) -> Bool {
+  links.size == before.size and every link in 0..links.size {
+    meter = before[link].meter
+    links[link].meter.has_terms_of(meter)
+      and links[link].meter.allowance
+        == meter.allowance - bill(action, link, meter.overhead, submitted)
+  }
 }
 
 // Times are microseconds on any one clock that doesn't jump, such as CLOCK_MONOTONIC.
@@ -92,6 +122,15 @@ export fn Bonder.new(now: Moment) -> Bonder {
 
 // Adds a link, and returns its number. Links are numbered from 0.
 export fn Bonder.add_link(edit self, plan: Plan) -> Size fails Problem {
+  claim @links.size == old @links.size + if succeeds { 1 } else { 0 }
+  claim has_same_meters(@links[..old @links.size], old @links)
+  claim if succeeds {
+    result == old @links.size
+      and @links[result].meter.allowance == plan.allowance
+      and @links[result].meter.reserve == plan.reserve
+      and @links[result].meter.overhead == plan.overhead
+  }
+
   allowance = ByteCount.of(plan.allowance) else fail :negative_allowance
   reserve = ByteCount.of(plan.reserve) else fail :negative_allowance
   overhead = Overhead.of(plan.overhead) else fail :bad_overhead
@@ -102,6 +141,15 @@ export fn Bonder.add_link(edit self, plan: Plan) -> Size fails Problem {
 
 // Replaces what a plan has left, as after a top-up.
 export fn Bonder.set_allowance(edit self, link: Int, allowance: Int) fails Problem {
+  claim fails == not (0 <= link < @links.size and allowance >= 0)
+  claim @links.size == old @links.size
+  claim every index, after in @links {
+    before = (old @links)[index].meter
+    after.meter.has_terms_of(before)
+      and after.meter.allowance
+        == if succeeds and index == link { allowance } else { before.allowance }
+  }
+
   if not 0 <= link < @links.size { fail :unknown_link }
   @links[link].set_allowance(ByteCount.of(allowance) else fail :negative_allowance)
 }
@@ -115,13 +163,17 @@ export fn Bonder.submit(
   deadline: Moment,
   now: Moment,
 ) -> Size fails Problem {
+  claim fails == not 1 <= bytes <= 65_535
+  claim if succeeds {
+    result == (old @queues.submitted).size
+      and @queues.submitted
+        == old @queues.submitted + [Packet { number: result, size: bytes, importance, deadline }]
+  }
+
   size = PacketSize.of(bytes) else fail :bad_size
   @now = max(@now, now)
-  number = @next_number
-  @queues.put(Held { packet: Packet { number, size, importance, deadline }, submitted_at: @now })
-  @next_number += 1
   @advisor.note_offer(size, deadline - @now)
-  number
+  @queues.admit(size, importance, deadline, @now)
 }
 
 // Reports that the receiver got a packet or a probe. These numbers come from the network, so any
@@ -136,15 +188,50 @@ export fn Bonder.acknowledge(edit self, link: Int, sequence: Int, now: Moment) {
 // Returns the next thing to do. Call it until it returns `idle`, every 5 ms or so and after each
 // batch of packets. Report the acknowledgments that have come in first, or links will look stalled.
 export fn Bonder.next(edit self, now: Moment) -> Action {
+  claim if result is :send(send) {
+    send.link < @links.size and send.packet < @queues.submitted.size
+  }
+
+  claim if result is :probe(probe) { probe.link < @links.size }
+
+  // **Allowance.** Whatever a link is given comes off its allowance, and is never more than that.
+  claim is_billed(result, @links, old @links, @queues.submitted)
+  claim every index, link in old @links {
+    bill(result, index, link.meter.overhead, @queues.submitted) <= link.meter.allowance
+  }
+
+  // **Deadline.**
+  claim if result is :send(send) { now <= @queues.submitted[send.packet].deadline }
+
+  // **Priority.** Whatever the estimates are, an optional packet doesn't leave behind an essential
+  // one that's no larger and no more urgent. `next_send` has the exact rule.
+  claim if result is :send(send) and @queues.submitted[send.packet].importance == :optional {
+    sent = @queues.submitted[send.packet]
+    every stage in 0..5 {
+      every held in @queues.by_stage[stage].items() {
+        if held.is_essential_and_waiting() {
+          held.packet.size > sent.size or held.packet.deadline < sent.deadline
+        }
+      }
+    }
+  }
+
+  // **Stalls.**
+  claim if result is :send(send) { @links[send.link].health == :working }
+
+  // **Reserve.**
+  claim if result is :send(send) and @queues.submitted[send.packet].importance == :optional {
+    @links[send.link].meter.allowance >= @links[send.link].meter.reserve
+  }
+
   @now = max(@now, now)
   if @next_release() is some(release) { return :release(release) }
   @requeue_lost()
-  routes = routing.working_routes(@links, @now)
-  if @next_send(routes) is some(send) { return :send(send) }
+  if @next_send() is some(send) { return :send(send) }
   if @next_probe() is some(probe) { return :probe(probe) }
 
   if @queues.is_falling_behind(@now) { @advisor.note_strain() }
-  match @advisor.review(routes, @now) {
+  match @advisor.review(routing.working_routes(@links, @now), @now) {
     some(:lower(rate)) => :lower_rate(rate)
     some(:raise(rate)) => :raise_rate(rate)
     none => :idle
@@ -176,6 +263,8 @@ fn Bonder.next_release(edit self) -> Release? {
 }
 
 fn Bonder.requeue_lost(edit self) {
+  claim has_same_meters(@links, old @links)
+
   for link in 0..@links.size {
     for packet in @links[link].give_up_overdue(@now) {
       var held = @queues.remove(packet) else continue
@@ -185,8 +274,25 @@ fn Bonder.requeue_lost(edit self) {
   }
 }
 
-fn Bonder.next_send(edit self, routes: [Route]) -> Send? {
-  choice = try routing.choose(@queues, routes, @now)
+fn Bonder.next_send(edit self) -> Send? {
+  claim match result {
+    some(send) => send.link < @links.size
+      and send.packet < @queues.submitted.size
+      and is_billed(:send(send), @links, old @links, @queues.submitted)
+    none => has_same_meters(@links, old @links)
+  }
+
+  // **Priority.** An optional packet only gets a link that can deliver no waiting essential one.
+  claim if result is some(send) and @queues.submitted[send.packet].importance == :optional {
+    route = routing.route_on(old @links, send.link, @now)
+    every stage in 0..5 {
+      every held in (old @queues).by_stage[stage].items() {
+        if held.is_essential_and_waiting() { not route.can_deliver(held.packet, @now) }
+      }
+    }
+  }
+
+  choice = try routing.choose(@queues, routing.working_routes(@links, @now), @now)
   link = choice.route.link
   var held = @queues.remove_at(choice.stage, choice.index)
   sequence = @links[link].transmit(held.packet, @now)
@@ -197,6 +303,12 @@ fn Bonder.next_send(edit self, routes: [Route]) -> Send? {
 }
 
 fn Bonder.next_probe(edit self) -> Probe? {
+  claim match result {
+    some(probe) =>
+      probe.link < @links.size and is_billed(:probe(probe), @links, old @links, @queues.submitted)
+    none => has_same_meters(@links, old @links)
+  }
+
   link = try @links.find_where(each => each.wants_probe(@now))
   Probe { link, sequence: @links[link].transmit(none, @now), size: probe_size }
 }

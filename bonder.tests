@@ -150,8 +150,9 @@ test "a number that's out of range is refused, and changes nothing" {
   expect bonder.add_link(Plan { ..roomy, reserve: -1 }) fails :negative_allowance
   expect bonder.add_link(Plan { ..roomy, overhead: each(-1, 65_536) }) fails :bad_overhead
   expect bonder.add_link(Plan { ..roomy, usual_speed: each(999, 12_500_000_001) }) fails :bad_speed
-  expect bonder.now == before.now and bonder.links.size == 1 and bonder.next_number == 0
+  expect bonder.now == before.now and bonder.links.size == 1
   expect bonder.link_status(0) == before.link_status(0)
+  expect bonder.submit(1, :essential, at(900), at(5)) == 0
 }
 
 test "the largest numbers and the most distant times are handled" {

@@ -67,6 +67,8 @@ pub fn Link.backlog(self, now: Moment) -> Duration {
 // that its acknowledgment has to give. Every byte that a link is given goes through here.
 pub fn Link.transmit(edit self, packet: Packet?, now: Moment) -> Size {
   proved require @meter.can_afford(size_of(packet))
+  claim @meter.has_terms_of(old @meter) and @health == old @health
+  claim @meter.allowance == old @meter.allowance - size_of(packet) - @meter.overhead
 
   size = size_of(packet)
   var bytes_ahead = 0

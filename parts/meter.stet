@@ -17,6 +17,10 @@ pub fn Meter.new(allowance: ByteCount, reserve: ByteCount, overhead: Overhead) -
   Meter { allowance, reserve, overhead }
 }
 
+pub spec fn Meter.has_terms_of(self, other: Meter) -> Bool {
+  @reserve == other.reserve and @overhead == other.overhead
+}
+
 // Returns what the carrier bills for a packet.
 pub fn Meter.cost(self, size: PacketSize) -> Int { size + @overhead }
 

@@ -1,6 +1,7 @@
 // Holds each packet from when it's submitted until it's delivered or its deadline passes.
 
-import ./packet { Packet }
+import ./meter { PacketSize }
+import ./packet { Importance, Packet }
 
 // The links that a packet is on now. A link that has lost it no longer counts.
 pub type Carriers = nobody | one(Size) | two(Size, Size)
@@ -26,6 +27,10 @@ pub fn Held.stage(self) -> Stage {
   }
 }
 
+pub spec fn Held.is_essential_and_waiting(self) -> Bool {
+  @packet.importance != :optional and @carriers == :nobody
+}
+
 // Returns whether the packet has used up more than a third of its time.
 pub fn Held.is_running_late(self, now: Moment) -> Bool {
   (now - @submitted_at) * 3 > @packet.deadline - @submitted_at
@@ -47,13 +52,49 @@ pub fn Held.note_lost(edit self, link: Size) {
 
 // A queue for each stage, with the earliest deadline first. Video's deadlines mostly rise, so
 // packets go in near the back and come out near the front, where a Deque is quick.
-pub type Queues { pub readonly by_stage: [Deque<Held>; 5] }
+pub type Queues {
+  pub readonly by_stage: [Deque<Held>; 5],
+  next_number: Size = 0,
+  // Every packet as it was submitted, by number. This takes no memory.
+  pub readonly submitted: ProofOnly<List<Packet>> = proof_only([]),
+}
+  claim @submitted.size == @next_number
+  claim every stage in 0..5 {
+    every held in @by_stage[stage].items() {
+      Int(held.stage()) == stage and is_as_submitted(held.packet, @submitted)
+    }
+  }
+
+pub spec fn is_as_submitted(packet: Packet, submitted: [Packet]) -> Bool {
+  packet.number < submitted.size and submitted[packet.number] == packet
+}
 
 pub fn Queues.new() -> Queues {
   Queues { by_stage: [Deque(), Deque(), Deque(), Deque(), Deque()] }
 }
 
+// Queues a new packet, and returns its number.
+pub fn Queues.admit(
+  edit self,
+  size: PacketSize,
+  importance: Importance,
+  deadline: Moment,
+  now: Moment,
+) -> Size {
+  claim result == (old @submitted).size
+  claim @submitted == old @submitted + [Packet { number: result, size, importance, deadline }]
+
+  packet = Packet { number: @next_number, size, importance, deadline }
+  @next_number += 1
+  @submitted = proof_only(@submitted + [packet])
+  @put(Held { packet, submitted_at: now })
+  packet.number
+}
+
+// Puts back a packet that was removed, in the queue for its new stage.
 pub fn Queues.put(edit self, held: Held) {
+  proved require is_as_submitted(held.packet, @submitted)
+
   edit queue = @by_stage[Int(held.stage())]
   queue.insert(place_for(queue, held.packet), held)
 }

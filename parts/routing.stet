@@ -9,13 +9,27 @@ import ./queues { Held, Queues, Stage }
 // A working link, as it is at one moment.
 pub data Route { link: Size, meter: Meter, estimate: Estimate, backlog: Duration }
 
+pub fn route_on(links: [Link], link: Size, now: Moment) -> Route {
+  require link < links.size
+
+  Route {
+    link,
+    meter: links[link].meter,
+    estimate: links[link].estimate,
+    backlog: links[link].backlog(now),
+  }
+}
+
 pub fn working_routes(links: [Link], now: Moment) -> List<Route> {
+  claim every route in result {
+    route.link < links.size
+      and links[route.link].health == :working
+      and identical(route, route_on(links, route.link, now))
+  }
+
   var routes = List<Route>()
-  for index, link in links {
-    if link.health == :working {
-      backlog = link.backlog(now)
-      routes.push(Route { link: index, meter: link.meter, estimate: link.estimate, backlog })
-    }
+  for link in 0..links.size {
+    if links[link].health == :working { routes.push(route_on(links, link, now)) }
   }
 
   routes
@@ -61,7 +75,16 @@ fn may_carry(route: Route, held: Held, routes: [Route], now: Moment) -> Bool {
   }
 }
 
+pub spec fn is_among(route: Route, routes: [Route]) -> Bool {
+  any other in routes { identical(other, route) }
+}
+
 fn best_route(held: Held, routes: [Route], now: Moment) -> Route? {
+  claim match result {
+    some(route) => is_among(route, routes) and may_carry(route, held, routes, now)
+    none => every route in routes { not may_carry(route, held, routes, now) }
+  }
+
   var best: Route? = none
   for route in routes {
     if not may_carry(route, held, routes, now) { continue }
@@ -75,16 +98,54 @@ fn best_route(held: Held, routes: [Route], now: Moment) -> Route? {
 // A packet, by its place in the queues, and where it should go.
 pub data Choice { stage: Stage, index: Size, route: Route }
 
-const serving_order: [Stage; 4] = [:critical, :essential, :duplicate, :optional]
-
 // A packet that can't go now doesn't hold up those behind it. That's how a slow link gets packets
 // with time to spare, while the urgent ones wait for a quick link.
 pub fn choose(queues: Queues, routes: [Route], now: Moment) -> Choice? {
+  claim if result is some(choice) {
+    queue = queues.by_stage[Int(choice.stage)]
+    choice.index < queue.size
+      and is_among(choice.route, routes)
+      and may_carry(choice.route, queue[choice.index], routes, now)
+  }
+
+  // **Priority.**
+  claim if result is some(choice) and choice.stage == :optional {
+    cannot_deliver_any(choice.route, queues, :critical, now)
+      and cannot_deliver_any(choice.route, queues, :essential, now)
+  }
+
+  // **Duplicates.** A packet that's on a link already is only chosen if it's critical and on just
+  // one, and then it goes on another link, without using a reserve.
+  claim if result is some(choice) {
+    held = queues.by_stage[Int(choice.stage)][choice.index]
+    meter = choice.route.meter
+    held.carriers == :nobody
+      or (held.carriers is :one(first)
+        and first != choice.route.link
+        and held.packet.importance == :critical
+        and meter.allowance - held.packet.size - meter.overhead >= meter.reserve)
+  }
+
   if not routes.any(route => route.has_room()) { return none }
-  for stage in serving_order {
-    for index, held in queues.by_stage[Int(stage)] {
-      if best_route(held, routes, now) is some(route) { return Choice { stage, index, route } }
+  choose_in(:critical, queues, routes, now)
+    else choose_in(:essential, queues, routes, now)
+    else choose_in(:duplicate, queues, routes, now)
+    else choose_in(:optional, queues, routes, now)
+}
+
+spec fn cannot_deliver_any(route: Route, queues: Queues, stage: Stage, now: Moment) -> Bool {
+  every held in queues.by_stage[Int(stage)].items() { not route.can_deliver(held.packet, now) }
+}
+
+fn choose_in(stage: Stage, queues: Queues, routes: [Route], now: Moment) -> Choice? {
+  claim if result is none {
+    every held in queues.by_stage[Int(stage)].items() {
+      every route in routes { not may_carry(route, held, routes, now) }
     }
+  }
+
+  for index, held in queues.by_stage[Int(stage)] {
+    if best_route(held, routes, now) is some(route) { return Choice { stage, index, route } }
   }
 
   none
