@@ -2,6 +2,9 @@
 // encoder, the sockets and the clock. It describes each packet to `submit`, passes on each
 // acknowledgment, and does what `next` says.
 
+// A panic would end the caller's stream.
+must only panic explicitly
+
 import ./parts/advisor { Advisor }
 import ./parts/estimate { Speed }
 import ./parts/link { Health, Link, probe_size }

@@ -18,14 +18,14 @@ type Flight {
   sequence: Size,
   // This is none for a probe.
   packet: Packet?,
-  bytes: Int,
+  bytes: ByteCount,
   sent_at: Moment,
   // It's taken as lost after this.
   due: Moment,
   // The link's health, load and total of deliveries when this was sent.
   health: Health,
   bytes_ahead: Int,
-  delivered_before: Int,
+  delivered_before: ByteCount,
 }
 
 pub type Link {
@@ -39,7 +39,7 @@ pub type Link {
   stalled_at: Moment? = none,
   next_sequence: Size = 0,
   newest_acknowledged: Int = -1,
-  pub readonly bytes_delivered: Int = 0,
+  bytes_delivered: ByteCount = 0,
 }
 
 pub fn Link.new(meter: Meter, usual_speed: Speed) -> Link {
@@ -73,7 +73,7 @@ pub fn Link.transmit(edit self, packet: Packet?, now: Moment) -> Size {
   size = size_of(packet)
   var bytes_ahead = 0
   for flight in @in_flight {
-    if not @is_overtaken(flight) { bytes_ahead += flight.bytes }
+    if not @is_overtaken(flight) { bytes_ahead = add_bytes(bytes_ahead, flight.bytes) }
   }
 
   sequence = @next_sequence
@@ -94,13 +94,17 @@ pub fn Link.transmit(edit self, packet: Packet?, now: Moment) -> Size {
   sequence
 }
 
+fn add_bytes(total: ByteCount, bytes: ByteCount) -> ByteCount {
+  total.checked_add(bytes) else panic("no link carries 2^63 bytes")
+}
+
 fn size_of(packet: Packet?) -> PacketSize { packet?.size else probe_size }
 
 // Returns the packet that arrived, or none for a probe or a sequence number that isn't awaited.
 pub fn Link.acknowledge(edit self, sequence: Int, now: Moment) -> Packet? {
   awaited = remove_flight(edit @in_flight, sequence)
   flight = try (awaited else remove_flight(edit @missing, sequence))
-  @bytes_delivered += flight.bytes
+  @bytes_delivered = add_bytes(@bytes_delivered, flight.bytes)
   sample = Sample {
     round_trip: now - flight.sent_at,
     bytes: flight.bytes,
