@@ -178,6 +178,20 @@ static void nothing_to_send(Stream *stream) {
   EQUAL(stream_link(stream, 2).health, bonder_Health_stalled);
 }
 
+// This is far beyond three cheap plans, and keeps thousands of packets in flight.
+static void a_hundred_megabits(Stream *stream) {
+  stream->max_rate = 12500000;
+  for (int link = 0; link < LINKS; link++) {
+    stream->modems[link].speed = 6000000;
+    stream->modems[link].buffer = 3000000;
+  }
+
+  while (stream->rate < stream->max_rate && stream->now < 40 * SECOND) run(stream, 1);
+  run(stream, 2);
+  EQUAL(stream->rate, 12500000);
+  ON_TIME(100, 99.5, 99);
+}
+
 static void bad_numbers_are_refused(Stream *stream) {
   bonder_IntOrProblem number = bonder_Bonder_submit(&stream->bonder, 0, bonder_Importance_essential, SECOND, 0);
   EQUAL(number.kind, bonder_IntOrProblem_failed);
@@ -197,7 +211,7 @@ int main(void) {
     SCENARIO(every_link_goes_down), SCENARIO(crowd), SCENARIO(encoder_ignores_the_advice),
     SCENARIO(shallow_buffers), SCENARIO(heavy_loss_and_jitter), SCENARIO(path_gets_longer),
     SCENARIO(one_link_too_far_for_the_deadline), SCENARIO(plan_nearly_used_up), SCENARIO(plans_run_out),
-    SCENARIO(nothing_to_send), SCENARIO(bad_numbers_are_refused),
+    SCENARIO(nothing_to_send), SCENARIO(a_hundred_megabits), SCENARIO(bad_numbers_are_refused),
   };
 
   for (size_t index = 0; index < sizeof scenarios / sizeof *scenarios; index++) {
