@@ -209,14 +209,7 @@ export fn Bonder.next(edit self, now: Moment) -> Action {
   // **Priority.** Whatever the estimates are, an optional packet doesn't leave behind an essential
   // one that's no larger and no more urgent. `next_send` has the exact rule.
   claim if result is :send(send) and @queues.submitted[send.packet].importance == :optional {
-    sent = @queues.submitted[send.packet]
-    every stage in 0..5 {
-      every held in @queues.by_stage[stage].items() {
-        if held.is_essential_and_waiting() {
-          held.packet.size > sent.size or held.packet.deadline < sent.deadline
-        }
-      }
-    }
+    @queues.has_only_harder_essentials(@queues.submitted[send.packet])
   }
 
   // **Stalls.**
@@ -295,8 +288,23 @@ fn Bonder.next_send(edit self) -> Send? {
     }
   }
 
+  claim if result is some(send) and @queues.submitted[send.packet].importance == :optional {
+    @queues.has_only_harder_essentials(@queues.submitted[send.packet])
+  }
+
   choice = try routing.choose(@queues, routing.working_routes(@links, @now), @now)
   link = choice.route.link
+  spec packet = @queues.by_stage[Int(choice.stage)][choice.index].packet
+  prove every stage in 0..5 {
+    every other in @queues.by_stage[stage].items() {
+      if choice.stage == :optional and other.is_essential_and_waiting() {
+        other.packet.size > packet.size or other.packet.deadline < packet.deadline
+      }
+    }
+  } by {
+    routing.easier_packet_fits(choice.route, packet, other.packet, @now)
+  }
+
   var held = @queues.remove_at(choice.stage, choice.index)
   sequence = @links[link].transmit(held.packet, @now)
   @advisor.note_send(held, choice.route.meter)

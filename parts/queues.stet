@@ -128,6 +128,17 @@ pub fn Queues.remove_expired(edit self, now: Moment) -> Held? {
   none
 }
 
+// Says that each essential packet that's waiting is larger or more urgent than this one.
+pub spec fn Queues.has_only_harder_essentials(self, packet: Packet) -> Bool {
+  every stage in 0..5 {
+    every held in @by_stage[stage].items() {
+      if held.is_essential_and_waiting() {
+        held.packet.size > packet.size or held.packet.deadline < packet.deadline
+      }
+    }
+  }
+}
+
 // Returns whether a packet at the front of a queue is running late for want of a link.
 pub fn Queues.is_falling_behind(self, now: Moment) -> Bool {
   @by_stage.any(

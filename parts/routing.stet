@@ -50,6 +50,15 @@ pub fn Route.can_deliver(self, packet: Packet, now: Moment) -> Bool {
     and @delay(packet) <= packet.deadline - now
 }
 
+// A link that can deliver a packet can deliver any that's no larger and no more urgent.
+pub proof fn easier_packet_fits(route: Route, packet: Packet, other: Packet, now: Moment) {
+  claim if route.can_deliver(packet, now)
+      and other.size <= packet.size
+      and other.deadline >= packet.deadline {
+    route.can_deliver(other, now)
+  }
+}
+
 // Lower is better. A loss costs about two round trips, to notice it and send the packet again.
 fn Route.rank(self, packet: Packet) -> (Bool, F64) {
   risk = @estimate.loss * 2.0 * @estimate.round_trip.float_seconds()
