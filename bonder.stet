@@ -125,6 +125,11 @@ export fn Bonder.new(now: Moment) -> Bonder {
 
 // Adds a link, and returns its number. Links are numbered from 0.
 export fn Bonder.add_link(edit self, plan: Plan) -> Size fails Problem {
+  claim succeeds
+    == (plan.allowance >= 0
+      and plan.reserve >= 0
+      and 0 <= plan.overhead <= 65_535
+      and 1_000 <= plan.usual_speed <= 12_500_000_000)
   claim @links.size == old @links.size + if succeeds { 1 } else { 0 }
   claim has_same_meters(@links[..old @links.size], old @links)
   claim if succeeds {
