@@ -11,6 +11,9 @@ Stream *stream_open(int64_t rate, uint64_t seed) {
   stream->rate = stream->max_rate = rate;
   stream->min_rate = 25000;
   stream->latency = 1 * SECOND;
+  stream->group = 50;
+  stream->key_weight = 6;
+  stream->has_sound = true;
   bonder_Bonder_new(stream->now, &stream->bonder);
 
   for (int link = 0; link < LINKS; link++) {
@@ -30,30 +33,32 @@ void stream_close(Stream *stream) {
 
 static Packet *find_packet(Stream *stream, int64_t number) { return &stream->packets[number % MAX_HELD]; }
 
-static void submit(Stream *stream, int64_t bytes, bonder_Importance importance) {
+static void submit(Stream *stream, int64_t bytes, bonder_Importance importance, bool is_key) {
   for (; bytes > 0; bytes -= MAX_PACKET) {
     int64_t size = bytes < MAX_PACKET ? bytes : MAX_PACKET, deadline = stream->now + stream->latency;
     bonder_IntOrProblem number = bonder_Bonder_submit(&stream->bonder, size, importance, deadline, stream->now);
     assert(number.kind == bonder_IntOrProblem_ok && !find_packet(stream, number.ok)->is_held);
-    *find_packet(stream, number.ok) = (Packet){.size = size, .deadline = deadline, .importance = importance, .is_held = true};
+    *find_packet(stream, number.ok) = (Packet){.size = size, .deadline = deadline, .importance = importance, .is_held = true,
+                                               .is_key = is_key, .ends_frame = bytes == size};
     stream->submitted++;
     stream->bytes_submitted += size;
   }
 }
 
-// The sound is critical. The picture has 25 frames a second, with a large key frame every two
-// seconds. Nothing refers to the odd frames, so they're optional.
+// The sound is critical. The picture has 25 frames a second, and each group of them starts with a
+// large key frame. Nothing refers to the odd frames, so they're optional.
 static void encode(Stream *stream) {
-  enum { SOUND_PACKET = 80, SOUND_RATE = 50 * SOUND_PACKET, GROUP = 50, KEY_WEIGHT = 6 };
+  enum { SOUND_PACKET = 80, SOUND_RATE = 50 * SOUND_PACKET, FRAME_RATE = 25 };
 
   if (stream->rate == 0) return;
-  if (stream->now % (20 * MS) == 0) submit(stream, SOUND_PACKET, bonder_Importance_critical);
+  if (stream->has_sound && stream->now % (20 * MS) == 0) submit(stream, SOUND_PACKET, bonder_Importance_critical, false);
   if (stream->now % (40 * MS) != 0) return;
 
-  int64_t frame = stream->now / (40 * MS) % GROUP;
-  int64_t bytes = (stream->rate - SOUND_RATE) * 2 / (GROUP - 1 + KEY_WEIGHT);
-  submit(stream, frame == 0 ? bytes * KEY_WEIGHT : bytes,
-         frame % 2 ? bonder_Importance_optional : bonder_Importance_essential);
+  int64_t frame = stream->now / (40 * MS) % stream->group;
+  int64_t picture_rate = stream->rate - (stream->has_sound ? SOUND_RATE : 0);
+  int64_t bytes = picture_rate * stream->group / FRAME_RATE / (stream->group - 1 + stream->key_weight);
+  submit(stream, frame == 0 ? bytes * stream->key_weight : bytes,
+         frame % 2 ? bonder_Importance_optional : bonder_Importance_essential, frame == 0);
 }
 
 static void receive(Stream *stream, int link) {
@@ -110,8 +115,14 @@ static void transmit(Stream *stream) {
 static void judge(Stream *stream) {
   while (stream->judged < stream->submitted && find_packet(stream, stream->judged)->deadline <= stream->now) {
     const Packet *packet = find_packet(stream, stream->judged++);
-    stream->tallies[packet->importance].packets++;
+    stream->tallies[packet->importance].due++;
     stream->tallies[packet->importance].on_time += packet->has_arrived;
+
+    stream->is_frame_broken |= !packet->has_arrived;
+    if (!packet->ends_frame) continue;
+    stream->key_frames.due += packet->is_key;
+    stream->key_frames.on_time += packet->is_key && !stream->is_frame_broken;
+    stream->is_frame_broken = false;
   }
 }
 
@@ -134,5 +145,5 @@ bonder_LinkStatus stream_link(const Stream *stream, int link) {
 double stream_take_score(Stream *stream, bonder_Importance importance) {
   Tally tally = stream->tallies[importance];
   stream->tallies[importance] = (Tally){0, 0};
-  return tally.packets ? 100.0 * tally.on_time / tally.packets : 100.0;
+  return tally.due ? 100.0 * tally.on_time / tally.due : 100.0;
 }

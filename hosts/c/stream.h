@@ -11,10 +11,11 @@ typedef struct {
   int64_t size, deadline;
   bonder_Importance importance;
   bool is_held, has_arrived;
+  bool is_key, ends_frame;
 } Packet;
 
-// Counts the packets of one importance whose deadline has passed.
-typedef struct { int64_t packets, on_time; } Tally;
+// Counts the packets of one importance, or the key frames, whose deadline has passed.
+typedef struct { int64_t due, on_time; } Tally;
 
 typedef struct {
   bonder_Bonder bonder;
@@ -22,11 +23,15 @@ typedef struct {
   int64_t now;
   int64_t rate;  // The encoder's, in bytes per second.
   int64_t min_rate, max_rate;
-  int64_t latency;  // How long each packet has to arrive.
+  int64_t latency;     // How long each packet has to arrive.
+  int64_t group;       // The number of frames from one key frame to the next.
+  int64_t key_weight;  // A key frame is this many times the size of another frame.
+  bool has_sound;
 
   Packet packets[MAX_HELD];  // By number, going round.
   int64_t submitted, judged;
-  Tally tallies[IMPORTANCES];
+  Tally tallies[IMPORTANCES], key_frames;
+  bool is_frame_broken;  // The frame that's being judged has lost a packet.
   int64_t bytes_submitted;
 } Stream;
 

@@ -192,6 +192,96 @@ static void a_hundred_megabits(Stream *stream) {
   ON_TIME(100, 99.5, 99);
 }
 
+// A live interview has a short deadline and large key frames. Its links are steady.
+static void start_interview(Stream *stream) {
+  stream->latency = 400 * MS;
+  stream->key_weight = 20;
+  stream->has_sound = false;
+  for (int link = 0; link < LINKS; link++) stream->modems[link].loss_percent = stream->modems[link].jitter = 0;
+}
+
+typedef struct { int64_t whole_key_frames, average_rate, lowest_rate; } Viewing;
+
+// Runs an interview to its end at 120 s, and returns how it went from this second on.
+static Viewing watch_from(Stream *stream, int second) {
+  stream_run(stream, second * SECOND - stream->now);
+  stream->key_frames = (Tally){0, 0};
+  int64_t before = stream->bytes_submitted, lowest_rate = stream->rate;
+  while (stream->now < 120 * SECOND) {
+    stream_run(stream, 5 * MS);
+    if (stream->rate < lowest_rate) lowest_rate = stream->rate;
+  }
+
+  return (Viewing){stream->key_frames.on_time, (stream->bytes_submitted - before) / (120 - second), lowest_rate};
+}
+
+static void key_frames_too_large_for_the_deadline(Stream *stream) {
+  start_interview(stream);
+  Viewing viewing = watch_from(stream, 20);
+  BETWEEN(45, viewing.whole_key_frames, 50);
+  BETWEEN(130000, viewing.average_rate, 300000);
+}
+
+static void key_frames_four_seconds_apart(Stream *stream) {
+  start_interview(stream);
+  stream->group = 100;
+  stream->rate = 100000;
+  Viewing viewing = watch_from(stream, 20);
+  BETWEEN(22, viewing.whole_key_frames, 25);
+  BETWEEN(110000, viewing.average_rate, 300000);
+}
+
+static void interview_starts_slowly(Stream *stream) {
+  stream->rate = 100000;
+  key_frames_too_large_for_the_deadline(stream);
+}
+
+static void interview_on_one_link(Stream *stream) {
+  start_interview(stream);
+  for (int link = 1; link < LINKS; link++) bonder_Bonder_set_allowance(&stream->bonder, link, 0);
+  stream->modems[0].speed = 200000;
+  stream->modems[0].delay = 40 * MS;
+  stream->latency = 300 * MS;
+  stream->rate = stream->max_rate = 120000;
+  Viewing viewing = watch_from(stream, 20);
+  BETWEEN(45, viewing.whole_key_frames, 50);
+  BETWEEN(40000, viewing.average_rate, 120000);
+}
+
+static void key_frames_grow(Stream *stream) {
+  start_interview(stream);
+  stream->key_weight = 6;
+  run(stream, 60);
+  stream->key_weight = 20;
+  Viewing viewing = watch_from(stream, 80);
+  BETWEEN(18, viewing.whole_key_frames, 20);
+}
+
+static void key_frames_shrink(Stream *stream) {
+  start_interview(stream);
+  run(stream, 60);
+  stream->key_weight = 6;
+  Viewing viewing = watch_from(stream, 90);
+  EQUAL(viewing.whole_key_frames, 15);
+  EQUAL(viewing.lowest_rate, 300000);
+}
+
+static void large_key_frames_with_a_long_deadline(Stream *stream) {
+  start_interview(stream);
+  stream->latency = 1 * SECOND;
+  Viewing viewing = watch_from(stream, 20);
+  EQUAL(viewing.whole_key_frames, 50);
+  EQUAL(viewing.lowest_rate, 300000);
+}
+
+static void small_key_frames_with_a_short_deadline(Stream *stream) {
+  start_interview(stream);
+  stream->key_weight = 6;
+  Viewing viewing = watch_from(stream, 20);
+  EQUAL(viewing.whole_key_frames, 50);
+  EQUAL(viewing.lowest_rate, 300000);
+}
+
 static void bad_numbers_are_refused(Stream *stream) {
   bonder_IntOrProblem number = bonder_Bonder_submit(&stream->bonder, 0, bonder_Importance_essential, SECOND, 0);
   EQUAL(number.kind, bonder_IntOrProblem_failed);
@@ -212,6 +302,10 @@ int main(void) {
     SCENARIO(shallow_buffers), SCENARIO(heavy_loss_and_jitter), SCENARIO(path_gets_longer),
     SCENARIO(one_link_too_far_for_the_deadline), SCENARIO(plan_nearly_used_up), SCENARIO(plans_run_out),
     SCENARIO(nothing_to_send), SCENARIO(a_hundred_megabits), SCENARIO(bad_numbers_are_refused),
+    SCENARIO(key_frames_too_large_for_the_deadline), SCENARIO(key_frames_four_seconds_apart),
+    SCENARIO(interview_starts_slowly), SCENARIO(interview_on_one_link), SCENARIO(key_frames_grow),
+    SCENARIO(key_frames_shrink), SCENARIO(large_key_frames_with_a_long_deadline),
+    SCENARIO(small_key_frames_with_a_short_deadline),
   };
 
   for (size_t index = 0; index < sizeof scenarios / sizeof *scenarios; index++) {
