@@ -3,7 +3,7 @@
 set -eu
 
 stet build --lib c bonder.stet -o dist/c
-for program in demo tests; do
+for program in demo tests advice; do
   cc -O2 -Wall -Wextra -Werror -Idist/c hosts/c/$program.c hosts/c/stream.c hosts/c/modem.c \
     dist/c/libbonder.a -o dist/$program
   dist/$program

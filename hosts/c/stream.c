@@ -10,6 +10,7 @@ Stream *stream_open(int64_t rate, uint64_t seed) {
   if (!stream) abort();
   stream->rate = stream->max_rate = rate;
   stream->min_rate = 25000;
+  stream->lowest_advice = INT64_MAX;
   stream->latency = 1 * SECOND;
   stream->group = 50;
   stream->key_weight = 6;
@@ -67,7 +68,11 @@ static void receive(Stream *stream, int link) {
   modem_tick(modem, stream->now);
 
   while ((datagram = modem_next_arrival(modem, stream->now))) {
-    if (datagram->packet >= stream->judged) find_packet(stream, datagram->packet)->has_arrived = true;
+    if (datagram->packet < stream->judged) continue;
+    Packet *packet = find_packet(stream, datagram->packet);
+    int64_t trip = stream->now - (packet->deadline - stream->latency);
+    if (!packet->has_arrived && trip > stream->longest_trip) stream->longest_trip = trip;
+    packet->has_arrived = true;
   }
 
   while ((datagram = modem_next_acknowledgment(modem, stream->now))) {
@@ -102,6 +107,7 @@ static void transmit(Stream *stream) {
         find_packet(stream, action.release.packet)->is_held = false;
         break;
       case bonder_Action_lower_rate:
+        if (action.lower_rate < stream->lowest_advice) stream->lowest_advice = action.lower_rate;
         if (action.lower_rate < stream->rate) set_rate(stream, action.lower_rate);
         break;
       case bonder_Action_raise_rate:

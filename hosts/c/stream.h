@@ -33,6 +33,8 @@ typedef struct {
   Tally tallies[IMPORTANCES], key_frames;
   bool is_frame_broken;  // The frame that's being judged has lost a packet.
   int64_t bytes_submitted;
+  int64_t lowest_advice;  // The lowest rate that the encoder has been told to go down to.
+  int64_t longest_trip;   // The longest that a packet has taken to arrive since it was submitted.
 } Stream;
 
 // Starts with 2, 1.2 and 0.8 Mbit/s of modems, and 1 GB on each plan, of which 5 MB is a reserve. The

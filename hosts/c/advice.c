@@ -1,0 +1,116 @@
+// Checks the advice to the encoder on drawn streams over steady links. What's right for each one is
+// found by running it at fixed rates, so nothing here depends on how the library decides.
+#include <stdio.h>
+#include <stdlib.h>
+#include <string.h>
+#include "stream.h"
+
+// The sound's headers and duplicates cost this many bytes a second, on top of its share of the rate.
+enum { LOWEST_RATE = 12000, SOUND_COST = 12000 };
+
+static int failures;
+
+static int64_t pick(uint64_t *random, const int64_t *choices, size_t count) {
+  *random = *random * 6364136223846793005u + 1442695040888963407u;
+  return choices[(*random >> 33) % count];
+}
+
+#define PICK(...) pick(&random, (int64_t[]){__VA_ARGS__}, sizeof (int64_t[]){__VA_ARGS__} / sizeof (int64_t))
+
+// The same draw always gives the same stream.
+static Stream *open_drawn(int draw) {
+  uint64_t random = draw * UINT64_C(0x9e3779b97f4a7c15);
+  Stream *stream = stream_open(PICK(150000, 300000, 600000), draw);
+  stream->min_rate = LOWEST_RATE;
+  stream->rate = PICK(25000, 100000, stream->max_rate);
+  stream->latency = PICK(200, 300, 400, 600, 1000, 2000) * MS;
+  stream->group = PICK(12, 25, 30, 50, 60, 75, 90, 100);
+  stream->key_weight = PICK(1, 6, 10, 20, 30, 40);
+  stream->has_sound = PICK(false, true);
+
+  int links = PICK(1, 2, 3, 3);
+  for (int link = 0; link < LINKS; link++) {
+    Modem *modem = &stream->modems[link];
+    modem->speed = link < links ? PICK(40, 70, 100, 150, 250, 400) * 1000 : 0;
+    modem->delay = PICK(15, 30, 45, 70, 100, 140) * MS;
+    modem->jitter = modem->loss_percent = 0;
+  }
+
+  return stream;
+}
+
+static void check(bool holds, int draw, const char *what, double value) {
+  if (holds) return;
+  printf("FAILED: draw %d: %s %g\n", draw, what, value);
+  failures++;
+}
+
+static void forget_scores(Stream *stream) {
+  memset(stream->tallies, 0, sizeof stream->tallies);
+  stream->key_frames = (Tally){0, 0};
+}
+
+static bool lost_nothing(const Stream *stream, bonder_Importance from) {
+  for (int importance = from; importance < IMPORTANCES; importance++) {
+    if (stream->tallies[importance].on_time < stream->tallies[importance].due) return false;
+  }
+
+  return true;
+}
+
+// Returns whether the stream works if the encoder ignores the advice and stays at this rate. A rate
+// that the links can't keep up with doesn't, however long the queue takes to fill.
+static bool works_at(int draw, int64_t rate) {
+  Stream *stream = open_drawn(draw);
+  stream->rate = stream->min_rate = stream->max_rate = rate;
+  int64_t speed = stream->modems[0].speed + stream->modems[1].speed + stream->modems[2].speed;
+
+  // The first frames have to wait for the first probes.
+  stream_run(stream, 8 * SECOND);
+  bool started_well = lost_nothing(stream, bonder_Importance_optional);
+  forget_scores(stream);
+  stream_run(stream, 16 * SECOND);
+  bool works = rate <= 0.9 * speed - (stream->has_sound ? SOUND_COST : 0) && lost_nothing(stream, bonder_Importance_essential);
+
+  bool had_time_to_spare = works && started_well && lost_nothing(stream, bonder_Importance_optional) &&
+                           stream->longest_trip <= 0.8 * stream->latency;
+  check(!had_time_to_spare || stream->lowest_advice >= rate, draw, "was slowed down with time to spare, from", rate);
+  stream_close(stream);
+  return works;
+}
+
+// Returns 0 if even the lowest rate doesn't work.
+static int64_t best_fixed_rate(int draw, int64_t max_rate) {
+  int64_t best = 0;
+  for (int64_t rate = LOWEST_RATE; rate <= max_rate && works_at(draw, rate); rate *= 1.15) best = rate;
+  return best;
+}
+
+static void check_draw(int draw) {
+  Stream *stream = open_drawn(draw);
+  int64_t best = best_fixed_rate(draw, stream->max_rate);
+
+  if (best > 0) {
+    stream_run(stream, 60 * SECOND);
+    forget_scores(stream);
+    int64_t before = stream->bytes_submitted;
+    stream_run(stream, 120 * SECOND);
+
+    double whole = 100.0 * stream->key_frames.on_time / stream->key_frames.due;
+    double on_time = stream_take_score(stream, bonder_Importance_essential);
+    double share = (stream->bytes_submitted - before) / 120.0 / best;
+    check(whole >= 90, draw, "the percentage of key frames that are whole is", whole);
+    check(on_time >= 98, draw, "the percentage of essential packets on time is", on_time);
+    check(share >= 0.5, draw, "the average rate over the best fixed one is", share);
+  }
+
+  stream_close(stream);
+}
+
+// Give it a number to try more draws than the usual 100.
+int main(int argc, char **argv) {
+  int draws = argc > 1 ? atoi(argv[1]) : 100;
+  for (int draw = 1; draw <= draws; draw++) check_draw(draw);
+  if (!failures) puts("The advice was good in every draw.");
+  return failures != 0;
+}
