@@ -56,8 +56,8 @@ pub type Action =
   | send(Send)
   | probe(Probe)
   | release(Release)
-  // The links can't keep up. Set the encoder to at most this many bytes per second, or as near as
-  // it goes. It's 0 if every link is stalled or out of data.
+  // The links can't keep up, on average or with its key frames. Set the encoder to at most this
+  // many bytes per second, or as near as it goes. It's 0 if every link is stalled or out of data.
   | lower_rate(Int)
   // The links are keeping up. If the encoder is below this many bytes per second, it may go up to
   // it.
@@ -181,7 +181,8 @@ export fn Bonder.submit(
   size = PacketSize.of(bytes) else fail :bad_size
   @now = max(@now, now)
   @advisor.note_offer(size, deadline - @now)
-  @queues.admit(size, importance, deadline, @now)
+  burst = @advisor.add_to_burst(size, importance, deadline, @now)
+  @queues.admit(size, importance, deadline, burst, @now)
 }
 
 // Reports that the receiver got a packet or a probe. These numbers come from the network, so any
@@ -190,7 +191,13 @@ export fn Bonder.acknowledge(edit self, link: Int, sequence: Int, now: Moment) {
   @now = max(@now, now)
   if not 0 <= link < @links.size { return }
   packet = @links[link].acknowledge(sequence, @now) else return
-  if @queues.remove(packet) is not none { @delivered.push_back(packet.number) }
+  delay = @links[link].estimate.time_to_return()
+  if @queues.remove(packet) is some(held) {
+    @delivered.push_back(packet.number)
+    @advisor.burst_limit.note_acknowledgment(held, delay, @now)
+  } else {
+    @advisor.burst_limit.note_late_acknowledgment(packet.number, delay, @now)
+  }
 }
 
 // Returns the next thing to do. Call it until it returns `idle`, every 5 ms or so and after each
@@ -231,8 +238,9 @@ export fn Bonder.next(edit self, now: Moment) -> Action {
   if @next_send() is some(send) { return :send(send) }
   if @next_probe() is some(probe) { return :probe(probe) }
 
-  if @queues.is_falling_behind(@now) { @advisor.note_strain() }
-  match @advisor.review(routing.working_routes(@links, @now), @now) {
+  if @queues.is_falling_behind(@now) { @advisor.note_long_wait() }
+  overrun_speed = @links.sum(link => if link.is_overrun { F64(link.estimate.speed) } else { 0.0 })
+  match @advisor.review(routing.working_routes(@links, @now), @now, overrun_speed) {
     some(:lower(rate)) => :lower_rate(rate)
     some(:raise(rate)) => :raise_rate(rate)
     none => :idle
@@ -257,6 +265,7 @@ fn Bonder.next_release(edit self) -> Release? {
   if @delivered.pop_front() is some(packet) { return Release { packet, outcome: :delivered } }
   held = try @queues.remove_expired(@now)
   if not held.was_sent { @advisor.note_strain() }
+  @advisor.burst_limit.note_expiry(held)
   Release {
     packet: held.packet.number,
     outcome: if held.was_sent { :unconfirmed } else { :dropped },
@@ -267,10 +276,15 @@ fn Bonder.requeue_lost(edit self) {
   claim has_same_meters(@links, old @links)
 
   for link in 0..@links.size {
+    was_working = @links[link].health == :working
     for packet in @links[link].give_up_overdue(@now) {
       var held = @queues.remove(packet) else continue
       held.note_lost(link)
       @queues.put(held)
+    }
+
+    if was_working and @links[link].health == :stalled and not @links[link].is_overrun {
+      @advisor.burst_limit.note_stall(@now)
     }
   }
 }

@@ -1,9 +1,12 @@
 // Works out when the encoder should change its rate. Rates are in bytes per second of the caller's
 // packets, without overhead.
 
+import ./burst_limit { BurstLimit }
 import ./meter { Meter, PacketSize }
-import ./queues { Held }
-import ./routing { Route }
+import ./output { Output, longest_key_gap }
+import ./packet { Importance }
+import ./queues { Burst, Held }
+import ./routing { Route, room_within }
 
 const period_length = 500ms
 const calm_before_raising = 2s
@@ -23,6 +26,9 @@ type Period {
   sent: F64 = 0.0,
   billed: F64 = 0.0,
   is_strained: Bool = false,
+  had_long_wait: Bool = false,
+  // What the links' speeds added up to, when any was first working.
+  first_speed: F64 = 0.0,
 }
 
 pub type Advisor {
@@ -30,14 +36,37 @@ pub type Advisor {
   // How long it has been since the last strain or raise, and what was offered in that time.
   calm: Duration = 0s,
   offered_in_calm: F64 = 0.0,
+  last_long_wait_at: Moment? = none,
+  output: Output,
+  pub burst_limit: BurstLimit,
+  // The working links, as they were at the last call of `review`.
+  routes: List<Route> = [],
 }
 
-pub fn Advisor.new(now: Moment) -> Advisor { Advisor { period: Period { start: now } } }
+pub fn Advisor.new(now: Moment) -> Advisor {
+  Advisor {
+    period: Period { start: now },
+    output: Output.new(now),
+    burst_limit: BurstLimit.new(now),
+  }
+}
 
 pub fn Advisor.note_offer(edit self, size: PacketSize, lifetime: Duration) {
   @period.offered += F64(size)
   @period.largest_size = max(@period.largest_size, size)
   @period.longest_lifetime = max(@period.longest_lifetime, lifetime)
+}
+
+// Returns none for an optional packet, which has to wait for the essential ones in any case.
+pub fn Advisor.add_to_burst(
+  edit self,
+  size: PacketSize,
+  importance: Importance,
+  deadline: Moment,
+  now: Moment,
+) -> Burst? {
+  if importance == :optional { return none }
+  Burst { bytes: @output.note_essential(size, now), room: room_within(@routes, deadline - now) }
 }
 
 // Resends are left out, since a link's speed already allows for what it loses.
@@ -50,25 +79,40 @@ pub fn Advisor.note_send(edit self, held: Held, meter: Meter) {
   if meter.is_nearly_used_up() { @note_strain() }
 }
 
-// Notes that a packet waited too long, was dropped, or had to use a reserve.
+// Notes that a packet was dropped, or had to use a reserve.
 pub fn Advisor.note_strain(edit self) { @period.is_strained = true }
 
-// Gives advice at most once in each period.
-pub fn Advisor.review(edit self, routes: [Route], now: Moment) -> Advice? {
+// Notes that a packet has waited a third of its time, as it may behind any key frame.
+pub fn Advisor.note_long_wait(edit self) { @period.had_long_wait = true }
+
+// Gives advice at most once in each period. `overrun_speed` is that of the links which aren't among
+// the routes only because they were overrun, and so will be back in a moment.
+pub fn Advisor.review(
+  edit self,
+  routes: [Route],
+  now: Moment,
+  overrun_speed: F64 = 0.0,
+) -> Advice? {
+  @routes.clear()
+  @routes.extend(routes)
+  if @period.first_speed == 0.0 { @period.first_speed = total_speed(routes) + overrun_speed }
+
   elapsed = now - @period.start
   if elapsed < period_length { return none }
+  is_overloaded = @is_overloaded(elapsed, overrun_speed)
   period = replace(edit @period, Period { start: now })
+  if period.had_long_wait { @last_long_wait_at = now }
+  @output.end_period(period.offered, elapsed, now)
+  keeps_missing = @burst_limit.review(@output, routes, now)
+
+  // The budget is for the stream's average, and the ceiling is for its key frames.
   budget = period.budget(routes)
+  ceiling = @output.rate_for_bursts_of(@burst_limit.bytes(@output, routes, period.longest_lifetime))
 
-  if period.is_strained or period.offered == 0.0 {
+  if keeps_missing or is_overloaded or period.is_strained or period.offered == 0.0 {
     (@calm, @offered_in_calm) = (0s, 0.0)
-
-    // If the links could carry what was offered, then a lower rate isn't the cure.
-    return if period.offered / elapsed.float_seconds() > budget {
-      :lower(whole(budget))
-    } else {
-      none
-    }
+    if keeps_missing { return :lower(whole(min(budget, ceiling))) }
+    return if is_overloaded { :lower(whole(budget)) } else { none }
   }
 
   @calm += elapsed
@@ -77,10 +121,36 @@ pub fn Advisor.review(edit self, routes: [Route], now: Moment) -> Advice? {
   offered = @offered_in_calm / @calm.float_seconds()
   (@calm, @offered_in_calm) = (0s, 0.0)
 
-  // A link only shows its speed under load, so the rate has to go past the budget to find more. The
-  // upper limit is there because an idle link's speed may be just a guess.
-  :raise(whole(min(max(budget, offered * 1.1), offered * 1.5)))
+  // A link only shows its speed under load, so the rate has to go past the budget to find more,
+  // unless packets are having to wait already. The upper limit is there because an idle link's
+  // speed may be just a guess.
+  is_loaded = @last_long_wait_at is some(then) and now - then <= longest_key_gap
+  wanted = if is_loaded { budget } else { max(budget, offered * 1.1) }
+  raised = min(min(wanted, offered * 1.5), ceiling)
+  if raised > offered { :raise(whole(raised)) } else { none }
 }
+
+// Returns whether the links are struggling with the stream's average rate. A key frame can make one
+// period's rate look too high, so as much of its largest burst as fits is left out.
+fn Advisor.is_overloaded(self, elapsed: Duration, overrun_speed: F64) -> Bool {
+  seconds = elapsed.float_seconds()
+  budget = @period.budget(@routes)
+  if @period.offered / seconds <= budget { return false }
+
+  lifetime = @period.longest_lifetime
+  room = room_within(@routes, lifetime) + overrun_speed * lifetime.float_seconds()
+  burst = @output.largest_burst
+  rate = max((@period.offered - min(burst, room)) / seconds, @output.average_rate())
+  if @period.is_strained { return rate > budget }
+
+  // Nothing has been dropped yet, and nothing need be, unless the rate is beyond the links' full
+  // speed. That speed is unknown until they've carried something, and for as long as it's rising.
+  is_speed_unknown = total_speed(@routes) + overrun_speed > @period.first_speed * 1.1
+    or (burst <= room and @routes.all(route => route.estimate.is_first_guess()))
+  @period.had_long_wait and not is_speed_unknown and rate > budget / target_load + overrun_speed
+}
+
+fn total_speed(routes: [Route]) -> F64 { routes.sum(route => F64(route.estimate.speed)) }
 
 // Returns the rate that the best links should be able to keep up with.
 fn Period.budget(self, routes: [Route]) -> F64 {

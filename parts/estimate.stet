@@ -20,6 +20,8 @@ pub data Sample {
 
 pub type Estimate {
   pub readonly speed: Speed,
+  // The same, but only deliveries can raise it, and `restore_speed` can't.
+  pub readonly shown_speed: F64,
   // The round trip with no backlog. These three are guesses until a probe is answered.
   pub readonly base_trip: Duration = 400ms,
   pub readonly round_trip: Duration = 400ms,
@@ -27,9 +29,16 @@ pub type Estimate {
   // The share of recent packets that were lost, from 0 to 1.
   pub readonly loss: F64 = 0.0,
   usual_speed: Speed,
+  // The last probe's round trip.
+  probe_trip: Duration = 400ms,
 }
 
-pub fn Estimate.new(usual_speed: Speed) -> Estimate { Estimate { speed: usual_speed, usual_speed } }
+pub fn Estimate.new(usual_speed: Speed) -> Estimate {
+  Estimate { speed: usual_speed, shown_speed: F64(usual_speed), usual_speed }
+}
+
+// Returns whether no delivery has moved the speed yet.
+pub fn Estimate.is_first_guess(self) -> Bool { @shown_speed == F64(@usual_speed) }
 
 pub fn Estimate.time_to_send(self, bytes: Int) -> Duration { 1s * bytes / @speed }
 
@@ -44,6 +53,13 @@ pub fn Estimate.backlog_limit(self) -> Duration { max(50ms, @round_trip / 2) }
 pub fn Estimate.time_to_arrive(self, backlog: Duration, bytes: Int) -> Duration {
   modeled = backlog + @time_to_send(bytes) + @base_trip
   max(modeled, @round_trip) - @base_trip / 2 + @jitter * 2
+}
+
+// Returns how long an acknowledgment takes to come back. The base trip may include the time to send
+// a packet, which would hide a late arrival, so a probe's is used unless the path has changed
+// since.
+pub fn Estimate.time_to_return(self) -> Duration {
+  min(max(@probe_trip, @base_trip - 50ms), @base_trip) / 2
 }
 
 // Returns how long to wait for a packet's acknowledgment before taking the packet as lost.
@@ -73,6 +89,7 @@ pub fn Estimate.note_loss(edit self) { @loss += (1.0 - @loss) * loss_weight }
 // Learns from a probe. The link was quiet or stalled, so what was known of it is out of date.
 pub fn Estimate.note_probe(edit self, round_trip: Duration) {
   @base_trip = round_trip
+  @probe_trip = round_trip
   @round_trip = round_trip
   @jitter = min(@jitter, round_trip / 8)
   @loss /= 2.0
@@ -101,6 +118,7 @@ pub fn Estimate.note_speed(edit self, sample: Sample) {
   }
 
   @speed = (speed + change).to_int_clamped(min_speed, max_speed)
+  @shown_speed = min(@shown_speed + max(measured - @shown_speed, 0.0) / 4.0, F64(@speed))
 }
 
 // A link that's given too much either queues it or drops it. Either can also happen by chance,

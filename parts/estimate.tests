@@ -61,7 +61,21 @@ test "a slow link is restored to its usual speed, and no further" {
   estimate.repeat(flowing(10_000, 2s))
   expect estimate.speed < 11_000
   for _ in 0..5 { estimate.restore_speed() }
-  expect estimate.speed == 100_000
+  expect estimate.speed == 100_000 and estimate.shown_speed < 11_000.0
+}
+
+test "the way back isn't lengthened by a packet's own bytes, but is by a longer path" {
+  var estimate = probed()
+  estimate.note_delivery(Sample {
+    round_trip: 130ms,
+    bytes: 1000,
+    bytes_ahead: 0,
+    bytes_delivered: 1000,
+  })
+
+  expect estimate.time_to_return() == 50ms
+  estimate.note_delivery(flowing(4_000, 250ms))
+  expect estimate.time_to_return() == 100ms
 }
 
 test "an acknowledgment that takes no time says nothing about speed" {

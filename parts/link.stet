@@ -36,7 +36,10 @@ pub type Link {
   in_flight: Deque<Flight> = Deque(),
   missing: Deque<Flight> = Deque(),
   last_sent_at: Moment? = none,
+  last_heard_at: Moment? = none,
   stalled_at: Moment? = none,
+  // It's taken as stalled, but hadn't gone silent, so it's probably just slower than was thought.
+  pub readonly is_overrun: Bool = false,
   next_sequence: Size = 0,
   newest_acknowledged: Int = -1,
   bytes_delivered: ByteCount = 0,
@@ -105,6 +108,7 @@ pub fn Link.acknowledge(edit self, sequence: Int, now: Moment) -> Packet? {
   awaited = remove_flight(edit @in_flight, sequence)
   flight = try (awaited else remove_flight(edit @missing, sequence))
   @bytes_delivered = add_bytes(@bytes_delivered, flight.bytes)
+  @last_heard_at = now
   sample = Sample {
     round_trip: now - flight.sent_at,
     bytes: flight.bytes,
@@ -118,7 +122,7 @@ pub fn Link.acknowledge(edit self, sequence: Int, now: Moment) -> Packet? {
 
       // A link that has just stalled may have done so from being given too much.
       if flight.health == :working { @estimate.restore_speed() }
-      (@health, @stalled_at) = (:working, none)
+      (@health, @stalled_at, @is_overrun) = (:working, none, false)
     }
   } else if awaited is not none {
     @estimate.note_delivery(sample)
@@ -153,7 +157,11 @@ pub fn Link.give_up_overdue(edit self, now: Moment) -> List<Packet> {
     @in_flight.pop_front()
   }
 
-  if has_stalled { (@health, @stalled_at) = (:stalled, @stalled_at else now) }
+  if has_stalled {
+    (@health, @stalled_at) = (:stalled, @stalled_at else now)
+    @is_overrun = @last_heard_at is some(heard_at) and now - heard_at < 100ms
+  }
+
   lost
 }
 

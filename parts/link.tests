@@ -126,3 +126,14 @@ test "a probe raises the speed of a link that was quiet, but not of one that had
   _ = link.acknowledge(link.transmit(none, at(4000)), at(4100))
   expect link.estimate.speed == slow * 2
 }
+
+test "a link that falls behind while it's still answering is overrun, and a silent one isn't" {
+  var silent = carrying(5), slow = carrying(5)
+  _ = slow.acknowledge(1, at(210))
+  _ = silent.give_up_overdue(at(250))
+  _ = slow.give_up_overdue(at(250))
+  expect silent.health == :stalled and not silent.is_overrun
+  expect slow.health == :stalled and slow.is_overrun
+  _ = slow.acknowledge(slow.transmit(none, at(300)), at(400))
+  expect slow.health == :working and not slow.is_overrun
+}

@@ -6,11 +6,18 @@ import ./packet { Importance, Packet }
 // The links that a packet is on now. A link that has lost it no longer counts.
 pub type Carriers = nobody | one(Size) | two(Size, Size)
 
+// How things stood when an essential packet was submitted: the size of its burst up to there, and
+// how many bytes the links were thought able to deliver by its deadline.
+pub data Burst { bytes: F64, room: F64 }
+
 pub data Held {
   packet: Packet,
   submitted_at: Moment,
+  // This is none for an optional packet.
+  burst: Burst? = none,
   carriers: Carriers = :nobody,
   was_sent: Bool = false,
+  was_lost: Bool = false,
 }
 
 // What a packet is waiting for. All but the last wait for a link, and are served in this order. A
@@ -31,10 +38,10 @@ pub spec fn Held.is_essential_and_waiting(self) -> Bool {
   @packet.importance != :optional and @carriers == :nobody
 }
 
+pub fn Held.lifetime(self) -> Duration { @packet.deadline - @submitted_at }
+
 // Returns whether the packet has used up more than a third of its time.
-pub fn Held.is_running_late(self, now: Moment) -> Bool {
-  (now - @submitted_at) * 3 > @packet.deadline - @submitted_at
-}
+pub fn Held.is_running_late(self, now: Moment) -> Bool { (now - @submitted_at) * 3 > @lifetime() }
 
 pub fn Held.note_sent(edit self, link: Size) {
   @carriers = if @carriers is :one(first) { :two(first, link) } else { :one(link) }
@@ -42,6 +49,7 @@ pub fn Held.note_sent(edit self, link: Size) {
 }
 
 pub fn Held.note_lost(edit self, link: Size) {
+  @was_lost = true
   @carriers = match @carriers {
     :one(only) if only == link => :nobody
     :two(first, second) if first == link => :one(second)
@@ -79,6 +87,7 @@ pub fn Queues.admit(
   size: PacketSize,
   importance: Importance,
   deadline: Moment,
+  burst: Burst?,
   now: Moment,
 ) -> Size {
   claim result == (old @submitted).size
@@ -87,7 +96,7 @@ pub fn Queues.admit(
   packet = Packet { number: @next_number, size, importance, deadline }
   @next_number += 1
   @submitted = proof_only(@submitted + [packet])
-  @put(Held { packet, submitted_at: now })
+  @put(Held { packet, submitted_at: now, burst })
   packet.number
 }
 

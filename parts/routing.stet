@@ -35,6 +35,22 @@ pub fn working_routes(links: [Link], now: Moment) -> List<Route> {
   routes
 }
 
+// A large frame is taken to come in packets of about this size.
+const full_packet = 1200
+
+// Returns about how many bytes of packets idle links could deliver in this time.
+pub fn room_within(routes: [Route], time: Duration) -> F64 {
+  var room = 0.0
+  for route in routes {
+    if not route.meter.can_afford(full_packet) { continue }
+    useful_share = F64(full_packet) / F64(route.meter.cost(full_packet))
+    sending_time = max(time - route.estimate.time_to_return(), 0s)
+    room += route.estimate.shown_speed * useful_share * sending_time.float_seconds()
+  }
+
+  room
+}
+
 // This doesn't depend on a packet's size, so small packets can't keep a large one waiting.
 fn Route.has_room(self) -> Bool { @backlog < @estimate.backlog_limit() }
 

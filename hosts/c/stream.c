@@ -108,6 +108,7 @@ static void transmit(Stream *stream) {
         break;
       case bonder_Action_lower_rate:
         if (action.lower_rate < stream->lowest_advice) stream->lowest_advice = action.lower_rate;
+        stream->useless_advice += action.lower_rate >= stream->rate;
         if (action.lower_rate < stream->rate) set_rate(stream, action.lower_rate);
         break;
       case bonder_Action_raise_rate:

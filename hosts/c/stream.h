@@ -34,6 +34,7 @@ typedef struct {
   bool is_frame_broken;  // The frame that's being judged has lost a packet.
   int64_t bytes_submitted;
   int64_t lowest_advice;  // The lowest rate that the encoder has been told to go down to.
+  int useless_advice;     // How often it has been told to go down to a rate that's no lower.
   int64_t longest_trip;   // The longest that a packet has taken to arrive since it was submitted.
 } Stream;
 

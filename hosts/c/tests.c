@@ -212,6 +212,7 @@ static Viewing watch_from(Stream *stream, int second) {
     if (stream->rate < lowest_rate) lowest_rate = stream->rate;
   }
 
+  EQUAL(stream->useless_advice, 0);
   return (Viewing){stream->key_frames.on_time, (stream->bytes_submitted - before) / (120 - second), lowest_rate};
 }
 
@@ -282,6 +283,68 @@ static void small_key_frames_with_a_short_deadline(Stream *stream) {
   EQUAL(viewing.lowest_rate, 300000);
 }
 
+static void interview_ignores_the_advice(Stream *stream) {
+  start_interview(stream);
+  stream->min_rate = stream->rate;
+  watch_from(stream, 0);
+  BETWEEN(130000, stream->lowest_advice, 210000);
+}
+
+static void interview_gets_a_longer_deadline(Stream *stream) {
+  start_interview(stream);
+  run(stream, 60);
+  stream->latency = 1 * SECOND;
+  Viewing viewing = watch_from(stream, 80);
+  EQUAL(viewing.whole_key_frames, 20);
+  EQUAL(viewing.lowest_rate, 300000);
+}
+
+static void interview_after_a_crowd(Stream *stream) {
+  start_interview(stream);
+  stream_run(stream, 20 * SECOND + seed * 200 * MS);
+  slow_down(stream);
+  run(stream, 30);
+  stream->modems[0].speed = 250000, stream->modems[1].speed = 150000, stream->modems[2].speed = 100000;
+  stream_run(stream, 80 * SECOND - stream->now);
+  stream->useless_advice = 0;
+  Viewing viewing = watch_from(stream, 80);
+  BETWEEN(18, viewing.whole_key_frames, 20);
+  BETWEEN(130000, viewing.average_rate, 300000);
+}
+
+// These cost key frames too, but aren't a reason to stay at a lower rate.
+static void short_stalls_with_a_short_deadline(Stream *stream) {
+  start_interview(stream);
+  stream->key_weight = 6;
+  stream_run(stream, 10 * SECOND + seed * 200 * MS);
+  for (int stall = 0; stall < 6; stall++) {
+    stream->modems[0].speed = 0;
+    stream_run(stream, 500 * MS);
+    stream->modems[0].speed = 250000;
+    stream_run(stream, 4500 * MS);
+  }
+
+  run(stream, 1);
+  EQUAL(stream->rate, 300000);
+}
+
+static void random_loss_with_a_short_deadline(Stream *stream) {
+  start_interview(stream);
+  stream->key_weight = 6;
+  for (int link = 0; link < LINKS; link++) stream->modems[link].loss_percent = 5;
+  run(stream, 60);
+  BETWEEN(280000, stream->bytes_submitted / 60.0, 301000);
+}
+
+static void no_rate_could_meet_the_deadline(Stream *stream) {
+  start_interview(stream);
+  stream->key_weight = 1;
+  stream->latency = 20 * MS;
+  stream->rate = 100000;
+  run(stream, 30);
+  EQUAL(stream->rate, 100000);
+}
+
 static void bad_numbers_are_refused(Stream *stream) {
   bonder_IntOrProblem number = bonder_Bonder_submit(&stream->bonder, 0, bonder_Importance_essential, SECOND, 0);
   EQUAL(number.kind, bonder_IntOrProblem_failed);
@@ -305,7 +368,10 @@ int main(void) {
     SCENARIO(key_frames_too_large_for_the_deadline), SCENARIO(key_frames_four_seconds_apart),
     SCENARIO(interview_starts_slowly), SCENARIO(interview_on_one_link), SCENARIO(key_frames_grow),
     SCENARIO(key_frames_shrink), SCENARIO(large_key_frames_with_a_long_deadline),
-    SCENARIO(small_key_frames_with_a_short_deadline),
+    SCENARIO(small_key_frames_with_a_short_deadline), SCENARIO(interview_ignores_the_advice),
+    SCENARIO(interview_gets_a_longer_deadline), SCENARIO(interview_after_a_crowd),
+    SCENARIO(short_stalls_with_a_short_deadline), SCENARIO(random_loss_with_a_short_deadline),
+    SCENARIO(no_rate_could_meet_the_deadline),
   };
 
   for (size_t index = 0; index < sizeof scenarios / sizeof *scenarios; index++) {

@@ -1,0 +1,44 @@
+fn at(ms: Int) -> Moment { Moment.epoch() + 1ms * ms }
+
+// Puts out 25 frames a second at 100 kB/s, with key frames 20 times the size of the others.
+fn steady(group: Int, seconds: Int) -> Output {
+  require 1 <= group <= 100
+
+  var output = Output.new(at(0)), bytes = 0
+  for ms in 0..seconds * 1000 by 20 {
+    if ms % 40 == 0 {
+      for _ in 0..if ms / 40 % group == 0 { 20 } else { 1 } {
+        size = 4000 * group / (group + 19)
+        _ = output.note_essential(size, at(ms))
+        bytes += size
+      }
+    }
+
+    if ms % 500 == 480 {
+      output.end_period(F64(replace(edit bytes, 0)), 500ms, at(ms + 20))
+    }
+  }
+
+  output
+}
+
+test "the average rate doesn't depend on where the key frames fall" {
+  output = steady(each(12, 25, 30, 50, 60, 75, 90, 100), each(8..13))
+  expect 96_000.0 <= output.average_rate() <= 104_000.0
+}
+
+test "halving the bursts takes half the rate" {
+  output = steady(each(25, 50, 100), 10)
+  expect 48_000.0 <= output.rate_for_bursts_of(output.largest_recent_burst() / 2.0) <= 52_000.0
+}
+
+test "a burst is a frame's packets so far, and is forgotten after eight seconds" {
+  var output = Output.new(at(0))
+  expect output.note_essential(1000, at(0)) == 1000.0
+  expect output.note_essential(500, at(0)) == 1500.0
+  expect output.note_essential(100, at(400)) < 101.0
+  for ms in 500..=8000 by 500 { output.end_period(0.0, 500ms, at(ms)) }
+  expect output.largest_recent_burst() == 1500.0 and output.largest_burst_after(at(500)) == 0.0
+  output.end_period(0.0, 500ms, at(8500))
+  expect output.rate_for_bursts_of(1.0) == F64.infinity()
+}
