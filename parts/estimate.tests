@@ -83,3 +83,10 @@ test "an acknowledgment that takes no time says nothing about speed" {
   estimate.note_delivery(Sample { round_trip: 0s, bytes: 9, bytes_ahead: 0, bytes_delivered: 9 })
   expect estimate.speed == 100_000
 }
+
+test "jitter that probes don't bear out is forgotten, so that it can't keep a link idle for good" {
+  var estimate = probed()
+  for _ in 0..8 { estimate.note_delivery(flowing(40_000, 300ms)) }
+  for _ in 0..30 { estimate.note_probe(100ms) }
+  expect estimate.time_to_arrive(0s, 1000) <= 10ms + 50ms + 1ms
+}

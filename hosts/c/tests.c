@@ -345,6 +345,22 @@ static void no_rate_could_meet_the_deadline(Stream *stream) {
   EQUAL(stream->rate, 100000);
 }
 
+// The first key frame swamps the link, which leaves its jitter looking too high for the deadline.
+static void far_link_after_an_overload(Stream *stream) {
+  start_interview(stream);
+  for (int link = 1; link < LINKS; link++) bonder_Bonder_set_allowance(&stream->bonder, link, 0);
+  stream->modems[0].speed = 40000;
+  stream->modems[0].delay = 140 * MS;
+  stream->latency = 200 * MS;
+  stream->has_sound = true;
+  stream->group = 12;
+  stream->key_weight = 10;
+  stream->rate = 100000;
+  stream->min_rate = 12000;
+  Viewing viewing = watch_from(stream, 60);
+  BETWEEN(113, viewing.whole_key_frames, 125);
+}
+
 static void bad_numbers_are_refused(Stream *stream) {
   bonder_IntOrProblem number = bonder_Bonder_submit(&stream->bonder, 0, bonder_Importance_essential, SECOND, 0);
   EQUAL(number.kind, bonder_IntOrProblem_failed);
@@ -371,7 +387,7 @@ int main(void) {
     SCENARIO(small_key_frames_with_a_short_deadline), SCENARIO(interview_ignores_the_advice),
     SCENARIO(interview_gets_a_longer_deadline), SCENARIO(interview_after_a_crowd),
     SCENARIO(short_stalls_with_a_short_deadline), SCENARIO(random_loss_with_a_short_deadline),
-    SCENARIO(no_rate_could_meet_the_deadline),
+    SCENARIO(no_rate_could_meet_the_deadline), SCENARIO(far_link_after_an_overload),
   };
 
   for (size_t index = 0; index < sizeof scenarios / sizeof *scenarios; index++) {
