@@ -90,3 +90,25 @@ test "jitter that probes don't bear out is forgotten, so that it can't keep a li
   for _ in 0..30 { estimate.note_probe(100ms) }
   expect estimate.time_to_arrive(0s, 1000) <= 10ms + 50ms + 1ms
 }
+
+test "whatever a link has been through, a minute of steady probes gives it a fresh start" (
+  history: List<(u16, u16, Bool)>,
+  round_trip_ms: u16,
+) {
+  var estimate = probed(), fresh = Estimate.new(100_000)
+  for (speed, ms, is_lost) in history {
+    if is_lost {
+      estimate.note_loss()
+    } else {
+      estimate.note_delivery(flowing(Int(speed), 1ms * ms))
+    }
+  }
+
+  for _ in 0..60 {
+    estimate.note_probe(1ms * round_trip_ms)
+    estimate.restore_speed()
+  }
+
+  fresh.note_probe(1ms * round_trip_ms)
+  expect estimate.time_to_arrive(0s, 1000) <= fresh.time_to_arrive(0s, 1000) * 101 / 100
+}
