@@ -31,6 +31,8 @@ pub type Estimate {
   usual_speed: Speed,
   // The last probe's round trip.
   probe_trip: Duration = 400ms,
+  // How many probes have been answered since a packet was, up to `probes_to_forget`.
+  idle_probes: Size = 0,
 }
 
 pub fn Estimate.new(usual_speed: Speed) -> Estimate {
@@ -79,6 +81,7 @@ pub fn Estimate.note_delivery(edit self, sample: Sample) {
   @jitter += ((sample.round_trip - @round_trip).abs() - @jitter) / 8
   @round_trip += (sample.round_trip - @round_trip) / 8
   @loss -= @loss * loss_weight
+  @idle_probes = 0
   @note_speed(sample)
 }
 
@@ -86,8 +89,18 @@ const loss_weight = 1.0 / 32.0
 
 pub fn Estimate.note_loss(edit self) { @loss += (1.0 - @loss) * loss_weight }
 
+const probes_to_forget = 5
+
 // Learns from a probe. The link was quiet or stalled, so what was known of it is out of date.
 pub fn Estimate.note_probe(edit self, round_trip: Duration) {
+  // Jitter that's left from one key frame is a useful margin for the next. After that it has to be
+  // able to fall all the way, or a far link might never be tried again.
+  if @idle_probes < probes_to_forget {
+    @idle_probes += 1
+  } else {
+    @jitter = min(@jitter, (round_trip - @probe_trip).abs())
+  }
+
   @base_trip = round_trip
   @probe_trip = round_trip
   @round_trip = round_trip

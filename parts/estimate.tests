@@ -88,7 +88,7 @@ test "jitter that probes don't bear out is forgotten, so that it can't keep a li
   var estimate = probed()
   for _ in 0..8 { estimate.note_delivery(flowing(40_000, 300ms)) }
   for _ in 0..30 { estimate.note_probe(100ms) }
-  expect estimate.time_to_arrive(0s, 1000) <= 10ms + 50ms + 1ms
+  expect estimate.time_to_arrive(0s, 0) == 50ms
 }
 
 test "whatever a link has been through, a minute of steady probes gives it a fresh start" (
