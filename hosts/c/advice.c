@@ -111,6 +111,12 @@ static void check_draw(int draw) {
 int main(int argc, char **argv) {
   int draws = argc > 1 ? atoi(argv[1]) : 100;
   for (int draw = 1; draw <= draws; draw++) check_draw(draw);
+
+  // These have each found a fault.
+  check_draw(848);
+  check_draw(909);
+  check_draw(943);
+
   if (!failures) puts("The advice was good in every draw.");
   return failures != 0;
 }
