@@ -127,7 +127,7 @@ pub fn BurstLimit.review(edit self, output: Output, routes: [Route], now: Moment
   // What was ahead of the first packet to miss got through. But a small frame can miss in the wake
   // of a large one, so the step is limited.
   bytes = max(miss.burst.bytes, @key_frame_size(output) * 0.8) * target_share
-  @lesson = Lesson { bytes, miss, hold: @next_hold(miss), learned_at: now }
+  @lesson = Lesson { bytes, miss, hold: @next_hold(), learned_at: now }
   true
 }
 
@@ -154,10 +154,10 @@ fn BurstLimit.follows_easing(self, miss: Miss) -> Bool {
     and miss.submitted_at - then <= strike_memory
 }
 
-// Each time that easing a limit leads to a miss, the next try is put off for longer.
-fn BurstLimit.next_hold(self, miss: Miss) -> Duration {
-  hold = @lesson?.hold else first_hold
-  if @follows_easing(miss) { min(hold * 4, longest_hold) } else { hold }
+// Each time that an eased limit has to come down again, the next try is put off for longer.
+fn BurstLimit.next_hold(self) -> Duration {
+  lesson = @lesson else return first_hold
+  if lesson.eased_at is none { lesson.hold } else { min(lesson.hold * 4, longest_hold) }
 }
 
 // Forgets a lesson once the links are clearly better than they were. Time to spare shows room that
