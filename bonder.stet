@@ -86,12 +86,6 @@ pub type Bonder {
   // The latest time that the caller has given, so that time never runs backward here.
   now: Moment,
 }
-  // **Allowance.** Only these three touch a plan, and their own claims say how.
-  claim every pub method except [add_link, set_allowance, next] {
-    has_same_meters(@links, old @links)
-  }
-  // What a packet was submitted with is never changed.
-  claim every pub method except [submit] { @queues.submitted == old @queues.submitted }
 
 spec fn has_same_meters(links: [Link], before: [Link]) -> Bool {
   links.size == before.size
@@ -118,6 +112,10 @@ spec fn is_billed(action: Action, links: [Link], before: [Link], submitted: [Pac
   }
 }
 
+// Each export that edits a bonder claims what it does to the plans and to `submitted`. A
+// `claim every pub method` would be shorter, but the C header lists those as not proved, even when
+// they are. slow/header.sh checks that no export is left out.
+
 // Times are microseconds on any one clock that doesn't jump, such as CLOCK_MONOTONIC.
 export fn Bonder.new(now: Moment) -> Bonder {
   Bonder { queues: Queues.new(), advisor: Advisor.new(now), now }
@@ -139,6 +137,8 @@ export fn Bonder.add_link(edit self, plan: Plan) -> Size fails Problem {
       and @links[result].meter.overhead == plan.overhead
   }
 
+  claim @queues.submitted == old @queues.submitted
+
   allowance = ByteCount.of(plan.allowance) else fail :negative_allowance
   reserve = ByteCount.of(plan.reserve) else fail :negative_allowance
   overhead = Overhead.of(plan.overhead) else fail :bad_overhead
@@ -157,6 +157,8 @@ export fn Bonder.set_allowance(edit self, link: Int, allowance: Int) fails Probl
       and after.meter.allowance
         == if succeeds and index == link { allowance } else { before.allowance }
   }
+
+  claim @queues.submitted == old @queues.submitted
 
   if not 0 <= link < @links.size { fail :unknown_link }
   @links[link].set_allowance(ByteCount.of(allowance) else fail :negative_allowance)
@@ -178,6 +180,9 @@ export fn Bonder.submit(
         == old @queues.submitted + [Packet { number: result, size: bytes, importance, deadline }]
   }
 
+  claim if fails { @queues.submitted == old @queues.submitted }
+  claim has_same_meters(@links, old @links)
+
   size = PacketSize.of(bytes) else fail :bad_size
   @now = max(@now, now)
   @advisor.note_offer(size, deadline - @now)
@@ -188,6 +193,9 @@ export fn Bonder.submit(
 // Reports that the receiver got a packet or a probe. These numbers come from the network, so any
 // are accepted, and unknown or repeated ones are ignored.
 export fn Bonder.acknowledge(edit self, link: Int, sequence: Int, now: Moment) {
+  claim has_same_meters(@links, old @links)
+  claim @queues.submitted == old @queues.submitted
+
   @now = max(@now, now)
   if not 0 <= link < @links.size { return }
   packet = @links[link].acknowledge(sequence, @now) else return
@@ -203,6 +211,7 @@ export fn Bonder.acknowledge(edit self, link: Int, sequence: Int, now: Moment) {
 // Returns the next thing to do. Call it until it returns `idle`, every 5 ms or so and after each
 // batch of packets. Report the acknowledgments that have come in first, or links will look stalled.
 export fn Bonder.next(edit self, now: Moment) -> Action {
+  claim @queues.submitted == old @queues.submitted
   claim if result is :send(send) {
     send.link < @links.size and send.packet < @queues.submitted.size
   }

@@ -44,6 +44,7 @@ pub type Link {
   newest_acknowledged: Int = -1,
   bytes_delivered: ByteCount = 0,
 }
+  claim every pub method except [set_allowance, transmit] { @meter == old @meter }
 
 pub fn Link.new(meter: Meter, usual_speed: Speed) -> Link {
   Link { meter, estimate: Estimate.new(usual_speed) }

@@ -72,6 +72,8 @@ pub type Queues {
       Int(held.stage()) == stage and is_as_submitted(held.packet, @submitted)
     }
   }
+  // What a packet was submitted with is never changed.
+  claim every pub method except [admit] { @submitted == old @submitted }
 
 pub spec fn is_as_submitted(packet: Packet, submitted: [Packet]) -> Bool {
   packet.number < submitted.size and submitted[packet.number] == packet
