@@ -112,6 +112,11 @@ spec fn is_billed(action: Action, links: [Link], before: [Link], submitted: [Pac
   }
 }
 
+spec fn has_same_health(links: [Link], before: [Link]) -> Bool {
+  links.size == before.size
+    and every link in 0..links.size { links[link].health == before[link].health }
+}
+
 // Each export that edits a bonder claims what it does to the plans and to `submitted`. A
 // `claim every pub method` would be shorter, but the C header lists those as not proved, even when
 // they are. slow/header.sh checks that no export is left out.
@@ -137,6 +142,8 @@ export fn Bonder.add_link(edit self, plan: Plan) -> Size fails Problem {
       and @links[result].meter.overhead == plan.overhead
   }
 
+  claim has_same_health(@links[..old @links.size], old @links)
+  claim if succeeds { @links[result].health == :untested }
   claim @queues.submitted == old @queues.submitted
 
   allowance = ByteCount.of(plan.allowance) else fail :negative_allowance
@@ -158,6 +165,7 @@ export fn Bonder.set_allowance(edit self, link: Int, allowance: Int) fails Probl
         == if succeeds and index == link { allowance } else { before.allowance }
   }
 
+  claim has_same_health(@links, old @links)
   claim @queues.submitted == old @queues.submitted
 
   if not 0 <= link < @links.size { fail :unknown_link }
@@ -181,7 +189,7 @@ export fn Bonder.submit(
   }
 
   claim if fails { @queues.submitted == old @queues.submitted }
-  claim has_same_meters(@links, old @links)
+  claim has_same_meters(@links, old @links) and has_same_health(@links, old @links)
 
   size = PacketSize.of(bytes) else fail :bad_size
   @now = max(@now, now)
@@ -195,6 +203,12 @@ export fn Bonder.submit(
 export fn Bonder.acknowledge(edit self, link: Int, sequence: Int, now: Moment) {
   claim has_same_meters(@links, old @links)
   claim @queues.submitted == old @queues.submitted
+
+  // **Stalls.** A link is marked as working just when it answers a probe.
+  claim every index, before in old @links {
+    @links[index].health
+      == if index == link and before.awaits_probe(sequence) { :working } else { before.health }
+  }
 
   @now = max(@now, now)
   if not 0 <= link < @links.size { return }
@@ -233,8 +247,29 @@ export fn Bonder.next(edit self, now: Moment) -> Action {
     @queues.has_only_harder_essentials(@queues.submitted[send.packet])
   }
 
-  // **Stalls.**
+  // **Stalls.** Packets only go on working links. A link is marked as stalled just when it has gone
+  // silent, which is looked for once there's nothing to release.
   claim if result is :send(send) { @links[send.link].health == :working }
+  claim every index, before in old @links {
+    @links[index].health
+      == if result is not :release(_) and before.has_gone_silent(@now) {
+        :stalled
+      } else {
+        before.health
+      }
+  }
+
+  // A sequence number is never used twice on a link, and is kept with what it was used for.
+  claim every index, before in old @links {
+    given = @links[index].given
+    match result {
+      :send(send) if send.link == index => send.sequence == before.given.size
+        and given == before.given + [some(@queues.submitted[send.packet])]
+      :probe(probe) if probe.link == index =>
+        probe.sequence == before.given.size and given == before.given + [none]
+      else => given == before.given
+    }
+  }
 
   // **Reserve.**
   claim if result is :send(send) and @queues.submitted[send.packet].importance == :optional {
@@ -283,8 +318,16 @@ fn Bonder.next_release(edit self) -> Release? {
 
 fn Bonder.requeue_lost(edit self) {
   claim has_same_meters(@links, old @links)
+  claim every index, before in old @links {
+    @links[index].given == before.given
+      and @links[index].health
+        == if before.has_gone_silent(@now) { :stalled } else { before.health }
+  }
 
   for link in 0..@links.size {
+    invariant @links.size == old @links.size
+      and every index in link..@links.size { identical(@links[index], (old @links)[index]) }
+
     was_working = @links[link].health == :working
     for packet in @links[link].give_up_overdue(@now) {
       var held = @queues.remove(packet) else continue

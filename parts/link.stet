@@ -43,8 +43,49 @@ pub type Link {
   next_sequence: Size = 0,
   newest_acknowledged: Int = -1,
   bytes_delivered: ByteCount = 0,
+  // All that the link has been given, by sequence number, with none for a probe. This takes no
+  // memory.
+  pub readonly given: ProofOnly<List<Packet?>> = proof_only([]),
 }
+  claim @given.size == @next_sequence and @newest_acknowledged < @next_sequence
+  claim are_as_given(@in_flight.items(), @given) and are_as_given(@missing.items(), @given)
+  claim @health == :working or every flight in @in_flight.items() { flight.packet is none }
   claim every pub method except [set_allowance, transmit] { @meter == old @meter }
+  claim every pub method except [transmit] { @given == old @given }
+  claim every pub method except [acknowledge, give_up_overdue] { @health == old @health }
+
+spec fn are_as_given(flights: [Flight], given: [Packet?]) -> Bool {
+  every flight in flights {
+    flight.sequence < given.size and given[flight.sequence] == flight.packet
+  }
+}
+
+// Says that an acknowledgment of this sequence number would count.
+pub spec fn Link.awaits(self, sequence: Int) -> Bool {
+  has_flight(@in_flight.items(), sequence) or has_flight(@missing.items(), sequence)
+}
+
+spec fn has_flight(flights: [Flight], sequence: Int) -> Bool {
+  any flight in flights { flight.sequence == sequence }
+}
+
+// Says that this is a probe that's still awaited, and that nothing after it has been acknowledged.
+pub spec fn Link.awaits_probe(self, sequence: Int) -> Bool {
+  0 <= sequence < @given.size
+    and @given[sequence] is none
+    and @awaits(sequence)
+    and sequence >= @newest_acknowledged
+}
+
+// Says that a flight is overdue, as are all those before it, and that nothing after it has been
+// acknowledged.
+pub spec fn Link.has_gone_silent(self, now: Moment) -> Bool {
+  flights = @in_flight.items()
+  any index, flight in flights {
+    flight.sequence >= @newest_acknowledged
+      and every earlier in 0..=index { flights[earlier].due < now }
+  }
+}
 
 pub fn Link.new(meter: Meter, usual_speed: Speed) -> Link {
   Link { meter, estimate: Estimate.new(usual_speed) }
@@ -71,7 +112,9 @@ pub fn Link.backlog(self, now: Moment) -> Duration {
 // that its acknowledgment has to give. Every byte that a link is given goes through here.
 pub fn Link.transmit(edit self, packet: Packet?, now: Moment) -> Size {
   proved require @meter.can_afford(size_of(packet))
-  claim @meter.has_terms_of(old @meter) and @health == old @health
+  proved require packet is none or @health == :working
+  claim result == (old @given).size and @given == old @given + [packet] and @awaits(result)
+  claim @meter.has_terms_of(old @meter)
   claim @meter.allowance == old @meter.allowance - size_of(packet) - @meter.overhead
 
   size = size_of(packet)
@@ -94,6 +137,7 @@ pub fn Link.transmit(edit self, packet: Packet?, now: Moment) -> Size {
 
   @meter.charge(size)
   @next_sequence += 1
+  @given = proof_only(@given + [packet])
   @last_sent_at = now
   sequence
 }
@@ -106,6 +150,16 @@ fn size_of(packet: Packet?) -> PacketSize { packet?.size else probe_size }
 
 // Returns the packet that arrived, or none for a probe or a sequence number that isn't awaited.
 pub fn Link.acknowledge(edit self, sequence: Int, now: Moment) -> Packet? {
+  claim if (old self).awaits(sequence) { result == @given[sequence] } else { result is none }
+  claim @newest_acknowledged
+    == if (old self).awaits(sequence) {
+      max(old @newest_acknowledged, sequence)
+    } else {
+      old @newest_acknowledged
+    }
+
+  claim @health == if (old self).awaits_probe(sequence) { :working } else { old @health }
+
   awaited = remove_flight(edit @in_flight, sequence)
   flight = try (awaited else remove_flight(edit @missing, sequence))
   @bytes_delivered = add_bytes(@bytes_delivered, flight.bytes)
@@ -137,6 +191,13 @@ pub fn Link.acknowledge(edit self, sequence: Int, now: Moment) -> Packet? {
 }
 
 fn remove_flight(edit flights: Deque<Flight>, sequence: Int) -> Flight? {
+  claim match result {
+    some(flight) => flight.sequence == sequence and any index, each in (old flights).items() {
+      each == flight and flights.items() == (old flights).items().without(index)
+    }
+    none => flights == old flights and not has_flight(flights.items(), sequence)
+  }
+
   for index in 0..flights.size {
     if flights[index].sequence == sequence { return flights.remove(index) }
   }
@@ -148,10 +209,23 @@ fn remove_flight(edit flights: Deque<Flight>, sequence: Int) -> Flight? {
 // is just a loss. If nothing has got past it, the link has stalled, and all that it has is given
 // up.
 pub fn Link.give_up_overdue(edit self, now: Moment) -> List<Packet> {
+  claim @health == if (old self).has_gone_silent(now) { :stalled } else { old @health }
+
   while @missing.first() is some(oldest) and now - oldest.sent_at > memory { @missing.pop_front() }
 
+  spec flights = @in_flight.items()
   var lost = List<Packet>(), has_stalled = false
   while @in_flight.first() is some(oldest) and (has_stalled or oldest.due < now) {
+    invariant @in_flight.size <= flights.size
+    invariant @in_flight.items() == flights[flights.size - @in_flight.size..]
+    invariant if has_stalled {
+      (old self).has_gone_silent(now)
+    } else {
+      every index in 0..flights.size - @in_flight.size {
+        flights[index].due < now and flights[index].sequence < @newest_acknowledged
+      }
+    }
+
     if @is_overtaken(oldest) { @estimate.note_loss() } else { has_stalled = true }
     if oldest.packet is some(packet) { lost.push(packet) }
     @missing.push_back(oldest)
