@@ -10,7 +10,7 @@ import ./parts/estimate { Speed }
 import ./parts/link { Health, Link, probe_size }
 import ./parts/meter { ByteCount, Meter, Overhead, PacketSize }
 import ./parts/packet { Importance, Packet }
-import ./parts/queues { Queues }
+import ./parts/queues { Queues, is_as_submitted }
 import ./parts/routing
 
 // A link's data plan.
@@ -85,7 +85,22 @@ pub type Bonder {
   delivered: Deque<Size> = Deque(),
   // The latest time that the caller has given, so that time never runs backward here.
   now: Moment,
+  // The number of every packet that `next` has released. This takes no memory.
+  released: ProofOnly<List<Size>> = proof_only([]),
 }
+  // **Release.** A packet that has been submitted is in just one place: in the queues, delivered or
+  // released. So none is mislaid, and none is released twice.
+  claim every number: Size {
+    (if @queues.by_number.has(number) { 1 } else { 0 })
+        + @delivered.items().count_of(number)
+        + @released.count_of(number)
+      == if number < @queues.submitted.size { 1 } else { 0 }
+  }
+  claim every link in @links {
+    every given in link.given {
+      if given is some(packet) { is_as_submitted(packet, @queues.submitted) }
+    }
+  }
 
 spec fn has_same_meters(links: [Link], before: [Link]) -> Bool {
   links.size == before.size
@@ -112,9 +127,31 @@ spec fn is_billed(action: Action, links: [Link], before: [Link], submitted: [Pac
   }
 }
 
+// Says that what an action sends was added to its link's record, under the action's sequence
+// number, and that no record changed in any other way.
+spec fn is_recorded(action: Action, links: [Link], before: [Link], submitted: [Packet]) -> Bool {
+  links.size == before.size and every link in 0..links.size {
+    given = before[link].given
+    match action {
+      :send(send) if send.link == link =>
+        send.sequence == given.size and links[link].given == given + [submitted.get(send.packet)]
+      :probe(probe) if probe.link == link =>
+        probe.sequence == given.size and links[link].given == given + [none]
+      else => links[link].given == given
+    }
+  }
+}
+
 spec fn has_same_health(links: [Link], before: [Link]) -> Bool {
   links.size == before.size
     and every link in 0..links.size { links[link].health == before[link].health }
+}
+
+// Returns the packet that was sent with these numbers, if it's still held and they're awaited.
+spec fn Bonder.packet_awaited_as(self, link: Int, sequence: Int) -> Size? {
+  found = try @links.get(link)
+  packet = try (try found.given.get(sequence))
+  if found.awaits(sequence) and @queues.by_number.has(packet.number) { packet.number } else { none }
 }
 
 // Each export that edits a bonder claims what it does to the plans and to `submitted`. A
@@ -144,7 +181,7 @@ export fn Bonder.add_link(edit self, plan: Plan) -> Size fails Problem {
 
   claim has_same_health(@links[..old @links.size], old @links)
   claim if succeeds { @links[result].health == :untested }
-  claim @queues.submitted == old @queues.submitted
+  claim @queues.submitted == old @queues.submitted and @released == old @released
 
   allowance = ByteCount.of(plan.allowance) else fail :negative_allowance
   reserve = ByteCount.of(plan.reserve) else fail :negative_allowance
@@ -166,7 +203,7 @@ export fn Bonder.set_allowance(edit self, link: Int, allowance: Int) fails Probl
   }
 
   claim has_same_health(@links, old @links)
-  claim @queues.submitted == old @queues.submitted
+  claim @queues.submitted == old @queues.submitted and @released == old @released
 
   if not 0 <= link < @links.size { fail :unknown_link }
   @links[link].set_allowance(ByteCount.of(allowance) else fail :negative_allowance)
@@ -188,7 +225,8 @@ export fn Bonder.submit(
         == old @queues.submitted + [Packet { number: result, size: bytes, importance, deadline }]
   }
 
-  claim if fails { @queues.submitted == old @queues.submitted }
+  claim if fails { identical(self, old self) }
+  claim @released == old @released
   claim has_same_meters(@links, old @links) and has_same_health(@links, old @links)
 
   size = PacketSize.of(bytes) else fail :bad_size
@@ -202,7 +240,13 @@ export fn Bonder.submit(
 // are accepted, and unknown or repeated ones are ignored.
 export fn Bonder.acknowledge(edit self, link: Int, sequence: Int, now: Moment) {
   claim has_same_meters(@links, old @links)
-  claim @queues.submitted == old @queues.submitted
+  claim @queues.submitted == old @queues.submitted and @released == old @released
+
+  // **Release.** An acknowledgment that's awaited delivers its own packet, and no other.
+  claim match (old self).packet_awaited_as(link, sequence) {
+    some(number) => @delivered.items() == (old @delivered).items() + [number]
+    none => @delivered == old @delivered
+  }
 
   // **Stalls.** A link is marked as working just when it answers a probe.
   claim every index, before in old @links {
@@ -225,6 +269,7 @@ export fn Bonder.acknowledge(edit self, link: Int, sequence: Int, now: Moment) {
 // Returns the next thing to do. Call it until it returns `idle`, every 5 ms or so and after each
 // batch of packets. Report the acknowledgments that have come in first, or links will look stalled.
 export fn Bonder.next(edit self, now: Moment) -> Action {
+  claim @now == max(old @now, now)
   claim @queues.submitted == old @queues.submitted
   claim if result is :send(send) {
     send.link < @links.size and send.packet < @queues.submitted.size
@@ -236,6 +281,27 @@ export fn Bonder.next(edit self, now: Moment) -> Action {
   claim is_billed(result, @links, old @links, @queues.submitted)
   claim every index, link in old @links {
     bill(result, index, link.meter.overhead, @queues.submitted) <= link.meter.allowance
+  }
+
+  // **Release.** A packet is released just once, and is never asked for afterward. One that's
+  // acknowledged or past its deadline is released before anything else is done, and no other is.
+  claim @released
+    == if result is :release(release) { old @released + [release.packet] } else { old @released }
+  claim if result is :release(release) { not (old @released).has(release.packet) }
+  claim if result is :send(send) { not @released.has(send.packet) }
+  claim if result is not :release(_) {
+    @delivered.is_empty() and every number, packet in @queues.submitted {
+      @released.has(number) or @now <= packet.deadline
+    }
+  }
+
+  claim if result is :release(release) {
+    release.packet < @queues.submitted.size
+      and if release.outcome == :delivered {
+        (old @delivered).items().has(release.packet)
+      } else {
+        @queues.submitted[release.packet].deadline < @now
+      }
   }
 
   // **Deadline.**
@@ -260,16 +326,7 @@ export fn Bonder.next(edit self, now: Moment) -> Action {
   }
 
   // A sequence number is never used twice on a link, and is kept with what it was used for.
-  claim every index, before in old @links {
-    given = @links[index].given
-    match result {
-      :send(send) if send.link == index => send.sequence == before.given.size
-        and given == before.given + [some(@queues.submitted[send.packet])]
-      :probe(probe) if probe.link == index =>
-        probe.sequence == before.given.size and given == before.given + [none]
-      else => given == before.given
-    }
-  }
+  claim is_recorded(result, @links, old @links, @queues.submitted)
 
   // **Reserve.**
   claim if result is :send(send) and @queues.submitted[send.packet].importance == :optional {
@@ -306,8 +363,13 @@ export fn Bonder.link_status(self, link: Int) -> LinkStatus? {
 }
 
 fn Bonder.next_release(edit self) -> Release? {
-  if @delivered.pop_front() is some(packet) { return Release { packet, outcome: :delivered } }
+  if @delivered.pop_front() is some(packet) {
+    @released = proof_only(@released + [packet])
+    return Release { packet, outcome: :delivered }
+  }
+
   held = try @queues.remove_expired(@now)
+  @released = proof_only(@released + [held.packet.number])
   if not held.was_sent { @advisor.note_strain() }
   @advisor.burst_limit.note_expiry(held)
   Release {
@@ -317,11 +379,14 @@ fn Bonder.next_release(edit self) -> Release? {
 }
 
 fn Bonder.requeue_lost(edit self) {
+  claim every number: Size {
+    @queues.by_number.has(number) == (old @queues).by_number.has(number)
+  }
+
   claim has_same_meters(@links, old @links)
+  claim is_recorded(:idle, @links, old @links, @queues.submitted)
   claim every index, before in old @links {
-    @links[index].given == before.given
-      and @links[index].health
-        == if before.has_gone_silent(@now) { :stalled } else { before.health }
+    @links[index].health == if before.has_gone_silent(@now) { :stalled } else { before.health }
   }
 
   for link in 0..@links.size {
@@ -346,7 +411,8 @@ fn Bonder.next_send(edit self) -> Send? {
     some(send) => send.link < @links.size
       and send.packet < @queues.submitted.size
       and is_billed(:send(send), @links, old @links, @queues.submitted)
-    none => has_same_meters(@links, old @links)
+      and is_recorded(:send(send), @links, old @links, @queues.submitted)
+    none => identical(self, old self)
   }
 
   // **Priority.** An optional packet only gets a link that can deliver no waiting essential one.
@@ -386,9 +452,10 @@ fn Bonder.next_send(edit self) -> Send? {
 
 fn Bonder.next_probe(edit self) -> Probe? {
   claim match result {
-    some(probe) =>
-      probe.link < @links.size and is_billed(:probe(probe), @links, old @links, @queues.submitted)
-    none => has_same_meters(@links, old @links)
+    some(probe) => probe.link < @links.size
+      and is_billed(:probe(probe), @links, old @links, @queues.submitted)
+      and is_recorded(:probe(probe), @links, old @links, @queues.submitted)
+    none => identical(self, old self)
   }
 
   link = try @links.find_where(each => each.wants_probe(@now))

@@ -209,6 +209,7 @@ fn remove_flight(edit flights: Deque<Flight>, sequence: Int) -> Flight? {
 // is just a loss. If nothing has got past it, the link has stalled, and all that it has is given
 // up.
 pub fn Link.give_up_overdue(edit self, now: Moment) -> List<Packet> {
+  claim every packet in result { @given.has(some(packet)) }
   claim @health == if (old self).has_gone_silent(now) { :stalled } else { old @health }
 
   while @missing.first() is some(oldest) and now - oldest.sent_at > memory { @missing.pop_front() }

@@ -65,6 +65,8 @@ pub type Queues {
   next_number: Size = 0,
   // Every packet as it was submitted, by number. This takes no memory.
   pub readonly submitted: ProofOnly<List<Packet>> = proof_only([]),
+  // The packets that are in the queues, for claims to look up. This takes no memory either.
+  pub readonly by_number: ProofOnly<SpecMap<Size, Held>> = proof_only(SpecMap<Size, Held>()),
 }
   claim @submitted.size == @next_number
   claim every stage in 0..5 {
@@ -72,11 +74,42 @@ pub type Queues {
       Int(held.stage()) == stage and is_as_submitted(held.packet, @submitted)
     }
   }
+  claim every stage in 0..5 { is_in_order(@by_stage[stage].items()) }
+  // The queues have just the packets in `by_number`, so none is there twice.
+  claim every stage in 0..5 {
+    every held in @by_stage[stage].items() { @holds(held) }
+  }
+  claim every number: Size {
+    if @by_number.get(number) is some(held) {
+      held.packet.number == number and is_queued(held, @by_stage[Int(held.stage())].items())
+    }
+  }
   // What a packet was submitted with is never changed.
   claim every pub method except [admit] { @submitted == old @submitted }
 
 pub spec fn is_as_submitted(packet: Packet, submitted: [Packet]) -> Bool {
   packet.number < submitted.size and submitted[packet.number] == packet
+}
+
+spec fn is_in_order(queue: [Held]) -> Bool {
+  every later in 0..queue.size {
+    every earlier in 0..later { is_before(queue[earlier].packet, queue[later].packet) }
+  }
+}
+
+spec fn is_queued(held: Held, queue: [Held]) -> Bool {
+  any other in queue { identical(other, held) }
+}
+
+pub spec fn Queues.holds(self, held: Held) -> Bool {
+  identical(@by_number.get(held.packet.number), some(held))
+}
+
+// Says that nothing has changed, except perhaps for this packet.
+pub spec fn Queues.differs_only_at(self, before: Queues, number: Size) -> Bool {
+  every other: Size {
+    other == number or identical(@by_number.get(other), before.by_number.get(other))
+  }
 }
 
 pub fn Queues.new() -> Queues {
@@ -94,6 +127,8 @@ pub fn Queues.admit(
 ) -> Size {
   claim result == (old @submitted).size
   claim @submitted == old @submitted + [Packet { number: result, size, importance, deadline }]
+  claim @by_number.get(result) is some(held) and held.carriers == :nobody and not held.was_sent
+  claim @differs_only_at(old self, result)
 
   packet = Packet { number: @next_number, size, importance, deadline }
   @next_number += 1
@@ -104,20 +139,31 @@ pub fn Queues.admit(
 
 // Puts back a packet that was removed, in the queue for its new stage.
 pub fn Queues.put(edit self, held: Held) {
-  proved require is_as_submitted(held.packet, @submitted)
+  proved require is_as_submitted(held.packet, @submitted) and not @by_number.has(held.packet.number)
+  claim @holds(held) and @differs_only_at(old self, held.packet.number)
 
+  @by_number = proof_only(@by_number.with_entry(held.packet.number, held))
   edit queue = @by_stage[Int(held.stage())]
   queue.insert(place_for(queue, held.packet), held)
 }
 
 pub fn Queues.remove_at(edit self, stage: Stage, index: Size) -> Held {
   require index < @by_stage[Int(stage)].size
+  claim identical(result, (old @by_stage)[Int(stage)][index]) and (old self).holds(result)
+  claim not @by_number.has(result.packet.number)
+    and @differs_only_at(old self, result.packet.number)
 
-  @by_stage[Int(stage)].remove(index)
+  held = @by_stage[Int(stage)].remove(index)
+  @by_number = proof_only(@by_number.without(held.packet.number))
+  held
 }
 
 // Returns none if the packet is no longer held.
 pub fn Queues.remove(edit self, packet: Packet) -> Held? {
+  proved require is_as_submitted(packet, @submitted)
+  claim identical(result, (old @by_number).get(packet.number))
+  claim not @by_number.has(packet.number) and @differs_only_at(old self, packet.number)
+
   for stage in Stage.all {
     index = place_for(@by_stage[Int(stage)], packet)
     if @by_stage[Int(stage)].get(index) is some(held) and held.packet == packet {
@@ -130,6 +176,19 @@ pub fn Queues.remove(edit self, packet: Packet) -> Held? {
 
 // Removes one packet whose deadline has passed, if there is one.
 pub fn Queues.remove_expired(edit self, now: Moment) -> Held? {
+  claim if result is some(held) {
+    (old self).holds(held)
+      and held.packet.deadline < now
+      and not @by_number.has(held.packet.number)
+      and @differs_only_at(old self, held.packet.number)
+  }
+
+  claim if result is none {
+    identical(self, old self) and every number: Size {
+      if @by_number.get(number) is some(held) { now <= held.packet.deadline }
+    }
+  }
+
   for stage in Stage.all {
     if @by_stage[Int(stage)].first() is some(held) and held.packet.deadline < now {
       return @remove_at(stage, 0)
@@ -159,7 +218,9 @@ pub fn Queues.is_falling_behind(self, now: Moment) -> Bool {
 
 // Returns the index where a packet is, or would go.
 fn place_for(queue: Deque<Held>, packet: Packet) -> Size {
+  proved require is_in_order(queue.items())
   claim result <= queue.size
+  claim every index, held in queue.items() { is_before(held.packet, packet) == (index < result) }
 
   var low = 0, high = queue.size
   while low < high {
