@@ -101,6 +101,13 @@ pub type Bonder {
       if given is some(packet) { is_as_submitted(packet, @queues.submitted) }
     }
   }
+  // **Duplicates.** A packet's record names just the links that are carrying it.
+  claim every number: Size {
+    if @queues.by_number.get(number) is some(held) {
+      held.carriers.are_among(@links.size)
+        and every index, link in @links { link.copies_of(number) == held.carriers.copies_on(index) }
+    }
+  }
 
 spec fn has_same_meters(links: [Link], before: [Link]) -> Bool {
   links.size == before.size
@@ -138,6 +145,20 @@ spec fn is_recorded(action: Action, links: [Link], before: [Link], submitted: [P
       :probe(probe) if probe.link == link =>
         probe.sequence == given.size and links[link].given == given + [none]
       else => links[link].given == given
+    }
+  }
+}
+
+// `links` are as they are once the packet has been sent.
+spec fn is_fair_copy(send: Send, links: [Link], packet: Packet) -> Bool {
+  chosen = links.get(send.link) else return false
+  chosen.copies_of(send.packet) == 1 and every index, other in links {
+    if index != send.link and other.copies_of(send.packet) > 0 {
+      packet.importance == :critical
+        and chosen.meter.allowance >= chosen.meter.reserve
+        and every third in 0..links.size {
+          third == send.link or third == index or links[third].copies_of(send.packet) == 0
+        }
     }
   }
 }
@@ -328,6 +349,13 @@ export fn Bonder.next(edit self, now: Moment) -> Action {
   // A sequence number is never used twice on a link, and is kept with what it was used for.
   claim is_recorded(result, @links, old @links, @queues.submitted)
 
+  // **Duplicates.** A link is never given a packet that it's still carrying. If another link is
+  // carrying it, it's critical, no third link has it, and it doesn't use the reserve.
+  claim if result is :send(send) { is_fair_copy(send, @links, @queues.submitted[send.packet]) }
+
+  // A link goes on carrying what it was given until that's overdue, or the link goes silent.
+  claim every index, before in old @links { @links[index].has_kept_flights_of(before, @now) }
+
   // **Reserve.**
   claim if result is :send(send) and @queues.submitted[send.packet].importance == :optional {
     @links[send.link].meter.allowance >= @links[send.link].meter.reserve
@@ -385,6 +413,7 @@ fn Bonder.requeue_lost(edit self) {
 
   claim has_same_meters(@links, old @links)
   claim is_recorded(:idle, @links, old @links, @queues.submitted)
+  claim every index, before in old @links { @links[index].has_kept_flights_of(before, @now) }
   claim every index, before in old @links {
     @links[index].health == if before.has_gone_silent(@now) { :stalled } else { before.health }
   }
@@ -394,7 +423,18 @@ fn Bonder.requeue_lost(edit self) {
       and every index in link..@links.size { identical(@links[index], (old @links)[index]) }
 
     was_working = @links[link].health == :working
-    for packet in @links[link].give_up_overdue(@now) {
+    lost = @links[link].give_up_overdue(@now)
+    for done, packet in lost {
+      invariant every number: Size {
+        if @queues.by_number.get(number) is some(held) {
+          to_do = lost[done..].count(each => each.number == number)
+          held.carriers.are_among(@links.size) and every index, each in @links {
+            each.copies_of(number) + (if index == link { to_do } else { 0 })
+              == held.carriers.copies_on(index)
+          }
+        }
+      }
+
       var held = @queues.remove(packet) else continue
       held.note_lost(link)
       @queues.put(held)
@@ -412,6 +452,7 @@ fn Bonder.next_send(edit self) -> Send? {
       and send.packet < @queues.submitted.size
       and is_billed(:send(send), @links, old @links, @queues.submitted)
       and is_recorded(:send(send), @links, old @links, @queues.submitted)
+      and is_fair_copy(send, @links, @queues.submitted[send.packet])
     none => identical(self, old self)
   }
 

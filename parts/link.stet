@@ -53,10 +53,27 @@ pub type Link {
   claim every pub method except [set_allowance, transmit] { @meter == old @meter }
   claim every pub method except [transmit] { @given == old @given }
   claim every pub method except [acknowledge, give_up_overdue] { @health == old @health }
+  claim every pub method except [transmit, acknowledge, give_up_overdue] {
+    @in_flight == old @in_flight
+  }
 
 spec fn are_as_given(flights: [Flight], given: [Packet?]) -> Bool {
   every flight in flights {
     flight.sequence < given.size and given[flight.sequence] == flight.packet
+  }
+}
+
+// Returns how many copies of a packet the link is carrying. Those are the ones that it was given,
+// and that haven't been acknowledged or taken as lost.
+pub spec fn Link.copies_of(self, number: Size) -> Int {
+  @in_flight.items().count(flight => flight.packet is some(packet) and packet.number == number)
+}
+
+// Says that the link still has each flight that it had before, unless that's overdue or the link
+// has gone silent.
+pub spec fn Link.has_kept_flights_of(self, before: Link, now: Moment) -> Bool {
+  before.has_gone_silent(now) or every flight in before.in_flight.items() {
+    flight.due < now or @in_flight.items().has(flight)
   }
 }
 
@@ -114,6 +131,13 @@ pub fn Link.transmit(edit self, packet: Packet?, now: Moment) -> Size {
   proved require @meter.can_afford(size_of(packet))
   proved require packet is none or @health == :working
   claim result == (old @given).size and @given == old @given + [packet] and @awaits(result)
+  claim @in_flight.size == old @in_flight.size + 1
+  claim (old @in_flight).items().is_prefix_of(@in_flight.items())
+  claim every number: Size {
+    @copies_of(number)
+      == (old self).copies_of(number) + if packet?.number == number { 1 } else { 0 }
+  }
+
   claim @meter.has_terms_of(old @meter)
   claim @meter.allowance == old @meter.allowance - size_of(packet) - @meter.overhead
 
@@ -159,6 +183,9 @@ pub fn Link.acknowledge(edit self, sequence: Int, now: Moment) -> Packet? {
     }
 
   claim @health == if (old self).awaits_probe(sequence) { :working } else { old @health }
+  claim every number: Size {
+    result?.number == number or @copies_of(number) == (old self).copies_of(number)
+  }
 
   awaited = remove_flight(edit @in_flight, sequence)
   flight = try (awaited else remove_flight(edit @missing, sequence))
@@ -211,6 +238,11 @@ fn remove_flight(edit flights: Deque<Flight>, sequence: Int) -> Flight? {
 pub fn Link.give_up_overdue(edit self, now: Moment) -> List<Packet> {
   claim every packet in result { @given.has(some(packet)) }
   claim @health == if (old self).has_gone_silent(now) { :stalled } else { old @health }
+  claim @has_kept_flights_of(old self, now)
+  claim every number: Size {
+    @copies_of(number) + result.count(packet => packet.number == number)
+      == (old self).copies_of(number)
+  }
 
   while @missing.first() is some(oldest) and now - oldest.sent_at > memory { @missing.pop_front() }
 
@@ -219,6 +251,11 @@ pub fn Link.give_up_overdue(edit self, now: Moment) -> List<Packet> {
   while @in_flight.first() is some(oldest) and (has_stalled or oldest.due < now) {
     invariant @in_flight.size <= flights.size
     invariant @in_flight.items() == flights[flights.size - @in_flight.size..]
+    invariant every number: Size {
+      @copies_of(number) + lost.count(packet => packet.number == number)
+        == (old self).copies_of(number)
+    }
+
     invariant if has_stalled {
       (old self).has_gone_silent(now)
     } else {

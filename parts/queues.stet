@@ -6,6 +6,23 @@ import ./packet { Importance, Packet }
 // The links that a packet is on now. A link that has lost it no longer counts.
 pub type Carriers = nobody | one(Size) | two(Size, Size)
 
+pub spec fn Carriers.copies_on(self, link: Int) -> Int {
+  match self {
+    :nobody => 0
+    :one(only) => if only == link { 1 } else { 0 }
+    :two(first, second) => (if first == link { 1 } else { 0 }) + if second == link { 1 } else { 0 }
+  }
+}
+
+// Says that these are different links, among this many.
+pub spec fn Carriers.are_among(self, links: Int) -> Bool {
+  match self {
+    :nobody => true
+    :one(only) => only < links
+    :two(first, second) => first < links and second < links and first != second
+  }
+}
+
 // How things stood when an essential packet was submitted: the size of its burst up to there, and
 // how many bytes the links were thought able to deliver by its deadline.
 pub data Burst { bytes: F64, room: F64 }
