@@ -5,7 +5,7 @@
 // A panic would end the caller's stream.
 must only panic explicitly
 
-part terms
+part terms, proofs/bonder
 
 import ./parts/advisor { Advisor }
 import ./parts/estimate { Speed }
@@ -246,12 +246,7 @@ export fn Bonder.next(edit self, now: Moment) -> Action {
     == if result is :release(release) { old @released + [release.packet] } else { old @released }
   claim if result is :release(release) { not (old @released).has(release.packet) }
   claim if result is :send(send) { not @released.has(send.packet) }
-  claim if result is not :release(_) {
-    @delivered.is_empty() and every number, packet in @queues.submitted {
-      @released.has(number) or @now <= packet.deadline
-    }
-  }
-
+  claim if result is not :release(_) { @has_nothing_to_release() }
   claim if result is :release(release) {
     release.packet < @queues.submitted.size
       and if release.outcome == :delivered {
@@ -260,6 +255,15 @@ export fn Bonder.next(edit self, now: Moment) -> Action {
         @queues.submitted[release.packet].deadline < @now
       }
   }
+
+  // **Progress.** It isn't idle while a packet can go or a link needs a probe. That includes a
+  // packet that a stalled link was carrying. Probes are far enough apart not to crowd out the rest.
+  claim if result is :idle | :lower_rate(_) | :raise_rate(_) { @has_nothing_to_send() }
+  claim if result == :idle {
+    every link in @links { not needs_probe(link, @now) }
+  }
+
+  claim if result is :probe(probe) { (old @links)[probe.link].has_been_quiet_for(250ms, @now) }
 
   // **Deadline.**
   claim if result is :send(send) { now <= @queues.submitted[send.packet].deadline }
@@ -383,6 +387,8 @@ fn Bonder.requeue_lost(edit self) {
 }
 
 fn Bonder.next_send(edit self) -> Send? {
+  proved require @has_nothing_to_release()
+  claim if result is none { @has_nothing_to_send() }
   claim match result {
     some(send) => send.link < @links.size
       and send.packet < @queues.submitted.size
@@ -406,7 +412,12 @@ fn Bonder.next_send(edit self) -> Send? {
     @queues.has_only_harder_essentials(@queues.submitted[send.packet])
   }
 
-  choice = try routing.choose(@queues, routing.working_routes(@links, @now), @now)
+  routes = routing.working_routes(@links, @now)
+  choice = routing.choose(@queues, routes, @now) else {
+    proof nothing_can_go(self, routes)
+    return none
+  }
+
   link = choice.route.link
   spec packet = @queues.by_stage[Int(choice.stage)][choice.index].packet
   prove every stage in 0..5 {

@@ -67,3 +67,73 @@ spec fn Bonder.packet_awaited_as(self, link: Int, sequence: Int) -> Size? {
   packet = try (try found.given.get(sequence))
   if found.awaits(sequence) and @queues.by_number.has(packet.number) { packet.number } else { none }
 }
+
+spec fn Bonder.has_nothing_to_release(self) -> Bool {
+  @delivered.is_empty() and every packet in @queues.submitted {
+    @released.has(packet.number) or @now <= packet.deadline
+  }
+}
+
+// Says that a link works, can pay for a packet, and is predicted to deliver it in time. Only the
+// prediction is shared with the scheduler.
+spec fn could_deliver(link: Link, packet: Packet, now: Moment) -> Bool {
+  cost = packet.size + link.meter.overhead
+  link.health == :working
+    and cost <= link.meter.allowance
+    and link.estimate.time_to_arrive(link.backlog(now), cost) <= packet.deadline - now
+}
+
+// Says that a packet hasn't been released, and that no working link is carrying it.
+spec fn Bonder.is_waiting(self, packet: Packet) -> Bool {
+  not @released.has(packet.number) and every link in @links {
+    link.health != :working or link.copies_of(packet.number) == 0
+  }
+}
+
+// Says that a packet is critical and hasn't been released, and that only one link is carrying it.
+spec fn Bonder.lacks_duplicate(self, packet: Packet) -> Bool {
+  packet.importance == :critical
+    and not @released.has(packet.number)
+    and any first in 0..@links.size {
+      every index, link in @links { (link.copies_of(packet.number) > 0) == (index == first) }
+    }
+}
+
+// Says that a packet has waited a third of its time, or that no plan above its reserve could
+// deliver it.
+spec fn Bonder.has_only_reserves_for(self, packet: Packet) -> Bool {
+  (@queues.by_number.get(packet.number) is some(held)
+      and (@now - held.submitted_at) * 3 > packet.deadline - held.submitted_at)
+    or every link in @links {
+      link.meter.allowance <= link.meter.reserve or not could_deliver(link, packet, @now)
+    }
+}
+
+// Says that a link has room for a packet and could deliver it, and that no rule holds it back.
+spec fn Bonder.can_go(self, packet: Packet, link: Link) -> Bool {
+  beyond_reserve = link.meter.allowance - link.meter.reserve
+  is_spare = packet.size + link.meter.overhead <= beyond_reserve
+  if link.backlog(@now) >= link.estimate.backlog_limit() { return false }
+  if not could_deliver(link, packet, @now) { return false }
+  if not @is_waiting(packet) {
+    return is_spare and @lacks_duplicate(packet) and link.copies_of(packet.number) == 0
+  }
+
+  is_spare
+    or (packet.importance != :optional and (beyond_reserve > 0 or @has_only_reserves_for(packet)))
+}
+
+spec fn Bonder.has_nothing_to_send(self) -> Bool {
+  every packet in @queues.submitted {
+    every link in @links { not @can_go(packet, link) }
+  }
+}
+
+// Says that a link has been quiet for as long as any may be, and can pay for a probe.
+spec fn needs_probe(link: Link, now: Moment) -> Bool {
+  16 + link.meter.overhead <= link.meter.allowance
+    and link.has_been_quiet_for(
+      if link.meter.allowance > link.meter.reserve { 1s } else { 5s },
+      now,
+    )
+}

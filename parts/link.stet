@@ -77,6 +77,11 @@ pub spec fn Link.has_kept_flights_of(self, before: Link, now: Moment) -> Bool {
   }
 }
 
+pub spec fn Link.has_been_quiet_for(self, time: Duration, now: Moment) -> Bool {
+  then = @last_sent_at else return true
+  now - then >= time
+}
+
 // Says that an acknowledgment of this sequence number would count.
 pub spec fn Link.awaits(self, sequence: Int) -> Bool {
   has_flight(@in_flight.items(), sequence) or has_flight(@missing.items(), sequence)
@@ -138,6 +143,7 @@ pub fn Link.transmit(edit self, packet: Packet?, now: Moment) -> Size {
       == (old self).copies_of(number) + if packet?.number == number { 1 } else { 0 }
   }
 
+  claim @last_sent_at == now
   claim @meter.has_terms_of(old @meter)
   claim @meter.allowance == old @meter.allowance - size_of(packet) - @meter.overhead
 

@@ -86,6 +86,7 @@ pub type Queues {
   pub readonly by_number: ProofOnly<SpecMap<Size, Held>> = proof_only(SpecMap<Size, Held>()),
 }
   claim @submitted.size == @next_number
+  claim every number, packet in @submitted { packet.number == number }
   claim every stage in 0..5 {
     every held in @by_stage[stage].items() {
       Int(held.stage()) == stage and is_as_submitted(held.packet, @submitted)

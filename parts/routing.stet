@@ -20,12 +20,19 @@ pub fn route_on(links: [Link], link: Size, now: Moment) -> Route {
   }
 }
 
-pub fn working_routes(links: [Link], now: Moment) -> List<Route> {
-  claim every route in result {
+pub spec fn are_working_routes(routes: [Route], links: [Link], now: Moment) -> Bool {
+  (every route in routes {
     route.link < links.size
       and links[route.link].health == :working
       and identical(route, route_on(links, route.link, now))
-  }
+  })
+    and every index, link in links {
+      if link.health == :working { is_among(route_on(links, index, now), routes) }
+    }
+}
+
+pub fn working_routes(links: [Link], now: Moment) -> List<Route> {
+  claim are_working_routes(result, links, now)
 
   var routes = List<Route>()
   for link in 0..links.size {
@@ -89,7 +96,7 @@ fn needs_reserve(held: Held, routes: [Route], now: Moment) -> Bool {
   })
 }
 
-fn may_carry(route: Route, held: Held, routes: [Route], now: Moment) -> Bool {
+pub fn may_carry(route: Route, held: Held, routes: [Route], now: Moment) -> Bool {
   if not route.has_room() or not route.can_deliver(held.packet, now) { return false }
   match held.stage() {
     :critical | :essential =>
@@ -151,11 +158,21 @@ pub fn choose(queues: Queues, routes: [Route], now: Moment) -> Choice? {
         and meter.allowance - held.packet.size - meter.overhead >= meter.reserve)
   }
 
+  claim if result is none { can_carry_none(routes, queues, now) }
+
   if not routes.any(route => route.has_room()) { return none }
   choose_in(:critical, queues, routes, now)
     else choose_in(:essential, queues, routes, now)
     else choose_in(:duplicate, queues, routes, now)
     else choose_in(:optional, queues, routes, now)
+}
+
+pub spec fn can_carry_none(routes: [Route], queues: Queues, now: Moment) -> Bool {
+  every number: Size {
+    if queues.by_number.get(number) is some(held) {
+      every route in routes { not may_carry(route, held, routes, now) }
+    }
+  }
 }
 
 spec fn cannot_deliver_any(route: Route, queues: Queues, stage: Stage, now: Moment) -> Bool {
