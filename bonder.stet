@@ -268,10 +268,12 @@ export fn Bonder.next(edit self, now: Moment) -> Action {
   // **Deadline.**
   claim if result is :send(send) { now <= @queues.submitted[send.packet].deadline }
 
-  // **Priority.** Whatever the estimates are, an optional packet doesn't leave behind an essential
-  // one that's no larger and no more urgent. `next_send` has the exact rule.
+  // **Priority.** An optional packet only gets a link that could have delivered no waiting
+  // essential one. Whatever the estimates are, it doesn't leave behind one that's no larger and no
+  // more urgent.
   claim if result is :send(send) and @queues.submitted[send.packet].importance == :optional {
-    @queues.has_only_harder_essentials(@queues.submitted[send.packet])
+    @took_no_essential_room(@queues.submitted[send.packet], @links[send.link])
+      and @has_only_harder_essentials(@queues.submitted[send.packet])
   }
 
   // **Stalls.** Packets only go on working links. A link is marked as stalled just when it has gone
@@ -398,18 +400,9 @@ fn Bonder.next_send(edit self) -> Send? {
     none => identical(self, old self)
   }
 
-  // **Priority.** An optional packet only gets a link that can deliver no waiting essential one.
   claim if result is some(send) and @queues.submitted[send.packet].importance == :optional {
-    route = routing.route_on(old @links, send.link, @now)
-    every stage in 0..5 {
-      every held in (old @queues).by_stage[stage].items() {
-        if held.is_essential_and_waiting() { not route.can_deliver(held.packet, @now) }
-      }
-    }
-  }
-
-  claim if result is some(send) and @queues.submitted[send.packet].importance == :optional {
-    @queues.has_only_harder_essentials(@queues.submitted[send.packet])
+    @took_no_essential_room(@queues.submitted[send.packet], @links[send.link])
+      and @has_only_harder_essentials(@queues.submitted[send.packet])
   }
 
   routes = routing.working_routes(@links, @now)
@@ -419,22 +412,17 @@ fn Bonder.next_send(edit self) -> Send? {
   }
 
   link = choice.route.link
-  spec packet = @queues.by_stage[Int(choice.stage)][choice.index].packet
-  prove every stage in 0..5 {
-    every other in @queues.by_stage[stage].items() {
-      if choice.stage == :optional and other.is_essential_and_waiting() {
-        other.packet.size > packet.size or other.packet.deadline < packet.deadline
-      }
-    }
-  } by {
-    routing.easier_packet_fits(choice.route, packet, other.packet, @now)
-  }
-
   var held = @queues.remove_at(choice.stage, choice.index)
   sequence = @links[link].transmit(held.packet, @now)
   @advisor.note_send(held, choice.route.meter)
   held.note_sent(link)
   @queues.put(held)
+  prove if choice.stage == :optional {
+    @took_no_essential_room(held.packet, @links[link]) and @has_only_harder_essentials(held.packet)
+  } by {
+    essentials_went_first(self, choice.route, held.packet)
+  }
+
   Send { packet: held.packet.number, link, sequence }
 }
 

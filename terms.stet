@@ -74,19 +74,47 @@ spec fn Bonder.has_nothing_to_release(self) -> Bool {
   }
 }
 
-// Says that a link works, can pay for a packet, and is predicted to deliver it in time. Only the
-// prediction is shared with the scheduler.
+// Says that a packet is predicted to arrive in time behind this backlog. The prediction is all that
+// these terms share with the scheduler.
+spec fn is_in_time(packet: Packet, link: Link, backlog: Duration, now: Moment) -> Bool {
+  link.estimate.time_to_arrive(backlog, packet.size + link.meter.overhead) <= packet.deadline - now
+}
+
 spec fn could_deliver(link: Link, packet: Packet, now: Moment) -> Bool {
-  cost = packet.size + link.meter.overhead
   link.health == :working
-    and cost <= link.meter.allowance
-    and link.estimate.time_to_arrive(link.backlog(now), cost) <= packet.deadline - now
+    and packet.size + link.meter.overhead <= link.meter.allowance
+    and is_in_time(packet, link, link.backlog(now), now)
+}
+
+// Says that a packet could have been paid for and would have been in time, in place of one that the
+// link has just been given.
+spec fn could_have_replaced(packet: Packet, sent: Packet, link: Link, now: Moment) -> Bool {
+  packet.size <= link.meter.allowance + sent.size
+    and is_in_time(packet, link, link.backlog_before_last(now), now)
 }
 
 // Says that a packet hasn't been released, and that no working link is carrying it.
 spec fn Bonder.is_waiting(self, packet: Packet) -> Bool {
   not @released.has(packet.number) and every link in @links {
     link.health != :working or link.copies_of(packet.number) == 0
+  }
+}
+
+// Says that no essential packet that's waiting could have had the room that this one has just got.
+spec fn Bonder.took_no_essential_room(self, sent: Packet, link: Link) -> Bool {
+  every packet in @queues.submitted {
+    if packet.importance != :optional and @is_waiting(packet) {
+      not could_have_replaced(packet, sent, link, @now)
+    }
+  }
+}
+
+// Says that each essential packet that's waiting is larger or more urgent than this one.
+spec fn Bonder.has_only_harder_essentials(self, sent: Packet) -> Bool {
+  every packet in @queues.submitted {
+    if packet.importance != :optional and @is_waiting(packet) {
+      packet.size > sent.size or packet.deadline < sent.deadline
+    }
   }
 }
 

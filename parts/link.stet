@@ -118,11 +118,36 @@ pub fn Link.set_allowance(edit self, allowance: ByteCount) { @meter.set_allowanc
 // A flight is overtaken once a later one is acknowledged. It's then in no queue, and probably lost.
 fn Link.is_overtaken(self, flight: Flight) -> Bool { flight.sequence < @newest_acknowledged }
 
+// Returns when a link should have cleared these flights, leaving out those before `first_sequence`.
+spec fn clear_time(
+  flights: [Flight],
+  first_sequence: Int,
+  estimate: Estimate,
+  now: Moment,
+) -> Moment {
+  last = flights.last() else return now - estimate.base_trip
+  others = clear_time(flights[..flights.size - 1], first_sequence, estimate, now)
+  if last.sequence < first_sequence { return others }
+  max(others, last.sent_at) + estimate.time_to_send(last.bytes)
+}
+
+// Returns the backlog that was ahead of the link's newest flight, if that has only just been sent.
+pub spec fn Link.backlog_before_last(self, now: Moment) -> Duration {
+  ahead = @in_flight.items()[..max(@in_flight.size - 1, 0)]
+  max(clear_time(ahead, @newest_acknowledged, @estimate, now) - now, 0s)
+}
+
 // Returns how long the link should take to clear what it has been given.
 pub fn Link.backlog(self, now: Moment) -> Duration {
+  claim result
+    == max(clear_time(@in_flight.items(), @newest_acknowledged, @estimate, now) - now, 0s)
+
   // Whatever was cleared more than a base trip ago would have been acknowledged by now.
   var clear_at = now - @estimate.base_trip
-  for flight in @in_flight {
+  for done, flight in @in_flight {
+    invariant clear_at
+      == clear_time(@in_flight.items()[..done], @newest_acknowledged, @estimate, now)
+
     if @is_overtaken(flight) { continue }
     clear_at = max(clear_at, flight.sent_at) + @estimate.time_to_send(flight.bytes)
   }
@@ -143,7 +168,7 @@ pub fn Link.transmit(edit self, packet: Packet?, now: Moment) -> Size {
       == (old self).copies_of(number) + if packet?.number == number { 1 } else { 0 }
   }
 
-  claim @last_sent_at == now
+  claim @last_sent_at == now and @backlog_before_last(now) == (old self).backlog(now)
   claim @meter.has_terms_of(old @meter)
   claim @meter.allowance == old @meter.allowance - size_of(packet) - @meter.overhead
 

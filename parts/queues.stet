@@ -51,10 +51,6 @@ pub fn Held.stage(self) -> Stage {
   }
 }
 
-pub spec fn Held.is_essential_and_waiting(self) -> Bool {
-  @packet.importance != :optional and @carriers == :nobody
-}
-
 pub fn Held.lifetime(self) -> Duration { @packet.deadline - @submitted_at }
 
 // Returns whether the packet has used up more than a third of its time.
@@ -214,17 +210,6 @@ pub fn Queues.remove_expired(edit self, now: Moment) -> Held? {
   }
 
   none
-}
-
-// Says that each essential packet that's waiting is larger or more urgent than this one.
-pub spec fn Queues.has_only_harder_essentials(self, packet: Packet) -> Bool {
-  every stage in 0..5 {
-    every held in @by_stage[stage].items() {
-      if held.is_essential_and_waiting() {
-        held.packet.size > packet.size or held.packet.deadline < packet.deadline
-      }
-    }
-  }
 }
 
 // Returns whether a packet at the front of a queue is running late for want of a link.

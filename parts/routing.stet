@@ -73,15 +73,6 @@ pub fn Route.can_deliver(self, packet: Packet, now: Moment) -> Bool {
     and @delay(packet) <= packet.deadline - now
 }
 
-// A link that can deliver a packet can deliver any that's no larger and no more urgent.
-pub proof fn easier_packet_fits(route: Route, packet: Packet, other: Packet, now: Moment) {
-  claim if route.can_deliver(packet, now)
-      and other.size <= packet.size
-      and other.deadline >= packet.deadline {
-    route.can_deliver(other, now)
-  }
-}
-
 // Lower is better. A loss costs about two round trips, to notice it and send the packet again.
 fn Route.rank(self, packet: Packet) -> (Bool, F64) {
   risk = @estimate.loss * 2.0 * @estimate.round_trip.float_seconds()
@@ -142,8 +133,7 @@ pub fn choose(queues: Queues, routes: [Route], now: Moment) -> Choice? {
 
   // **Priority.**
   claim if result is some(choice) and choice.stage == :optional {
-    cannot_deliver_any(choice.route, queues, :critical, now)
-      and cannot_deliver_any(choice.route, queues, :essential, now)
+    can_deliver_no_essential(choice.route, queues, now)
   }
 
   // **Duplicates.** A packet that's on a link already is only chosen if it's critical and on just
@@ -175,8 +165,14 @@ pub spec fn can_carry_none(routes: [Route], queues: Queues, now: Moment) -> Bool
   }
 }
 
-spec fn cannot_deliver_any(route: Route, queues: Queues, stage: Stage, now: Moment) -> Bool {
-  every held in queues.by_stage[Int(stage)].items() { not route.can_deliver(held.packet, now) }
+pub spec fn can_deliver_no_essential(route: Route, queues: Queues, now: Moment) -> Bool {
+  every number: Size {
+    if queues.by_number.get(number) is some(held) {
+      held.packet.importance == :optional
+        or held.carriers != :nobody
+        or not route.can_deliver(held.packet, now)
+    }
+  }
 }
 
 fn choose_in(stage: Stage, queues: Queues, routes: [Route], now: Moment) -> Choice? {

@@ -59,3 +59,42 @@ proof fn nothing_can_go(bonder: Bonder, routes: [routing.Route]) {
     if bonder.can_go(packet, link) { scheduler_agrees(bonder, routes, packet, index) }
   }
 }
+
+// `route` is how the link was just before it was given the packet.
+proof fn essentials_went_first(bonder: Bonder, route: routing.Route, sent: Packet) {
+  require bonder.has_nothing_to_release() and route.link < bonder.links.size
+  require route.can_deliver(sent, bonder.now)
+  require routing.can_deliver_no_essential(route, bonder.queues, bonder.now)
+  require identical(route.estimate, bonder.links[route.link].estimate)
+  require route.backlog == bonder.links[route.link].backlog_before_last(bonder.now)
+  require route.meter.overhead == bonder.links[route.link].meter.overhead
+  require route.meter.allowance
+    == bonder.links[route.link].meter.allowance + sent.size + route.meter.overhead
+  claim bonder.took_no_essential_room(sent, bonder.links[route.link])
+  claim bonder.has_only_harder_essentials(sent)
+
+  prove every packet in bonder.queues.submitted {
+    if packet.importance != :optional and bonder.is_waiting(packet) {
+      bonder.now <= packet.deadline and not route.can_deliver(packet, bonder.now)
+    }
+  } by {
+    record_shows_waiting(bonder, packet)
+  }
+
+  prove every packet in bonder.queues.submitted {
+    if packet.size <= sent.size and packet.deadline >= sent.deadline {
+      route.can_deliver(packet, bonder.now)
+    }
+  } by {
+    easier_packet_fits(route, sent, packet, bonder.now)
+  }
+}
+
+// A link that can deliver a packet can deliver any that's no larger and no more urgent.
+proof fn easier_packet_fits(route: routing.Route, packet: Packet, other: Packet, now: Moment) {
+  claim if route.can_deliver(packet, now)
+      and other.size <= packet.size
+      and other.deadline >= packet.deadline {
+    route.can_deliver(other, now)
+  }
+}
