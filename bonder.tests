@@ -174,3 +174,38 @@ test "the largest numbers and the most distant times are handled" {
   bonder.acknowledge(0, 1, last)
   expect bonder.next(last) == release(0, :delivered) and bonder.next(last) == probe(0, 2)
 }
+
+// Streams one packet in each half second for two seconds, and returns whether the encoder was then
+// told that it may go up. Whatever is sent is acknowledged.
+fn Bonder.is_raised_after_streaming(edit self, importance: Importance) -> Bool {
+  for ms in 100..2000 by 500 {
+    _ = @submit(960, importance, at(ms + 30_000), at(ms))
+    for action in @actions(ms) {
+      match action {
+        :send(send) => @acknowledge(send.link, send.sequence, at(ms + 110))
+        :probe(probe) => @acknowledge(probe.link, probe.sequence, at(ms + 100))
+        else => {}
+      }
+    }
+
+    if @actions(ms + 400).any(action => action is :raise_rate(_)) { return true }
+  }
+
+  false
+}
+
+test "the encoder isn't told to go up just after a packet has dipped into a reserve" {
+  (spare, is_raised) = each((4001, true), (3999, false))
+  var bonder = ready([Plan { ..roomy, reserve: 1_000_000 - 56 - spare }])
+  expect bonder.is_raised_after_streaming(:essential) == is_raised
+}
+
+test "the encoder isn't told to go up with only reserves left, though nothing is dropped yet" {
+  var bonder = ready([Plan { ..roomy, reserve: 1_000_000 }])
+  expect not bonder.is_raised_after_streaming(:optional)
+}
+
+test "the encoder isn't told to go up while no link works, though nothing is dropped yet" {
+  var bonder = ready([])
+  expect not bonder.is_raised_after_streaming(:optional)
+}

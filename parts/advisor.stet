@@ -76,7 +76,7 @@ pub fn Advisor.note_send(edit self, held: Held, meter: Meter) {
     @period.billed += F64(meter.cost(held.packet.size))
   }
 
-  if meter.is_nearly_used_up() { @note_strain() }
+  if not meter.can_spare(held.packet.size) { @note_strain() }
 }
 
 // Notes that a packet was dropped, or had to use a reserve.
@@ -120,6 +120,9 @@ pub fn Advisor.review(
   if @calm < calm_before_raising { return none }
   offered = @offered_in_calm / @calm.float_seconds()
   (@calm, @offered_in_calm) = (0s, 0.0)
+
+  // Packets with long deadlines can wait for seconds with nowhere to go, before any is dropped.
+  if routes.all(route => route.meter.is_nearly_used_up()) { return none }
 
   // A link only shows its speed under load, so the rate has to go past the budget to find more,
   // unless packets are having to wait already. The upper limit is there because an idle link's
