@@ -7,7 +7,7 @@ must only panic explicitly
 
 part terms, proofs/bonder
 
-import ./parts/advisor { Advisor }
+import ./parts/advisor { Advice, Advisor }
 import ./parts/estimate { Speed }
 import ./parts/link { Health, Link, probe_size }
 import ./parts/meter { ByteCount, Meter, Overhead, PacketSize }
@@ -87,15 +87,15 @@ pub type Bonder {
   delivered: Deque<Size> = Deque(),
   // The latest time that the caller has given, so that time never runs backward here.
   now: Moment,
-  // The number of every packet that `next` has released. This takes no memory.
-  released: ProofOnly<List<Size>> = proof_only([]),
+  // What `next` has returned so far. This takes no memory.
+  history: ProofOnly<History> = proof_only(History {}),
 }
   // **Release.** A packet that has been submitted is in just one place: in the queues, delivered or
   // released. So none is mislaid, and none is released twice.
   claim every number: Size {
     (if @queues.by_number.has(number) { 1 } else { 0 })
         + @delivered.items().count_of(number)
-        + @released.count_of(number)
+        + @history.released.count_of(number)
       == if number < @queues.submitted.size { 1 } else { 0 }
   }
   claim every link in @links {
@@ -109,6 +109,11 @@ pub type Bonder {
       held.carriers.are_among(@links.size)
         and every index, link in @links { link.copies_of(number) == held.carriers.copies_on(index) }
     }
+  }
+  // **Advice.** The advisor allows for all that has happened.
+  claim if @history.advised_at is some(then) { then <= @advisor.reviewed_at() }
+  claim if @history.strained_at is some(then) {
+    then <= @now and @advisor.allows_for_strain_at(then)
   }
 
 // Each export that edits a bonder claims what it does to the plans and to `submitted`. A
@@ -138,7 +143,7 @@ export fn Bonder.add_link(edit self, plan: Plan) -> Size fails Problem {
 
   claim has_same_health(@links[..old @links.size], old @links)
   claim if succeeds { @links[result].health == :untested }
-  claim @queues.submitted == old @queues.submitted and @released == old @released
+  claim @queues.submitted == old @queues.submitted and @history == old @history
 
   allowance = ByteCount.of(plan.allowance) else fail :negative_allowance
   reserve = ByteCount.of(plan.reserve) else fail :negative_allowance
@@ -160,7 +165,7 @@ export fn Bonder.set_allowance(edit self, link: Int, allowance: Int) fails Probl
   }
 
   claim has_same_health(@links, old @links)
-  claim @queues.submitted == old @queues.submitted and @released == old @released
+  claim @queues.submitted == old @queues.submitted and @history == old @history
 
   if not 0 <= link < @links.size { fail :unknown_link }
   @links[link].set_allowance(ByteCount.of(allowance) else fail :negative_allowance)
@@ -183,7 +188,11 @@ export fn Bonder.submit(
   }
 
   claim if fails { identical(self, old self) }
-  claim @released == old @released
+  claim if succeeds {
+    @advisor.largest_offer() == max((old @advisor).largest_offer(), bytes)
+  }
+
+  claim @history == old @history
   claim has_same_meters(@links, old @links) and has_same_health(@links, old @links)
 
   size = PacketSize.of(bytes) else fail :bad_size
@@ -197,7 +206,7 @@ export fn Bonder.submit(
 // are accepted, and unknown or repeated ones are ignored.
 export fn Bonder.acknowledge(edit self, link: Int, sequence: Int, now: Moment) {
   claim has_same_meters(@links, old @links)
-  claim @queues.submitted == old @queues.submitted and @released == old @released
+  claim @queues.submitted == old @queues.submitted and @history == old @history
 
   // **Release.** An acknowledgment that's awaited delivers its own packet, and no other.
   claim match (old self).packet_awaited_as(link, sequence) {
@@ -227,6 +236,7 @@ export fn Bonder.acknowledge(edit self, link: Int, sequence: Int, now: Moment) {
 // batch of packets. Report the acknowledgments that have come in first, or links will look stalled.
 export fn Bonder.next(edit self, now: Moment) -> Action {
   claim @now == max(old @now, now)
+  claim @history == (old @history).after(result, @links, @now)
   claim @queues.submitted == old @queues.submitted
   claim if result is :send(send) {
     send.link < @links.size and send.packet < @queues.submitted.size
@@ -242,10 +252,8 @@ export fn Bonder.next(edit self, now: Moment) -> Action {
 
   // **Release.** A packet is released just once, and is never asked for afterward. One that's
   // acknowledged or past its deadline is released before anything else is done, and no other is.
-  claim @released
-    == if result is :release(release) { old @released + [release.packet] } else { old @released }
-  claim if result is :release(release) { not (old @released).has(release.packet) }
-  claim if result is :send(send) { not @released.has(send.packet) }
+  claim if result is :release(release) { not (old @history).released.has(release.packet) }
+  claim if result is :send(send) { not @history.released.has(send.packet) }
   claim if result is not :release(_) { @has_nothing_to_release() }
   claim if result is :release(release) {
     release.packet < @queues.submitted.size
@@ -303,15 +311,29 @@ export fn Bonder.next(edit self, now: Moment) -> Action {
     @links[send.link].meter.allowance >= @links[send.link].meter.reserve
   }
 
+  // **Advice.** It comes at most twice a second.
+  claim if result is :lower_rate(rate) | :raise_rate(rate) {
+    rate >= 0 and is_at_least_ago((old @history).advised_at, 500ms, @now)
+  }
+
+  // The rate only goes up if a working link has data beyond its reserve, and if for two seconds no
+  // packet has been dropped or has used a reserve.
+  claim if result is :raise_rate(_) {
+    has_data_to_spare(@links) and is_at_least_ago(@history.strained_at, 2s, @now)
+  }
+
+  // It goes down to 0 if no working link can pay for the largest packet since the last review.
+  claim if result is :lower_rate(rate) and can_take_none(@links, (old @advisor).largest_offer()) {
+    rate == 0
+  }
+
   @now = max(@now, now)
   if @next_release() is some(release) { return :release(release) }
   @requeue_lost()
   if @next_send() is some(send) { return :send(send) }
   if @next_probe() is some(probe) { return :probe(probe) }
 
-  if @queues.is_falling_behind(@now) { @advisor.note_long_wait() }
-  overrun_speed = @links.sum(link => if link.is_overrun { F64(link.estimate.speed) } else { 0.0 })
-  match @advisor.review(routing.working_routes(@links, @now), @now, overrun_speed) {
+  match @next_advice() {
     some(:lower(rate)) => :lower_rate(rate)
     some(:raise(rate)) => :raise_rate(rate)
     none => :idle
@@ -334,12 +356,12 @@ export fn Bonder.link_status(self, link: Int) -> LinkStatus? {
 
 fn Bonder.next_release(edit self) -> Release? {
   if @delivered.pop_front() is some(packet) {
-    @released = proof_only(@released + [packet])
+    @history = proof_only(@history.after_release(packet, false, @now))
     return Release { packet, outcome: :delivered }
   }
 
   held = try @queues.remove_expired(@now)
-  @released = proof_only(@released + [held.packet.number])
+  @history = proof_only(@history.after_release(held.packet.number, not held.was_sent, @now))
   if not held.was_sent { @advisor.note_strain() }
   @advisor.burst_limit.note_expiry(held)
   Release {
@@ -417,6 +439,7 @@ fn Bonder.next_send(edit self) -> Send? {
   @advisor.note_send(held, choice.route.meter)
   held.note_sent(link)
   @queues.put(held)
+  @history = proof_only(@history.after_send(@links[link].meter, @now))
   prove if choice.stage == :optional {
     @took_no_essential_room(held.packet, @links[link]) and @has_only_harder_essentials(held.packet)
   } by {
@@ -436,4 +459,17 @@ fn Bonder.next_probe(edit self) -> Probe? {
 
   link = try @links.find_where(each => each.wants_probe(@now))
   Probe { link, sequence: @links[link].transmit(none, @now), size: probe_size }
+}
+
+fn Bonder.next_advice(edit self) -> Advice? {
+  claim if result is some(:raise(_)) { has_data_to_spare(@links) }
+  claim if result is some(:lower(rate)) and can_take_none(@links, (old @advisor).largest_offer()) {
+    rate == 0
+  }
+
+  if @queues.is_falling_behind(@now) { @advisor.note_long_wait() }
+  overrun_speed = @links.sum(link => if link.is_overrun { F64(link.estimate.speed) } else { 0.0 })
+  advice = try @advisor.review(routing.working_routes(@links, @now), @now, overrun_speed)
+  @history = proof_only(History { ..@history, advised_at: @now })
+  advice
 }

@@ -2,6 +2,35 @@
 
 part of bonder
 
+spec data History {
+  released: List<Size> = [],
+  advised_at: Moment? = none,
+  // When a packet was last dropped, or used a reserve.
+  strained_at: Moment? = none,
+}
+
+// `links` are as the action has left them.
+spec fn History.after(self, action: Action, links: [Link], now: Moment) -> History {
+  match action {
+    :release(release) => @after_release(release.packet, release.outcome == :dropped, now)
+    :send(send) if send.link < links.size => @after_send(links[send.link].meter, now)
+    :lower_rate(_) | :raise_rate(_) => History { ..self, advised_at: now }
+    else => self
+  }
+}
+
+spec fn History.after_release(self, packet: Size, is_dropped: Bool, now: Moment) -> History {
+  History {
+    ..self,
+    released: @released + [packet],
+    strained_at: if is_dropped { now } else { @strained_at },
+  }
+}
+
+spec fn History.after_send(self, meter: Meter, now: Moment) -> History {
+  if meter.allowance < meter.reserve { History { ..self, strained_at: now } } else { self }
+}
+
 spec fn has_same_meters(links: [Link], before: [Link]) -> Bool {
   links.size == before.size
     and every link in 0..links.size { links[link].meter == before[link].meter }
@@ -70,7 +99,7 @@ spec fn Bonder.packet_awaited_as(self, link: Int, sequence: Int) -> Size? {
 
 spec fn Bonder.has_nothing_to_release(self) -> Bool {
   @delivered.is_empty() and every packet in @queues.submitted {
-    @released.has(packet.number) or @now <= packet.deadline
+    @history.released.has(packet.number) or @now <= packet.deadline
   }
 }
 
@@ -95,7 +124,7 @@ spec fn could_have_replaced(packet: Packet, sent: Packet, link: Link, now: Momen
 
 // Says that a packet hasn't been released, and that no working link is carrying it.
 spec fn Bonder.is_waiting(self, packet: Packet) -> Bool {
-  not @released.has(packet.number) and every link in @links {
+  not @history.released.has(packet.number) and every link in @links {
     link.health != :working or link.copies_of(packet.number) == 0
   }
 }
@@ -121,7 +150,7 @@ spec fn Bonder.has_only_harder_essentials(self, sent: Packet) -> Bool {
 // Says that a packet is critical and hasn't been released, and that only one link is carrying it.
 spec fn Bonder.lacks_duplicate(self, packet: Packet) -> Bool {
   packet.importance == :critical
-    and not @released.has(packet.number)
+    and not @history.released.has(packet.number)
     and any first in 0..@links.size {
       every index, link in @links { (link.copies_of(packet.number) > 0) == (index == first) }
     }
@@ -164,4 +193,22 @@ spec fn needs_probe(link: Link, now: Moment) -> Bool {
       if link.meter.allowance > link.meter.reserve { 1s } else { 5s },
       now,
     )
+}
+
+// This is also true of what has never happened.
+spec fn is_at_least_ago(moment: Moment?, time: Duration, now: Moment) -> Bool {
+  then = moment else return true
+  now - then >= time
+}
+
+spec fn has_data_to_spare(links: [Link]) -> Bool {
+  any link in links {
+    link.health == :working and link.meter.allowance > link.meter.reserve
+  }
+}
+
+spec fn can_take_none(links: [Link], size: Int) -> Bool {
+  every link in links {
+    link.health != :working or link.meter.allowance < size + link.meter.overhead
+  }
 }

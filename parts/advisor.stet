@@ -43,6 +43,16 @@ pub type Advisor {
   routes: List<Route> = [],
 }
 
+pub spec fn Advisor.reviewed_at(self) -> Moment { @period.start }
+
+// Returns the size of the largest packet since the last review, or 1 if there has been none.
+pub spec fn Advisor.largest_offer(self) -> Int { @period.largest_size }
+
+// Says that a strain at this time hasn't been counted as calm, and won't be.
+pub spec fn Advisor.allows_for_strain_at(self, then: Moment) -> Bool {
+  @period.is_strained or @calm <= @period.start - then
+}
+
 pub fn Advisor.new(now: Moment) -> Advisor {
   Advisor {
     period: Period { start: now },
@@ -93,6 +103,27 @@ pub fn Advisor.review(
   now: Moment,
   overrun_speed: F64 = 0.0,
 ) -> Advice? {
+  claim @reviewed_at() >= (old self).reviewed_at()
+  claim if result is some(:lower(rate) | :raise(rate)) {
+    rate >= 0 and now - (old self).reviewed_at() >= 500ms and @reviewed_at() == now
+  }
+
+  claim every then: Moment {
+    if then <= now and (old self).allows_for_strain_at(then) {
+      @allows_for_strain_at(then) and (result is not some(:raise(_)) or now - then >= 2s)
+    }
+  }
+
+  claim if result is some(:raise(_)) {
+    any route in routes { route.meter.allowance > route.meter.reserve }
+  }
+
+  claim if result is some(:lower(rate)) {
+    rate == 0 or any route in routes {
+      route.meter.allowance >= (old self).largest_offer() + route.meter.overhead
+    }
+  }
+
   @routes.clear()
   @routes.extend(routes)
   if @period.first_speed == 0.0 { @period.first_speed = total_speed(routes) + overrun_speed }
@@ -157,6 +188,8 @@ fn total_speed(routes: [Route]) -> F64 { routes.sum(route => F64(route.estimate.
 
 // Returns the rate that the best links should be able to keep up with.
 fn Period.budget(self, routes: [Route]) -> F64 {
+  claim result == 0.0 or any route in routes { route.meter.can_afford(@largest_size) }
+
   usable = routes.filter(route => route.meter.can_afford(@largest_size))
   fewest = usable.map(route => @drawbacks(route)).min() else return 0.0
   var speed = 0.0

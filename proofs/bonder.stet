@@ -8,9 +8,9 @@ proof fn record_shows_waiting(bonder: Bonder, packet: Packet) {
   require bonder.delivered.is_empty() and is_as_submitted(packet, bonder.queues.submitted)
   claim match bonder.queues.by_number.get(packet.number) {
     some(held) => held.packet == packet
-      and not bonder.released.has(packet.number)
+      and not bonder.history.released.has(packet.number)
       and bonder.is_waiting(packet) == (held.carriers == :nobody)
-    none => bonder.released.has(packet.number)
+    none => bonder.history.released.has(packet.number)
   }
 
   if bonder.queues.by_number.get(packet.number) is some(held) {
