@@ -103,6 +103,7 @@ pub type Bonder {
       if given is some(packet) { is_as_submitted(packet, @queues.submitted) }
     }
   }
+  claim every link in @links { link.was_all_sent_by(@now) }
   // **Duplicates.** A packet's record names just the links that are carrying it.
   claim every number: Size {
     if @queues.by_number.get(number) is some(held) {

@@ -34,6 +34,7 @@ pub type Estimate {
   // How many probes have been answered since a packet was, up to `probes_to_forget`.
   idle_probes: Size = 0,
 }
+  claim @base_trip >= 0s and @jitter >= 0s
 
 pub fn Estimate.new(usual_speed: Speed) -> Estimate {
   Estimate { speed: usual_speed, shown_speed: F64(usual_speed), usual_speed }
@@ -66,11 +67,15 @@ pub fn Estimate.time_to_return(self) -> Duration {
 
 // Returns how long to wait for a packet's acknowledgment before taking the packet as lost.
 pub fn Estimate.patience(self, backlog: Duration, bytes: Int) -> Duration {
+  claim if backlog >= 0s and bytes >= 0 { result >= 100ms }
+
   @time_to_arrive(backlog, bytes) + @base_trip / 2 + max(100ms, @jitter * 2)
 }
 
 // Learns from a packet that was acknowledged in time.
 pub fn Estimate.note_delivery(edit self, sample: Sample) {
+  proved require sample.round_trip >= 0s
+
   // A longer path looks just like a backlog, except to a packet that had the link to itself.
   @base_trip = if sample.bytes_ahead == 0 {
     sample.round_trip
@@ -93,6 +98,8 @@ const probes_to_forget = 5
 
 // Learns from a probe. The link was quiet or stalled, so what was known of it is out of date.
 pub fn Estimate.note_probe(edit self, round_trip: Duration) {
+  proved require round_trip >= 0s
+
   // Jitter that's left from one key frame is a useful margin for the next. After that it has to be
   // able to fall all the way, or a far link might never be tried again.
   if @idle_probes < probes_to_forget {

@@ -50,6 +50,8 @@ pub type Link {
   claim @given.size == @next_sequence and @newest_acknowledged < @next_sequence
   claim are_as_given(@in_flight.items(), @given) and are_as_given(@missing.items(), @given)
   claim @health == :working or every flight in @in_flight.items() { flight.packet is none }
+  // Nothing is overdue in its first 100 ms, whatever the estimates are.
+  claim every flight in @in_flight.items() { flight.due >= flight.sent_at + 100ms }
   claim every pub method except [set_allowance, transmit] { @meter == old @meter }
   claim every pub method except [transmit] { @given == old @given }
   claim every pub method except [acknowledge, give_up_overdue] { @health == old @health }
@@ -80,6 +82,12 @@ pub spec fn Link.has_kept_flights_of(self, before: Link, now: Moment) -> Bool {
 pub spec fn Link.has_been_quiet_for(self, time: Duration, now: Moment) -> Bool {
   then = @last_sent_at else return true
   now - then >= time
+}
+
+// Says that this time isn't before any flight was sent.
+pub spec fn Link.was_all_sent_by(self, now: Moment) -> Bool {
+  (every flight in @in_flight.items() { flight.sent_at <= now })
+    and every flight in @missing.items() { flight.sent_at <= now }
 }
 
 // Says that an acknowledgment of this sequence number would count.
@@ -161,7 +169,7 @@ pub fn Link.transmit(edit self, packet: Packet?, now: Moment) -> Size {
   proved require @meter.can_afford(size_of(packet))
   proved require packet is none or @health == :working
   claim result == (old @given).size and @given == old @given + [packet] and @awaits(result)
-  claim @in_flight.size == old @in_flight.size + 1
+  claim @in_flight.size == old @in_flight.size + 1 and @in_flight.last()?.sent_at == now
   claim (old @in_flight).items().is_prefix_of(@in_flight.items())
   claim every number: Size {
     @copies_of(number)
@@ -205,6 +213,8 @@ fn size_of(packet: Packet?) -> PacketSize { packet?.size else probe_size }
 
 // Returns the packet that arrived, or none for a probe or a sequence number that isn't awaited.
 pub fn Link.acknowledge(edit self, sequence: Int, now: Moment) -> Packet? {
+  proved require @was_all_sent_by(now)
+  claim @was_all_sent_by(now)
   claim if (old self).awaits(sequence) { result == @given[sequence] } else { result is none }
   claim @newest_acknowledged
     == if (old self).awaits(sequence) {
@@ -270,6 +280,7 @@ pub fn Link.give_up_overdue(edit self, now: Moment) -> List<Packet> {
   claim every packet in result { @given.has(some(packet)) }
   claim @health == if (old self).has_gone_silent(now) { :stalled } else { old @health }
   claim @has_kept_flights_of(old self, now)
+  claim if (old self).was_all_sent_by(now) { @was_all_sent_by(now) }
   claim every number: Size {
     @copies_of(number) + result.count(packet => packet.number == number)
       == (old self).copies_of(number)
