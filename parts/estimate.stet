@@ -16,11 +16,13 @@ pub data Sample {
   bytes_ahead: Int,
   // What was acknowledged while the packet was on its way, including the packet itself.
   bytes_delivered: Int,
+  // How long the packet was predicted to wait for those ahead of it.
+  backlog: Duration = 0s,
 }
 
 pub type Estimate {
   pub readonly speed: Speed,
-  // The same, but only deliveries can raise it, and `restore_speed` can't.
+  // The same, but it only rises to what the link has delivered, and is never restored.
   pub readonly shown_speed: F64,
   // The round trip with no backlog. These three are guesses until a probe is answered.
   pub readonly base_trip: Duration = 400ms,
@@ -33,6 +35,8 @@ pub type Estimate {
   probe_trip: Duration = 400ms,
   // How many probes have been answered since a packet was, up to `probes_to_forget`.
   idle_probes: Size = 0,
+  // How many packets in a row have been cleared sooner than predicted, up to `early_to_restore`.
+  early_deliveries: Size = 0,
 }
   claim @base_trip >= 0s and @jitter >= 0s
 
@@ -88,6 +92,29 @@ pub fn Estimate.note_delivery(edit self, sample: Sample) {
   @loss -= @loss * loss_weight
   @idle_probes = 0
   @note_speed(sample)
+  @restore_speed_if_early(sample)
+}
+
+const early_to_restore = 8
+
+// With a short deadline, a link that's thought to be slow is never given enough at once to deliver
+// more. If it's in use it gets no probes either, so only early packets show that it has recovered.
+fn Estimate.restore_speed_if_early(edit self, sample: Sample) {
+  // A shorter time can't be measured.
+  predicted = sample.backlog + @time_to_send(sample.bytes)
+  if predicted < 20ms { return }
+
+  taken = sample.round_trip - @time_to_return() * 2
+  @early_deliveries = if taken < predicted * 7 / 8 {
+    min(@early_deliveries + 1, early_to_restore)
+  } else {
+    0
+  }
+
+  // A link that drops its excess is early with the rest.
+  if @early_deliveries == early_to_restore and @speed < @usual_speed and @loss < 0.05 {
+    (@speed, @early_deliveries) = (min(@speed + @speed / 8, @usual_speed), 0)
+  }
 }
 
 const loss_weight = 1.0 / 32.0

@@ -64,6 +64,40 @@ test "a slow link is restored to its usual speed, and no further" {
   expect estimate.speed == 100_000 and estimate.shown_speed < 11_000.0
 }
 
+// A packet that's sent alone over a link of this speed.
+fn alone(speed: Int) -> Sample {
+  Sample {
+    round_trip: 100ms + 1s * 1000 / speed,
+    bytes: 1000,
+    bytes_ahead: 0,
+    bytes_delivered: 1000,
+  }
+}
+
+test "a link that's in light use gets its speed back, but only if it's really faster again" {
+  var estimate = probed()
+  estimate.repeat(flowing(25_000, 400ms))
+  estimate.repeat(alone(25_000))
+  expect 25_000 <= estimate.speed <= 25_100
+  estimate.repeat(alone(100_000))
+
+  // Beyond this, one packet is too quick to measure.
+  expect 50_000 <= estimate.speed <= 57_000 and estimate.shown_speed < 25_100.0
+  estimate.repeat(Sample { ..alone(400_000), bytes_ahead: 2000, backlog: 20ms })
+  expect estimate.speed == 100_000
+}
+
+test "early packets don't restore the speed of a link that's dropping others" {
+  var estimate = probed()
+  estimate.repeat(flowing(25_000, 400ms))
+  for _ in 0..100 {
+    estimate.note_loss()
+    estimate.note_delivery(alone(100_000))
+  }
+
+  expect estimate.speed <= 25_100
+}
+
 test "the way back isn't lengthened by a packet's own bytes, but is by a longer path" {
   var estimate = probed()
   estimate.note_delivery(Sample {

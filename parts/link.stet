@@ -25,6 +25,7 @@ type Flight {
   // The link's health, load and total of deliveries when this was sent.
   health: Health,
   bytes_ahead: Int,
+  backlog: Duration,
   delivered_before: ByteCount,
 }
 
@@ -187,14 +188,16 @@ pub fn Link.transmit(edit self, packet: Packet?, now: Moment) -> Size {
   }
 
   sequence = @next_sequence
+  backlog = @backlog(now)
   @in_flight.push_back(Flight {
     sequence,
     packet,
     bytes: @meter.cost(size),
     sent_at: now,
-    due: now + @estimate.patience(@backlog(now), @meter.cost(size)),
+    due: now + @estimate.patience(backlog, @meter.cost(size)),
     health: @health,
     bytes_ahead,
+    backlog,
     delivered_before: @bytes_delivered,
   })
 
@@ -237,6 +240,7 @@ pub fn Link.acknowledge(edit self, sequence: Int, now: Moment) -> Packet? {
     bytes: flight.bytes,
     bytes_ahead: flight.bytes_ahead,
     bytes_delivered: @bytes_delivered - flight.delivered_before,
+    backlog: flight.backlog,
   }
 
   if flight.packet is none {
