@@ -209,3 +209,15 @@ test "the encoder isn't told to go up while no link works, though nothing is dro
   var bonder = ready([])
   expect not bonder.is_raised_after_streaming(:optional)
 }
+
+test "the encoder is told to go down to 0 once every link is stalled or out of data" {
+  // The second plan has a few bytes left after its first probe, but not enough for another.
+  var bonder = ready([roomy, Plan { ..roomy, allowance: 56 + each(0, 55) }])
+  bonder.add(:essential)
+  expect bonder.actions(0) == [send(0, 0, 1)] and bonder.actions(300) == [probe(0, 2)]
+  bonder.add(:essential, 450)
+
+  // The rate was last reviewed at 300 ms.
+  expect bonder.actions(799) == [release(1, :dropped), probe(0, 3)]
+  expect bonder.actions(800) == [:lower_rate(0)]
+}

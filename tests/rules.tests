@@ -1,7 +1,7 @@
 // Checks the rules in NOTES.md from outside, with books that the test keeps for itself.
 
 import random
-import ../bonder { Action, Bonder, Plan, Send }
+import ../bonder { Action, Bonder, LinkStatus, Plan, Release, Send }
 import ../parts/packet { Importance }
 
 type LinkNumber = Int where 0 <= it <= 2
@@ -23,18 +23,47 @@ type Step =
 data Entry {
   size: Int,
   importance: Importance,
+  submitted_at: Moment,
   deadline: Moment,
   sends: List<Send> = [],
-  last_sent_at: Moment? = none,
   is_acknowledged: Bool = false,
   is_released: Bool = false,
 }
 
-data Account { left: Int, reserve: Int, transmissions: Int = 0 }
+data Transmission {
+  is_probe: Bool,
+  sent_at: Moment,
+  // However the link's estimates stand, the library should have stopped waiting after this.
+  overdue_at: Moment,
+  // If the link had stalled already, it can give this up without any change in its health.
+  was_stalled: Bool,
+  is_answered: Bool = false,
+  // Its link has stalled since it was sent.
+  is_given_up: Bool = false,
+}
+
+data Account {
+  left: Int,
+  reserve: Int,
+  transmissions: List<Transmission> = [],
+  newest_answered: Int = -1,
+  longest_trip: Duration = 0s,
+}
 
 const overhead = 30
 
-type Books { bonder: Bonder, now: Moment, accounts: List<Account>, entries: List<Entry> }
+type Books {
+  bonder: Bonder,
+  now: Moment,
+  accounts: List<Account>,
+  entries: List<Entry>,
+  advised_at: Moment? = none,
+  // When a packet was last dropped, or used a reserve.
+  strained_at: Moment? = none,
+  // These show that a run has reached the hard cases.
+  late_duplicates: Int = 0,
+  resends: Int = 0,
+}
 
 // Every link starts out working, if it can pay for a probe.
 fn open_books(plans: [(Amount, Amount); 3]) -> Books {
@@ -58,7 +87,7 @@ fn Books.run(edit self, steps: [Step]) {
       }
       :wait(ms) => @now += 1ms * ms
       :answer_all(link) => {
-        for sequence in 0..@accounts[link].transmissions { @answer(link, sequence) }
+        for sequence in 0..@accounts[link].transmissions.size { @answer(link, sequence) }
       }
       :answer(link, sequence) => @answer(link, sequence)
       :top_up(link, allowance) => {
@@ -78,75 +107,183 @@ fn Books.run(edit self, steps: [Step]) {
 fn Books.submit(edit self, size: Length, importance: Importance, lifetime: Duration) {
   deadline = @now + lifetime
   expect @bonder.submit(size, importance, deadline, @now) == @entries.size
-  @entries.push(Entry { size, importance, deadline })
+  @entries.push(Entry { size, importance, submitted_at: @now, deadline })
+}
+
+fn Books.status(self, link: Int) -> LinkStatus {
+  @bonder.link_status(link) else panic("there are three links")
 }
 
 fn Books.answer(edit self, link: Int, sequence: Int) {
+  health = @status(link).health
   @bonder.acknowledge(link, sequence, @now)
   for edit entry in @entries {
     if entry.sends.any(send => send.link == link and send.sequence == sequence) {
       entry.is_acknowledged = true
     }
   }
+
+  // Only a probe's answer ends a stall. The newest one does, unless it has been forgotten.
+  sent = @accounts[link].transmissions.get(sequence)
+  if sent is some(probe) and probe.is_probe and not probe.is_answered {
+    if sequence > @accounts[link].newest_answered and @now - probe.sent_at <= 10s {
+      expect @status(link).health == :working
+    }
+  } else {
+    expect @status(link).health == health
+  }
+
+  edit account = @accounts[link]
+  edit answered = account.transmissions.get(sequence) else return
+  if answered.is_answered { return }
+  answered.is_answered = true
+  account.newest_answered = max(account.newest_answered, sequence)
+  account.longest_trip = max(account.longest_trip, @now - answered.sent_at)
 }
 
 fn Books.act(edit self) -> Action {
+  before = List.filled_by(3, link => @status(link))
   action = @bonder.next(@now)
+  for link, status in before { @check_health(link, status) }
   match action {
     :send(send) => @check_send(send)
-    :probe(probe) => @charge(probe.link, probe.sequence, probe.size)
-    :release(release) => {
-      edit entry = @entries[release.packet]
-      expect not entry.is_released
-      entry.is_released = true
-      expect (release.outcome == :dropped) == entry.sends.is_empty()
-      expect (release.outcome == :delivered and entry.is_acknowledged)
-        or (release.outcome != :delivered and entry.deadline < @now)
-    }
-    :lower_rate(rate) | :raise_rate(rate) => { expect rate >= 0 }
-    :idle => {
-      expect @entries.all(entry => entry.is_released or @now <= entry.deadline)
-    }
+    :probe(probe) => @charge(probe.link, probe.sequence, probe.size, true)
+    :release(release) => @check_release(release)
+    :lower_rate(rate) | :raise_rate(rate) => @check_advice(rate, action is :raise_rate(_))
+    :idle => @check_idle()
   }
 
   action
 }
 
-fn Books.charge(edit self, link: Int, sequence: Int, size: Int) {
+// `next` never ends a stall, and only starts one if something has gone unanswered.
+fn Books.check_health(edit self, link: Int, before: LinkStatus) {
+  health = @status(link).health
+  if health == before.health { return }
+  expect health == :stalled
+  expect @accounts[link].transmissions.any(sent => {
+    not sent.is_answered and not sent.is_given_up and @now - sent.sent_at > 100ms
+  })
+
+  for edit sent in @accounts[link].transmissions { sent.is_given_up = true }
+}
+
+// Returns a time that no prediction of this link's should exceed, and its slowest round trip.
+fn Books.worst_times(self, link: Int, size: Int) -> (Duration, Duration) {
+  status = @status(link)
+  trip = max(@accounts[link].longest_trip, status.round_trip)
+  (status.backlog + 1s * (size + overhead) / status.speed + trip * 3, trip)
+}
+
+fn Books.charge(edit self, link: Int, sequence: Int, size: Int, is_probe: Bool) {
+  (delay, trip) = @worst_times(link, size)
+  was_stalled = @status(link).health == :stalled
   edit account = @accounts[link]
-  expect sequence == account.transmissions
-  account.transmissions += 1
+  expect sequence == account.transmissions.size
+  overdue_at =
+    max(@now + delay + trip * 2 + 100ms, account.transmissions.last()?.overdue_at else @now)
+  account.transmissions.push(Transmission { is_probe, sent_at: @now, overdue_at, was_stalled })
   account.left -= size + overhead
   expect account.left >= 0
+}
+
+// A copy that has been overtaken may be taken as lost at any time after 100 ms, and that can't be
+// seen from outside. So for a while it's neither surely carried nor surely lost.
+fn Books.is_surely_carried(self, send: Send) -> Bool {
+  sent = @accounts[send.link].transmissions[send.sequence]
+  not sent.is_given_up
+    and (send.sequence > @accounts[send.link].newest_answered or @now - sent.sent_at <= 100ms)
+}
+
+fn Books.is_surely_lost(self, send: Send) -> Bool {
+  sent = @accounts[send.link].transmissions[send.sequence]
+  sent.is_given_up or sent.overdue_at < @now
+}
+
+fn Books.is_surely_waiting(self, entry: Entry) -> Bool {
+  not entry.is_released and entry.sends.all(send => @is_surely_lost(send))
 }
 
 fn Books.check_send(edit self, send: Send) {
   entry = @entries[send.packet]
   expect not entry.is_released and not entry.is_acknowledged and @now <= entry.deadline
-  expect @bonder.link_status(send.link)?.health == :working
-  @charge(send.link, send.sequence, entry.size)
-  account = @accounts[send.link]
+  expect @status(send.link).health == :working
+  @charge(send.link, send.sequence, entry.size, false)
+  uses_reserve = @accounts[send.link].left < @accounts[send.link].reserve
+  if uses_reserve { @strained_at = @now }
 
-  // Nothing is taken as lost at the moment it was sent, so such a second copy is a duplicate.
-  if entry.last_sent_at == @now {
-    expect entry.importance == :critical and entry.sends.last()?.link != send.link
-    expect account.left >= account.reserve
+  carried = entry.sends.filter(earlier => @is_surely_carried(earlier))
+  if carried.first() is some(first) {
+    expect entry.importance == :critical and carried.size == 1 and first.link != send.link
+    expect not uses_reserve
+    if @accounts[first.link].transmissions[first.sequence].sent_at < @now { @late_duplicates += 1 }
+  } else if not entry.sends.is_empty() {
+    @resends += 1
   }
 
   if entry.importance == :optional {
-    expect account.left >= account.reserve
+    expect not uses_reserve
 
     // An essential packet that's no larger and no more urgent could have had this room.
     expect not @entries.any(other => {
       other.importance != :optional
-        and other.sends.is_empty()
+        and @is_surely_waiting(other)
         and other.size <= entry.size
         and other.deadline >= entry.deadline
     })
   }
 
   @entries[send.packet].sends.push(send)
-  @entries[send.packet].last_sent_at = @now
+}
+
+fn Books.check_release(edit self, release: Release) {
+  if release.outcome == :dropped { @strained_at = @now }
+  edit entry = @entries[release.packet]
+  expect not entry.is_released
+  entry.is_released = true
+  expect (release.outcome == :dropped) == entry.sends.is_empty()
+  expect (release.outcome == :delivered) == entry.is_acknowledged
+  expect release.outcome == :delivered or entry.deadline < @now
+}
+
+fn Books.check_advice(edit self, rate: Int, is_raise: Bool) {
+  expect rate >= 0
+  if @advised_at is some(then) { expect @now - then >= 500ms }
+  @advised_at = @now
+
+  working = List.filled_by(3, link => link).filter(link => @status(link).health == :working)
+  if is_raise {
+    expect working.any(link => @accounts[link].left > @accounts[link].reserve)
+    if @strained_at is some(then) { expect @now - then >= 2s }
+  } else if working.all(link => @accounts[link].left <= overhead) {
+    expect rate == 0
+  }
+}
+
+fn Books.check_idle(self) {
+  expect @entries.all(entry => {
+    entry.is_released or (@now <= entry.deadline and not entry.is_acknowledged)
+  })
+
+  waiting = @entries.filter(entry => @is_surely_waiting(entry))
+  for link, account in @accounts {
+    status = @status(link)
+    if status.health != :working { continue }
+
+    // A link that has gone silent has been noticed.
+    for sent in account.transmissions[account.newest_answered + 1..] {
+      expect sent.is_given_up or sent.was_stalled or @now <= sent.overdue_at
+    }
+
+    // No packet is left waiting that this link has the room, the data and plenty of time for.
+    if status.backlog >= 50ms { continue }
+    for entry in waiting {
+      is_late = (@now - entry.submitted_at) * 3 > entry.deadline - entry.submitted_at
+      kept_back = if is_late and entry.importance != :optional { 0 } else { account.reserve }
+      expect entry.size + overhead > account.left - kept_back
+        or @worst_times(link, entry.size).0 > entry.deadline - @now
+    }
+  }
 }
 
 test "the rules hold whatever the caller and the network do" (
@@ -172,4 +309,24 @@ test "the rules hold in a long, busy stream" (seed: u8) {
   }
 
   expect books.entries.count(entry => entry.is_acknowledged) >= 20
+}
+
+// The plans here are kept topped up, and one link at a time goes silent.
+test "the rules hold while links take turns to stall" (seed: u8) {
+  var rng = random.new(seed)
+  var books = open_books([(20_000, 0), (20_000, 0), (20_000, 19_000)])
+  for step in 0..240 {
+    // A large frame fills the links, so a duplicate has to wait for room.
+    for _ in 0..if step % 20 == 0 { 24 } else { rng.below(2) } {
+      books.run([:submit(1 + rng.below(1500), Importance.all[rng.below(3)], 300 + rng.below(900))])
+    }
+
+    books.run([:act_fully, :wait(10 + rng.below(20))])
+    for link in 0..3 {
+      if link == step / 40 % 3 or rng.below(3) != 0 { continue }
+      books.run([:answer_all(link), :top_up(link, 20_000)])
+    }
+  }
+
+  expect books.resends > 0 and books.late_duplicates > 0
 }
