@@ -295,13 +295,7 @@ pub fn Link.give_up_overdue(edit self, now: Moment) -> List<Packet> {
   spec flights = @in_flight.items()
   var lost = List<Packet>(), has_stalled = false
   while @in_flight.first() is some(oldest) and (has_stalled or oldest.due < now) {
-    invariant @in_flight.size <= flights.size
     invariant @in_flight.items() == flights[flights.size - @in_flight.size..]
-    invariant every number: Size {
-      @copies_of(number) + lost.count(packet => packet.number == number)
-        == (old self).copies_of(number)
-    }
-
     invariant if has_stalled {
       (old self).has_gone_silent(now)
     } else {

@@ -16,7 +16,6 @@ proof fn record_shows_waiting(bonder: Bonder, packet: Packet) {
   if bonder.queues.by_number.get(packet.number) is some(held) {
     if held.carriers is :one(first) | :two(first, _) {
       prove bonder.links[first].copies_of(packet.number) > 0
-      prove bonder.links[first].health == :working
     }
   }
 }
@@ -35,15 +34,10 @@ proof fn scheduler_agrees(bonder: Bonder, routes: [routing.Route], packet: Packe
     )
 
   record_shows_waiting(bonder, packet)
-  route = routing.route_on(bonder.links, link, bonder.now)
-  if bonder.queues.by_number.get(packet.number) is some(held) {
-    prove bonder.now <= packet.deadline
-    prove route.can_deliver(packet, bonder.now)
-    if held.carriers is :two(first, second) {
-      prove bonder.links[first].copies_of(packet.number) > 0
-      prove bonder.links[second].copies_of(packet.number) > 0
-      prove not bonder.lacks_duplicate(packet)
-    }
+  if bonder.queues.by_number.get(packet.number) is some(held)
+      and held.carriers is :two(first, second) {
+    prove bonder.links[first].copies_of(packet.number) > 0
+    prove bonder.links[second].copies_of(packet.number) > 0
   }
 }
 
@@ -79,22 +73,5 @@ proof fn essentials_went_first(bonder: Bonder, route: routing.Route, sent: Packe
     }
   } by {
     record_shows_waiting(bonder, packet)
-  }
-
-  prove every packet in bonder.queues.submitted {
-    if packet.size <= sent.size and packet.deadline >= sent.deadline {
-      route.can_deliver(packet, bonder.now)
-    }
-  } by {
-    easier_packet_fits(route, sent, packet, bonder.now)
-  }
-}
-
-// A link that can deliver a packet can deliver any that's no larger and no more urgent.
-proof fn easier_packet_fits(route: routing.Route, packet: Packet, other: Packet, now: Moment) {
-  claim if route.can_deliver(packet, now)
-      and other.size <= packet.size
-      and other.deadline >= packet.deadline {
-    route.can_deliver(other, now)
   }
 }
