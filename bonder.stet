@@ -117,7 +117,7 @@ pub type Bonder {
     then <= @now and @advisor.allows_for_strain_at(then)
   }
 
-// Each export that edits a bonder claims what it does to the plans and to `submitted`. A
+// Each export that edits a bonder claims what it does to the plans, `submitted` and `history`. A
 // `claim every pub method` would be shorter, but the C header lists those as not proved, even when
 // they are. slow/header.sh checks that no export is left out.
 
@@ -143,6 +143,7 @@ export fn Bonder.add_link(edit self, plan: Plan) -> Size fails Problem {
   }
 
   claim has_same_health(@links[..old @links.size], old @links)
+  claim has_same_copies(@links[..old @links.size], old @links, @queues)
   claim if succeeds { @links[result].health == :untested }
   claim @queues.submitted == old @queues.submitted and @history == old @history
 
@@ -165,7 +166,7 @@ export fn Bonder.set_allowance(edit self, link: Int, allowance: Int) fails Probl
         == if succeeds and index == link { allowance } else { before.allowance }
   }
 
-  claim has_same_health(@links, old @links)
+  claim has_same_health(@links, old @links) and has_same_copies(@links, old @links, @queues)
   claim @queues.submitted == old @queues.submitted and @history == old @history
 
   if not 0 <= link < @links.size { fail :unknown_link }
@@ -194,7 +195,7 @@ export fn Bonder.submit(
   }
 
   claim @history == old @history
-  claim has_same_meters(@links, old @links) and has_same_health(@links, old @links)
+  claim identical(@links, old @links)
 
   size = PacketSize.of(bytes) else fail :bad_size
   @now = max(@now, now)
@@ -206,7 +207,7 @@ export fn Bonder.submit(
 // Reports that the receiver got a packet or a probe. These numbers come from the network, so any
 // are accepted, and unknown or repeated ones are ignored.
 export fn Bonder.acknowledge(edit self, link: Int, sequence: Int, now: Moment) {
-  claim has_same_meters(@links, old @links)
+  claim has_same_meters(@links, old @links) and has_same_copies(@links, old @links, @queues)
   claim @queues.submitted == old @queues.submitted and @history == old @history
 
   // **Release.** An acknowledgment that's awaited delivers its own packet, and no other.
@@ -299,6 +300,9 @@ export fn Bonder.next(edit self, now: Moment) -> Action {
 
   // A sequence number is never used twice on a link, and is kept with what it was used for.
   claim is_recorded(result, @links, old @links, @queues.submitted)
+  claim if result is :send(Send { link, .. }) | :probe(Probe { link, .. }) {
+    @links[link].has_just_sent(@now)
+  }
 
   // **Duplicates.** A link is never given a packet that it's still carrying. If another link is
   // carrying it, it's critical, no third link has it, and it doesn't use the reserve.
@@ -343,6 +347,13 @@ export fn Bonder.next(edit self, now: Moment) -> Action {
 
 // Returns what's known of a link, or none if there's no such link.
 export fn Bonder.link_status(self, link: Int) -> LinkStatus? {
+  claim match result {
+    some(status) => 0 <= link < @links.size
+      and status.health == @links[link].health
+      and status.allowance == @links[link].meter.allowance
+    none => not 0 <= link < @links.size
+  }
+
   found = try @links.get(link)
   LinkStatus {
     health: found.health,

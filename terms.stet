@@ -85,6 +85,15 @@ spec fn is_fair_copy(send: Send, links: [Link], packet: Packet) -> Bool {
   }
 }
 
+// Says that the links have the same copies as before of each packet that's still in the queues.
+spec fn has_same_copies(links: [Link], before: [Link], queues: Queues) -> Bool {
+  links.size == before.size and every number: Size {
+    not queues.by_number.has(number) or every link in 0..links.size {
+      links[link].copies_of(number) == before[link].copies_of(number)
+    }
+  }
+}
+
 spec fn has_same_health(links: [Link], before: [Link]) -> Bool {
   links.size == before.size
     and every link in 0..links.size { links[link].health == before[link].health }

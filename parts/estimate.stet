@@ -53,7 +53,11 @@ pub fn Estimate.time_to_send(self, bytes: Int) -> Duration { 1s * bytes / @speed
 // an essential one can still overtake them. It grows with the round trip, since this is also the
 // headroom in which a higher speed can show itself. The base trip won't do for that, as jitter
 // would then be taken for a backlog.
-pub fn Estimate.backlog_limit(self) -> Duration { max(50ms, @round_trip / 2) }
+pub fn Estimate.backlog_limit(self) -> Duration {
+  claim result >= 50ms
+
+  max(50ms, @round_trip / 2)
+}
 
 // Returns how long a packet should take to reach the receiver, with a margin for jitter. The way
 // back is taken to be half of the base trip, and to have no backlog.

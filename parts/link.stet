@@ -85,6 +85,10 @@ pub spec fn Link.has_been_quiet_for(self, time: Duration, now: Moment) -> Bool {
   now - then >= time
 }
 
+pub spec fn Link.has_just_sent(self, now: Moment) -> Bool {
+  @last_sent_at == now and @in_flight.last()?.sent_at == now
+}
+
 // Says that this time isn't before any flight was sent.
 pub spec fn Link.was_all_sent_by(self, now: Moment) -> Bool {
   (every flight in @in_flight.items() { flight.sent_at <= now })
@@ -170,14 +174,14 @@ pub fn Link.transmit(edit self, packet: Packet?, now: Moment) -> Size {
   proved require @meter.can_afford(size_of(packet))
   proved require packet is none or @health == :working
   claim result == (old @given).size and @given == old @given + [packet] and @awaits(result)
-  claim @in_flight.size == old @in_flight.size + 1 and @in_flight.last()?.sent_at == now
+  claim @in_flight.size == old @in_flight.size + 1
   claim (old @in_flight).items().is_prefix_of(@in_flight.items())
   claim every number: Size {
     @copies_of(number)
       == (old self).copies_of(number) + if packet?.number == number { 1 } else { 0 }
   }
 
-  claim @last_sent_at == now and @backlog_before_last(now) == (old self).backlog(now)
+  claim @has_just_sent(now) and @backlog_before_last(now) == (old self).backlog(now)
   claim @meter.has_terms_of(old @meter)
   claim @meter.allowance == old @meter.allowance - size_of(packet) - @meter.overhead
 
