@@ -6,6 +6,7 @@
 - **When is a plan "nearly used up"?** The caller says, by giving each plan a reserve.
 - **May a stream with time to spare be slowed to spare a plan?** Taken as yes. If its packets only arrive in time by using a reserve, it's still told to go down to what the other plans can carry.
 - **How much is "time to spare"?** The tests take it as a fifth of the deadline.
+- **Is a link with jitter "steady", for rules 8 and 9?** Taken as yes. But about one drawn stream in 75 then goes on losing over a tenth of its key frames, as the advice tries higher rates or the misses come too far apart to count. Is that worth a lower rate for every stream?
 
 ## Rules that must always hold
 1. No link is given more bytes than its plan has left, counting tests, duplicates, resends and headers.
@@ -27,6 +28,7 @@
 - An essential packet uses a reserve only if no other plan can deliver it in time, or if it has waited a third of its time and they still have no room. The packet that takes a plan down to its reserve may dip into it, and probes may use it too.
 - A packet is taken as lost once its acknowledgment is at least 100 ms later than predicted. It's then sent again, whatever its importance, if there's still time. If nothing sent after it on that link has been acknowledged, the link is stalled.
 - A late acknowledgment counts for ten seconds after the packet was sent.
+- The answer to a probe that was sent before a stall ends it too, unless something later has been acknowledged.
 - A probe is 16 bytes, plus overhead. A quiet link gets one each second, or every five if its plan is nearly used up. For the first five seconds of a stall it gets four a second.
 - The encoder's rate is reviewed twice a second. It's told to go down to 85% of what the links can carry, if it was above that and a packet was dropped or used a reserve, or if it was above all that they can carry and a packet waited a third of its time. Plans that are nearly used up, and links too slow for the deadlines, only count if there's nothing better.
 - It's also told to go down when essential packets miss their deadlines twice in 13 seconds, or four times if links went silent under them. The new rate makes key frames 15% to 32% smaller, or more if the links' estimates call for that.
