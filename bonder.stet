@@ -146,6 +146,7 @@ export fn Bonder.add_link(edit self, plan: Plan) -> Size fails Problem {
   claim has_same_copies(@links[..old @links.size], old @links, @queues)
   claim if succeeds { @links[result].health == :untested }
   claim @queues.submitted == old @queues.submitted and @history == old @history
+  claim @delivered == old @delivered and @now == old @now and identical(@advisor, old @advisor)
 
   allowance = ByteCount.of(plan.allowance) else fail :negative_allowance
   reserve = ByteCount.of(plan.reserve) else fail :negative_allowance
@@ -168,6 +169,7 @@ export fn Bonder.set_allowance(edit self, link: Int, allowance: Int) fails Probl
 
   claim has_same_health(@links, old @links) and has_same_copies(@links, old @links, @queues)
   claim @queues.submitted == old @queues.submitted and @history == old @history
+  claim @delivered == old @delivered and @now == old @now and identical(@advisor, old @advisor)
 
   if not 0 <= link < @links.size { fail :unknown_link }
   @links[link].set_allowance(ByteCount.of(allowance) else fail :negative_allowance)
@@ -194,7 +196,8 @@ export fn Bonder.submit(
     @advisor.largest_offer() == max((old @advisor).largest_offer(), bytes)
   }
 
-  claim @history == old @history
+  claim @history == old @history and @delivered == old @delivered
+  claim if succeeds { @now == max(old @now, now) }
   claim identical(@links, old @links)
 
   size = PacketSize.of(bytes) else fail :bad_size
@@ -209,6 +212,7 @@ export fn Bonder.submit(
 export fn Bonder.acknowledge(edit self, link: Int, sequence: Int, now: Moment) {
   claim has_same_meters(@links, old @links) and has_same_copies(@links, old @links, @queues)
   claim @queues.submitted == old @queues.submitted and @history == old @history
+  claim @now == max(old @now, now) and @advisor.largest_offer() == (old @advisor).largest_offer()
 
   // **Release.** An acknowledgment that's awaited delivers its own packet, and no other.
   claim match (old self).packet_awaited_as(link, sequence) {
@@ -257,6 +261,7 @@ export fn Bonder.next(edit self, now: Moment) -> Action {
   claim if result is :release(release) { not (old @history).released.has(release.packet) }
   claim if result is :send(send) { not @history.released.has(send.packet) }
   claim if result is not :release(_) { @has_nothing_to_release() }
+  claim every number in @delivered.items() { (old @delivered).items().has(number) }
   claim if result is :release(release) {
     release.packet < @queues.submitted.size
       and if release.outcome == :delivered {
@@ -328,6 +333,7 @@ export fn Bonder.next(edit self, now: Moment) -> Action {
   }
 
   // It goes down to 0 if no working link can pay for the largest packet since the last review.
+  claim @advisor.reviewed_at() == @now or @advisor.largest_offer() == (old @advisor).largest_offer()
   claim if result is :lower_rate(rate) and can_take_none(@links, (old @advisor).largest_offer()) {
     rate == 0
   }
