@@ -14,7 +14,7 @@ Stream *stream_open(int64_t rate, uint64_t seed) {
   stream->latency = 1 * SECOND;
   stream->group = 50;
   stream->key_weight = 6;
-  stream->has_sound = true;
+  stream->has_sound = stream->has_optional_frames = true;
   bonder_Bonder_new(stream->now, &stream->bonder);
 
   for (int link = 0; link < LINKS; link++) {
@@ -58,8 +58,9 @@ static void encode(Stream *stream) {
   int64_t frame = stream->now / (40 * MS) % stream->group;
   int64_t picture_rate = stream->rate - (stream->has_sound ? SOUND_RATE : 0);
   int64_t bytes = picture_rate * stream->group / FRAME_RATE / (stream->group - 1 + stream->key_weight);
+  bool is_optional = stream->has_optional_frames && frame % 2;
   submit(stream, frame == 0 ? bytes * stream->key_weight : bytes,
-         frame % 2 ? bonder_Importance_optional : bonder_Importance_essential, frame == 0);
+         is_optional ? bonder_Importance_optional : bonder_Importance_essential, frame == 0);
 }
 
 static void receive(Stream *stream, int link) {

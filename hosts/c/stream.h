@@ -26,7 +26,7 @@ typedef struct {
   int64_t latency;     // How long each packet has to arrive.
   int64_t group;       // The number of frames from one key frame to the next.
   int64_t key_weight;  // A key frame is this many times the size of another frame.
-  bool has_sound;
+  bool has_sound, has_optional_frames;
 
   Packet packets[MAX_HELD];  // By number, going round.
   int64_t submitted, judged;

@@ -202,18 +202,24 @@ static void start_interview(Stream *stream) {
 
 typedef struct { int64_t whole_key_frames, average_rate, lowest_rate; } Viewing;
 
-// Runs an interview to its end at 120 s, and returns how it went from this second on.
-static Viewing watch_from(Stream *stream, int second) {
-  stream_run(stream, second * SECOND - stream->now);
+// Runs a stream to the second of these times, and returns how it went from the first.
+static Viewing watch(Stream *stream, int from, int to) {
+  stream_run(stream, from * SECOND - stream->now);
   stream->key_frames = (Tally){0, 0};
   int64_t before = stream->bytes_submitted, lowest_rate = stream->rate;
-  while (stream->now < 120 * SECOND) {
+  while (stream->now < to * SECOND) {
     stream_run(stream, 5 * MS);
     if (stream->rate < lowest_rate) lowest_rate = stream->rate;
   }
 
+  return (Viewing){stream->key_frames.on_time, (stream->bytes_submitted - before) / (to - from), lowest_rate};
+}
+
+// Runs an interview to its end at 120 s, and returns how it went from this second on.
+static Viewing watch_from(Stream *stream, int second) {
+  Viewing viewing = watch(stream, second, 120);
   EQUAL(stream->useless_advice, 0);
-  return (Viewing){stream->key_frames.on_time, (stream->bytes_submitted - before) / (120 - second), lowest_rate};
+  return viewing;
 }
 
 static void key_frames_too_large_for_the_deadline(Stream *stream) {
@@ -361,6 +367,86 @@ static void far_link_after_an_overload(Stream *stream) {
   BETWEEN(113, viewing.whole_key_frames, 125);
 }
 
+static void set_speeds(Stream *stream, int64_t first, int64_t second, int64_t third) {
+  stream->modems[0].speed = first, stream->modems[1].speed = second, stream->modems[2].speed = third;
+}
+
+// Runs an interview until its plans are throttled to these speeds. That's at 20 s with the first
+// seed, and later in the group of frames with the others.
+static void throttle(Stream *stream, int64_t latency, int64_t first, int64_t second, int64_t third) {
+  start_interview(stream);
+  stream->key_weight = 8;
+  stream->latency = latency;
+  stream_run(stream, 20 * SECOND + (seed - 1) * 200 * MS);
+  set_speeds(stream, first, second, third);
+}
+
+static void expect_to_settle(Stream *stream, int64_t least_rate) {
+  Viewing viewing = watch(stream, 60, 180);
+  BETWEEN(57, viewing.whole_key_frames, 60);
+  BETWEEN(least_rate, viewing.average_rate, 300000);
+}
+
+static void third_plan_is_throttled(Stream *stream) {
+  throttle(stream, 400 * MS, 250000, 150000, 16000);
+  expect_to_settle(stream, 270000);
+}
+
+static void third_plan_is_throttled_with_no_optional_frames(Stream *stream) {
+  stream->has_optional_frames = false;
+  third_plan_is_throttled(stream);
+}
+
+static void third_plan_starts_throttled(Stream *stream) {
+  start_interview(stream);
+  stream->key_weight = 8;
+  stream->latency = 500 * MS;
+  stream->modems[2].speed = 8000;
+  expect_to_settle(stream, 270000);
+}
+
+static void throttled_plan_with_large_key_frames(Stream *stream) {
+  start_interview(stream);
+  stream->key_weight = 30;
+  stream->latency = 300 * MS;
+  set_speeds(stream, 200000, 90000, 16000);
+  stream->modems[0].delay = 35 * MS, stream->modems[1].delay = 50 * MS, stream->modems[2].delay = 40 * MS;
+  expect_to_settle(stream, 50000);
+}
+
+static void best_plan_is_throttled(Stream *stream) {
+  throttle(stream, 400 * MS, 8000, 150000, 100000);
+  expect_to_settle(stream, 165000);
+}
+
+static void best_plan_recovers(Stream *stream) {
+  throttle(stream, 400 * MS, 8000, 150000, 100000);
+  stream_run(stream, 300 * SECOND - stream->now);
+  stream->modems[0].speed = 250000;
+  Viewing viewing = watch(stream, 330, 390);
+  BETWEEN(29, viewing.whole_key_frames, 30);
+  BETWEEN(290000, viewing.average_rate, 300000);
+}
+
+static void best_plan_recovers_with_no_optional_frames(Stream *stream) {
+  stream->has_optional_frames = false;
+  best_plan_recovers(stream);
+}
+
+static void every_plan_is_throttled(Stream *stream) {
+  throttle(stream, 1 * SECOND, 16000, 16000, 16000);
+  expect_to_settle(stream, 35000);
+}
+
+static void every_plan_recovers(Stream *stream) {
+  throttle(stream, 400 * MS, 4000, 4000, 4000);
+  stream_run(stream, 120 * SECOND - stream->now);
+  set_speeds(stream, 250000, 150000, 100000);
+  Viewing viewing = watch(stream, 150, 240);
+  BETWEEN(43, viewing.whole_key_frames, 45);
+  BETWEEN(290000, viewing.average_rate, 300000);
+}
+
 static void bad_numbers_are_refused(Stream *stream) {
   bonder_IntOrProblem number = bonder_Bonder_submit(&stream->bonder, 0, bonder_Importance_essential, SECOND, 0);
   EQUAL(number.kind, bonder_IntOrProblem_failed);
@@ -388,6 +474,11 @@ int main(void) {
     SCENARIO(interview_gets_a_longer_deadline), SCENARIO(interview_after_a_crowd),
     SCENARIO(short_stalls_with_a_short_deadline), SCENARIO(random_loss_with_a_short_deadline),
     SCENARIO(no_rate_could_meet_the_deadline), SCENARIO(far_link_after_an_overload),
+    SCENARIO(third_plan_is_throttled), SCENARIO(third_plan_is_throttled_with_no_optional_frames),
+    SCENARIO(third_plan_starts_throttled), SCENARIO(throttled_plan_with_large_key_frames),
+    SCENARIO(best_plan_is_throttled), SCENARIO(best_plan_recovers),
+    SCENARIO(best_plan_recovers_with_no_optional_frames), SCENARIO(every_plan_is_throttled),
+    SCENARIO(every_plan_recovers),
   };
 
   for (size_t index = 0; index < sizeof scenarios / sizeof *scenarios; index++) {
