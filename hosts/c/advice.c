@@ -3,6 +3,7 @@
 #include <stdio.h>
 #include <stdlib.h>
 #include <string.h>
+#include "draw.h"
 #include "stream.h"
 
 // The sound's headers and duplicates cost this many bytes a second, on top of its share of the rate.
@@ -16,13 +17,6 @@ static const char *const kind_names[KINDS] = {"steady", "jittery", "changing"};
 typedef struct { int number; Kind kind; } Draw;
 
 static int failures;
-
-static int64_t pick(uint64_t *random, const int64_t *choices, size_t count) {
-  *random = *random * 6364136223846793005u + 1442695040888963407u;
-  return choices[(*random >> 33) % count];
-}
-
-#define PICK(...) pick(&random, (int64_t[]){__VA_ARGS__}, sizeof (int64_t[]){__VA_ARGS__} / sizeof (int64_t))
 
 // The same draw always gives the same stream.
 static Stream *open_drawn(Draw draw) {
