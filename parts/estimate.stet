@@ -31,14 +31,15 @@ pub type Estimate {
   // The share of recent packets that were lost, from 0 to 1.
   pub readonly loss: F64 = 0.0,
   usual_speed: Speed,
-  // The last probe's round trip.
-  probe_trip: Duration = 400ms,
+  // The last probe's round trip, and what it cost.
+  pub readonly probe_trip: Duration = 400ms,
+  probe_bytes: Size = 0,
   // How many probes have been answered since a packet was, up to `probes_to_forget`.
   idle_probes: Size = 0,
   // How many packets in a row have been cleared sooner than predicted, up to `early_to_restore`.
   early_deliveries: Size = 0,
 }
-  claim @base_trip >= 0s and @jitter >= 0s
+  claim @base_trip >= 0s and @probe_trip >= 0s and @jitter >= 0s
 
 pub fn Estimate.new(usual_speed: Speed) -> Estimate {
   Estimate { speed: usual_speed, shown_speed: F64(usual_speed), usual_speed }
@@ -66,11 +67,14 @@ pub fn Estimate.time_to_arrive(self, backlog: Duration, bytes: Int) -> Duration 
   max(modeled, @round_trip) - @base_trip / 2 + @jitter * 2
 }
 
+// The most of a packet's own time on the link that's left in the base trip.
+const sending_in_base_trip = 50ms
+
 // Returns how long an acknowledgment takes to come back. The base trip may include the time to send
 // a packet, which would hide a late arrival, so a probe's is used unless the path has changed
 // since.
 pub fn Estimate.time_to_return(self) -> Duration {
-  min(max(@probe_trip, @base_trip - 50ms), @base_trip) / 2
+  min(max(@probe_trip, @base_trip - sending_in_base_trip), @base_trip) / 2
 }
 
 // Returns how long to wait for a packet's acknowledgment before taking the packet as lost.
@@ -85,10 +89,10 @@ pub fn Estimate.note_delivery(edit self, sample: Sample) {
   proved require sample.round_trip >= 0s
 
   // A longer path looks just like a backlog, except to a packet that had the link to itself.
-  @base_trip = if sample.bytes_ahead == 0 {
-    sample.round_trip
-  } else {
-    min(@base_trip, sample.round_trip)
+  @base_trip = min(@base_trip, sample.round_trip)
+  if sample.bytes_ahead == 0 {
+    sending = max(@time_to_send(sample.bytes) - sending_in_base_trip, 0s)
+    @base_trip = max(@base_trip, sample.round_trip - sending)
   }
 
   @jitter += ((sample.round_trip - @round_trip).abs() - @jitter) / 8
@@ -108,7 +112,7 @@ fn Estimate.restore_speed_if_early(edit self, sample: Sample) {
   predicted = sample.backlog + @time_to_send(sample.bytes)
   if predicted < 20ms { return }
 
-  taken = sample.round_trip - @time_to_return() * 2
+  taken = sample.round_trip - @time_to_return() * 2 + @time_to_send(@probe_bytes)
   @early_deliveries = if taken < predicted * 7 / 8 {
     min(@early_deliveries + 1, early_to_restore)
   } else {
@@ -128,7 +132,7 @@ pub fn Estimate.note_loss(edit self) { @loss += (1.0 - @loss) * loss_weight }
 const probes_to_forget = 5
 
 // Learns from a probe. The link was quiet or stalled, so what was known of it is out of date.
-pub fn Estimate.note_probe(edit self, round_trip: Duration) {
+pub fn Estimate.note_probe(edit self, round_trip: Duration, bytes: Size = 0) {
   proved require round_trip >= 0s
 
   // Jitter that's left from one key frame is a useful margin for the next. After that it has to be
@@ -140,7 +144,7 @@ pub fn Estimate.note_probe(edit self, round_trip: Duration) {
   }
 
   @base_trip = round_trip
-  @probe_trip = round_trip
+  (@probe_trip, @probe_bytes) = (round_trip, bytes)
   @round_trip = round_trip
   @jitter = min(@jitter, round_trip / 8)
   @loss /= 2.0

@@ -146,3 +146,19 @@ test "whatever a link has been through, a minute of steady probes gives it a fre
   fresh.note_probe(1ms * round_trip_ms)
   expect estimate.time_to_arrive(0s, 1000) <= fresh.time_to_arrive(0s, 1000) * 101 / 100
 }
+
+test "a slow link's own time isn't taken for a longer path, or for a sign that it has recovered" {
+  // At 4,000 bytes a second, a probe takes 24 ms.
+  var estimate = probed()
+  estimate.repeat(flowing(4000, 2s))
+  estimate.note_probe(124ms, 96)
+  bytes = each(160, 1280)
+  estimate.repeat(Sample {
+    ..alone(4000),
+    round_trip: 100ms + 250us * bytes,
+    bytes,
+    bytes_delivered: bytes,
+  })
+
+  expect estimate.speed < 4200 and estimate.time_to_return() == 62ms
+}

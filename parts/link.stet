@@ -27,6 +27,8 @@ type Flight {
   bytes_ahead: Int,
   backlog: Duration,
   delivered_before: ByteCount,
+  // How long after the link's previous flight this was sent.
+  pause: Duration,
 }
 
 pub type Link {
@@ -203,6 +205,7 @@ pub fn Link.transmit(edit self, packet: Packet?, now: Moment) -> Size {
     bytes_ahead,
     backlog,
     delivered_before: @bytes_delivered,
+    pause: now - (@last_sent_at else now),
   })
 
   @meter.charge(size)
@@ -238,6 +241,7 @@ pub fn Link.acknowledge(edit self, sequence: Int, now: Moment) -> Packet? {
   awaited = remove_flight(edit @in_flight, sequence)
   flight = try (awaited else remove_flight(edit @missing, sequence))
   @bytes_delivered = add_bytes(@bytes_delivered, flight.bytes)
+  gap = now - (@last_heard_at else flight.sent_at)
   @last_heard_at = now
   sample = Sample {
     round_trip: now - flight.sent_at,
@@ -249,10 +253,7 @@ pub fn Link.acknowledge(edit self, sequence: Int, now: Moment) -> Packet? {
 
   if flight.packet is none {
     if not @is_overtaken(flight) {
-      @estimate.note_probe(sample.round_trip)
-
-      // A link that has just stalled may have done so from being given too much.
-      if flight.health == :working { @estimate.restore_speed() }
+      @note_probe(flight, sample.round_trip, gap)
       (@health, @stalled_at, @is_overrun) = (:working, none, false)
     }
   } else if awaited is not none {
@@ -264,6 +265,19 @@ pub fn Link.acknowledge(edit self, sequence: Int, now: Moment) -> Packet? {
 
   @newest_acknowledged = max(@newest_acknowledged, sequence)
   flight.packet
+}
+
+// `gap` is the time since the link's previous acknowledgment.
+fn Link.note_probe(edit self, probe: Flight, round_trip: Duration, gap: Duration) {
+  proved require round_trip >= 0s
+
+  // A probe that caught up with the flight ahead of it waited in a queue, and not on a longer path.
+  was_queued = gap < round_trip and gap < probe.pause / 2
+  path_trip = if was_queued { min(round_trip, @estimate.probe_trip) } else { round_trip }
+  @estimate.note_probe(path_trip, @meter.cost(probe_size))
+
+  // A link that has just stalled may have done so from being given too much.
+  if probe.health == :working { @estimate.restore_speed() }
 }
 
 fn remove_flight(edit flights: Deque<Flight>, sequence: Int) -> Flight? {

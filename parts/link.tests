@@ -137,3 +137,13 @@ test "a link that falls behind while it's still answering is overrun, and a sile
   _ = slow.acknowledge(slow.transmit(none, at(300)), at(400))
   expect slow.health == :working and not slow.is_overrun
 }
+
+test "a probe that waited behind packets doesn't lengthen the round trip, but a longer path does" {
+  (last_packet_at, round_trip) = each((1190, 100ms), (900, 900ms))
+  var link = carrying(2)
+  _ = link.give_up_overdue(at(300))
+  probe = link.transmit(none, at(300))
+  for sequence in [1, 2] { _ = link.acknowledge(sequence, at(last_packet_at)) }
+  _ = link.acknowledge(probe, at(1200))
+  expect link.health == :working and link.estimate.round_trip == round_trip
+}
