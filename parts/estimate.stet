@@ -1,8 +1,13 @@
 // Learns a link's speed and delay from its acknowledgments.
 
+import ./stopwatch { Verdict, full_cost }
+
 // The estimate stays above zero so that it can be divided by, and below 100 Gbit/s.
 const min_speed = 1_000
 const max_speed = 12_500_000_000
+
+// Below this speed, a full packet takes long enough to be timed.
+const slow_speed = 60_000
 
 // Bytes per second.
 pub type Speed = Int where min_speed <= it <= max_speed
@@ -22,7 +27,7 @@ pub data Sample {
 
 pub type Estimate {
   pub readonly speed: Speed,
-  // The same, but it only rises to what the link has delivered, and is never restored.
+  // The same, but it only rises to what the link has delivered or been timed at.
   pub readonly shown_speed: F64,
   // The round trip with no backlog. These three are guesses until a probe is answered.
   pub readonly base_trip: Duration = 400ms,
@@ -31,6 +36,8 @@ pub type Estimate {
   // The share of recent packets that were lost, from 0 to 1.
   pub readonly loss: F64 = 0.0,
   usual_speed: Speed,
+  // The highest speed that timings have brought it down from, and at least the usual one.
+  former_speed: Speed,
   // The last probe's round trip, and what it cost.
   pub readonly probe_trip: Duration = 400ms,
   probe_bytes: Size = 0,
@@ -42,11 +49,19 @@ pub type Estimate {
   claim @base_trip >= 0s and @probe_trip >= 0s and @jitter >= 0s
 
 pub fn Estimate.new(usual_speed: Speed) -> Estimate {
-  Estimate { speed: usual_speed, shown_speed: F64(usual_speed), usual_speed }
+  Estimate {
+    speed: usual_speed,
+    shown_speed: F64(usual_speed),
+    usual_speed,
+    former_speed: usual_speed,
+  }
 }
 
 // Returns whether no delivery has moved the speed yet.
 pub fn Estimate.is_first_guess(self) -> Bool { @shown_speed == F64(@usual_speed) }
+
+// Returns whether the link is slower than it should be, and so slow that each packet matters.
+pub fn Estimate.is_slow(self) -> Bool { @speed < min(@former_speed, slow_speed) }
 
 pub fn Estimate.time_to_send(self, bytes: Int) -> Duration { 1s * bytes / @speed }
 
@@ -63,7 +78,9 @@ pub fn Estimate.backlog_limit(self) -> Duration {
 // Returns how long a packet should take to reach the receiver, with a margin for jitter. The way
 // back is taken to be half of the base trip, and to have no backlog.
 pub fn Estimate.time_to_arrive(self, backlog: Duration, bytes: Int) -> Duration {
-  modeled = backlog + @time_to_send(bytes) + @base_trip
+  // A slow link's backlog is only known roughly, and it would be filled right up to each deadline.
+  wait = if @is_slow() { backlog * 5 / 4 } else { backlog }
+  modeled = wait + @time_to_send(bytes) + @base_trip
   max(modeled, @round_trip) - @base_trip / 2 + @jitter * 2
 }
 
@@ -156,6 +173,28 @@ pub fn Estimate.restore_speed(edit self) {
   if @speed < @usual_speed { @speed = min(@speed * 2, @usual_speed) }
 }
 
+// Returns how much of a round trip was spent waiting for the link, or being sent by it.
+pub fn Estimate.time_on_link(self, round_trip: Duration) -> Duration {
+  round_trip - @probe_trip + @time_to_send(@probe_bytes)
+}
+
+// Timings can only give back the speed that the link had. Any more has to be delivered.
+pub fn Estimate.note_verdict(edit self, verdict: Verdict) {
+  match verdict {
+    :slower(speed) => {
+      @former_speed = max(@former_speed, @speed)
+      @speed = speed.to_int_clamped(min_speed, max_speed)
+      @shown_speed = min(@shown_speed, F64(@speed))
+    }
+    :faster(speed) => @raise_speed(min(speed.to_int_clamped(min_speed, max_speed), @former_speed))
+    :too_fast_to_time => @raise_speed(@former_speed)
+  }
+}
+
+fn Estimate.raise_speed(edit self, speed: Speed) {
+  if speed > @speed { (@speed, @shown_speed) = (speed, F64(speed)) }
+}
+
 // Learns only the speed from a packet, which a late one shows as well as any.
 pub fn Estimate.note_speed(edit self, sample: Sample) {
   if sample.round_trip <= 0s { return }
@@ -165,7 +204,9 @@ pub fn Estimate.note_speed(edit self, sample: Sample) {
   measured = min(F64(sample.bytes_delivered) / sample.round_trip.float_seconds(), F64(max_speed))
   speed = F64(@speed)
   change = if measured > speed {
-    (measured - speed) / 4.0
+    // The first of those deliveries may have been mostly sent already, which flatters a slow link.
+    head_start = if @is_slow() { full_cost / sample.round_trip.float_seconds() } else { 0.0 }
+    max(measured - speed - head_start, 0.0) / 4.0
   } else if @was_struggling(sample) {
     (max(measured, speed / 2.0) - speed) / 8.0
   } else {

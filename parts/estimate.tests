@@ -162,3 +162,22 @@ test "a slow link's own time isn't taken for a longer path, or for a sign that i
 
   expect estimate.speed < 4200 and estimate.time_to_return() == 62ms
 }
+
+test "timings bring the speed down at once, and give back no more than the link had" {
+  var estimate = probed()
+  estimate.repeat(flowing(300_000, 100ms))
+  before = estimate.speed
+  estimate.note_verdict(:slower(8000.0))
+  expect estimate.speed == 8000 and estimate.shown_speed == 8000.0 and estimate.is_slow()
+  estimate.note_verdict(:faster(40_000.0))
+  expect estimate.speed == 40_000 and estimate.shown_speed == 40_000.0
+  estimate.note_verdict(each(Verdict.too_fast_to_time, :faster(900_000.0)))
+  expect estimate.speed == before and not estimate.is_slow()
+}
+
+test "a slow link has a margin on its backlog, but none on a packet that has it to itself" {
+  var estimate = probed()
+  estimate.note_verdict(:slower(10_000.0))
+  expect estimate.time_to_arrive(0s, 1000) == 100ms + 50ms
+  expect estimate.time_to_arrive(80ms, 1000) == 100ms + 100ms + 50ms
+}

@@ -3,6 +3,7 @@
 import ./estimate { Estimate, Sample, Speed }
 import ./meter { ByteCount, Meter, PacketSize }
 import ./packet { Packet }
+import ./stopwatch { Stopwatch, Timing, tick }
 
 // The size of a probe, before overhead.
 pub const probe_size = 16
@@ -35,11 +36,13 @@ pub type Link {
   pub readonly meter: Meter,
   pub readonly estimate: Estimate,
   pub readonly health: Health = :untested,
+  stopwatch: Stopwatch = Stopwatch.new(),
   // Both of these have the oldest first.
   in_flight: Deque<Flight> = Deque(),
   missing: Deque<Flight> = Deque(),
   last_sent_at: Moment? = none,
   last_heard_at: Moment? = none,
+  was_probe_heard_last: Bool = false,
   stalled_at: Moment? = none,
   // It's taken as stalled, but hadn't gone silent, so it's probably just slower than was thought.
   pub readonly is_overrun: Bool = false,
@@ -222,7 +225,8 @@ fn add_bytes(total: ByteCount, bytes: ByteCount) -> ByteCount {
 fn size_of(packet: Packet?) -> PacketSize { packet?.size else probe_size }
 
 // Returns the packet that arrived, or none for a probe or a sequence number that isn't awaited.
-pub fn Link.acknowledge(edit self, sequence: Int, now: Moment) -> Packet? {
+// `is_alone` says that this is the only link that's working.
+pub fn Link.acknowledge(edit self, sequence: Int, now: Moment, is_alone: Bool = false) -> Packet? {
   proved require @was_all_sent_by(now)
   claim @was_all_sent_by(now)
   claim if (old self).awaits(sequence) { result == @given[sequence] } else { result is none }
@@ -242,7 +246,8 @@ pub fn Link.acknowledge(edit self, sequence: Int, now: Moment) -> Packet? {
   flight = try (awaited else remove_flight(edit @missing, sequence))
   @bytes_delivered = add_bytes(@bytes_delivered, flight.bytes)
   gap = now - (@last_heard_at else flight.sent_at)
-  @last_heard_at = now
+  if @can_time(flight) { @note_timing(flight, gap, now, is_alone) }
+  (@last_heard_at, @was_probe_heard_last) = (now, flight.packet is none)
   sample = Sample {
     round_trip: now - flight.sent_at,
     bytes: flight.bytes,
@@ -265,6 +270,27 @@ pub fn Link.acknowledge(edit self, sequence: Int, now: Moment) -> Packet? {
 
   @newest_acknowledged = max(@newest_acknowledged, sequence)
   flight.packet
+}
+
+// Returns whether this flight's acknowledgment shows how long the link took over it.
+fn Link.can_time(self, flight: Flight) -> Bool {
+  if flight.packet is none or flight.sequence != @newest_acknowledged + 1 { return false }
+  predicted = @estimate.time_to_send(flight.bytes)
+  if flight.bytes < 600 and predicted < 15ms { return false }
+
+  // One that's sent by itself could be late from a longer path, unless a probe has just measured
+  // that. If the link is slow already, it's likelier to have slowed further.
+  flight.pause <= predicted + tick or @was_probe_heard_last or @estimate.is_slow()
+}
+
+// The link started on a flight once it had that, and had finished with the one ahead.
+fn Link.note_timing(edit self, flight: Flight, gap: Duration, now: Moment, is_alone: Bool) {
+  taken = min(gap, @estimate.time_on_link(now - flight.sent_at))
+  @stopwatch.note(Timing { bytes: flight.bytes, taken })
+  verdict = @stopwatch.verdict(F64(@estimate.speed)) else return
+
+  // With no other link to take its packets, it's better to try one that might be late.
+  if not (is_alone and verdict is :slower(_)) { @estimate.note_verdict(verdict) }
 }
 
 // `gap` is the time since the link's previous acknowledgment.

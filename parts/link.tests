@@ -147,3 +147,27 @@ test "a probe that waited behind packets doesn't lengthen the round trip, but a 
   _ = link.acknowledge(probe, at(1200))
   expect link.health == :working and link.estimate.round_trip == round_trip
 }
+
+test "three packets show that a link has been throttled, unless it's the only one" {
+  is_alone = each(false, true)
+  var link = carrying(3)
+  for sequence in 1..=3 {
+    _ = link.acknowledge(sequence, at(100 + 100 * sequence), is_alone)
+  }
+
+  expect if is_alone {
+    link.estimate.speed == 100_000
+  } else {
+    10_000 <= link.estimate.speed < 10_500
+  }
+}
+
+test "packets that are sent apart, over a path that has got longer, don't make a link slow" {
+  var link = probed()
+  for number in 1..=20 {
+    sequence = link.transmit(packet(number), at(300 * number))
+    _ = link.acknowledge(sequence, at(300 * number + 200))
+  }
+
+  expect link.estimate.speed == 100_000
+}
