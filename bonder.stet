@@ -9,7 +9,7 @@ part terms, proofs/bonder
 
 import ./parts/advisor { Advice, Advisor }
 import ./parts/estimate { Speed }
-import ./parts/link { Health, Link, probe_size }
+import ./parts/link { Health, Link }
 import ./parts/meter { ByteCount, Meter, Overhead, PacketSize }
 import ./parts/packet { Importance, Packet }
 import ./parts/queues { Queues, is_as_submitted }
@@ -43,7 +43,8 @@ pub type Problem =
 // Send this packet on this link now. The receiver acknowledges it by the link and the sequence.
 pub data Send { packet: Size, link: Size, sequence: Size }
 
-// Send `size` bytes of anything on this link now, to be acknowledged as a packet is.
+// Send `size` bytes of anything on this link now, to be acknowledged as a packet is. That's at most
+// 1,200 bytes, and it's timed, so don't compress it.
 pub data Probe { link: Size, sequence: Size, size: PacketSize }
 
 // A packet is `unconfirmed` if it was sent but not acknowledged by its deadline, so it may still
@@ -273,13 +274,15 @@ export fn Bonder.next(edit self, now: Moment) -> Action {
   }
 
   // **Progress.** It isn't idle while a packet can go or a link needs a probe. That includes a
-  // packet that a stalled link was carrying. Probes are far enough apart not to crowd out the rest.
+  // packet that a stalled link was carrying. Small probes only go on a link that's quiet.
   claim if result is :idle | :lower_rate(_) | :raise_rate(_) { @has_nothing_to_send() }
   claim if result == :idle {
     every link in @links { not needs_probe(link, @now) }
   }
 
-  claim if result is :probe(probe) { (old @links)[probe.link].has_been_quiet_for(250ms, @now) }
+  claim if result is :probe(probe) and probe.size != 1200 {
+    probe.size == 16 and (old @links)[probe.link].has_been_quiet_for(250ms, @now)
+  }
 
   // **Deadline.**
   claim if result is :send(send) { now <= @queues.submitted[send.packet].deadline }
@@ -476,8 +479,9 @@ fn Bonder.next_probe(edit self) -> Probe? {
     none => identical(self, old self)
   }
 
-  link = try @links.find_where(each => each.wants_probe(@now))
-  Probe { link, sequence: @links[link].transmit(none, @now), size: probe_size }
+  link = try @links.find_where(each => each.probe_to_send(@now) is not none)
+  size = try @links[link].probe_to_send(@now)
+  Probe { link, sequence: @links[link].transmit(none, @now, size), size }
 }
 
 fn Bonder.next_advice(edit self) -> Advice? {

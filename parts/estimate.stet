@@ -38,7 +38,7 @@ pub type Estimate {
   usual_speed: Speed,
   // The highest speed that timings have brought it down from, and at least the usual one.
   former_speed: Speed,
-  // The last probe's round trip, and what it cost.
+  // The last small probe's round trip, and what it cost.
   pub readonly probe_trip: Duration = 400ms,
   probe_bytes: Size = 0,
   // How many probes have been answered since a packet was, up to `probes_to_forget`.
@@ -148,7 +148,7 @@ pub fn Estimate.note_loss(edit self) { @loss += (1.0 - @loss) * loss_weight }
 
 const probes_to_forget = 5
 
-// Learns from a probe. The link was quiet or stalled, so what was known of it is out of date.
+// Learns from a small probe. The link was quiet or stalled, so what was known of it is out of date.
 pub fn Estimate.note_probe(edit self, round_trip: Duration, bytes: Size = 0) {
   proved require round_trip >= 0s
 
@@ -167,8 +167,7 @@ pub fn Estimate.note_probe(edit self, round_trip: Duration, bytes: Size = 0) {
   @loss /= 2.0
 }
 
-// A probe is too small to measure speed. But a link that's thought to be too slow for any deadline
-// gets no traffic to prove itself with, so it has to be given another chance.
+// Gives a link another chance, with nothing to show that it's any faster.
 pub fn Estimate.restore_speed(edit self) {
   if @speed < @usual_speed { @speed = min(@speed * 2, @usual_speed) }
 }

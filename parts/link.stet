@@ -3,10 +3,8 @@
 import ./estimate { Estimate, Sample, Speed }
 import ./meter { ByteCount, Meter, PacketSize }
 import ./packet { Packet }
+import ./probe_budget { ProbeBudget, large_probe, small_probe }
 import ./stopwatch { Stopwatch, Timing, tick }
-
-// The size of a probe, before overhead.
-pub const probe_size = 16
 
 // How long a flight that was taken as lost is remembered, in case it was only late.
 const memory = 10s
@@ -37,12 +35,13 @@ pub type Link {
   pub readonly estimate: Estimate,
   pub readonly health: Health = :untested,
   stopwatch: Stopwatch = Stopwatch.new(),
+  probe_budget: ProbeBudget = ProbeBudget.new(),
   // Both of these have the oldest first.
   in_flight: Deque<Flight> = Deque(),
   missing: Deque<Flight> = Deque(),
   last_sent_at: Moment? = none,
   last_heard_at: Moment? = none,
-  was_probe_heard_last: Bool = false,
+  was_small_probe_heard_last: Bool = false,
   stalled_at: Moment? = none,
   // It's taken as stalled, but hadn't gone silent, so it's probably just slower than was thought.
   pub readonly is_overrun: Bool = false,
@@ -175,8 +174,13 @@ pub fn Link.backlog(self, now: Moment) -> Duration {
 
 // Charges the plan for a packet, or for a probe if there's none, and returns the sequence number
 // that its acknowledgment has to give. Every byte that a link is given goes through here.
-pub fn Link.transmit(edit self, packet: Packet?, now: Moment) -> Size {
-  proved require @meter.can_afford(size_of(packet))
+pub fn Link.transmit(
+  edit self,
+  packet: Packet?,
+  now: Moment,
+  probe_size: PacketSize = small_probe,
+) -> Size {
+  proved require @meter.can_afford(packet?.size else probe_size)
   proved require packet is none or @health == :working
   claim result == (old @given).size and @given == old @given + [packet] and @awaits(result)
   claim @in_flight.size == old @in_flight.size + 1
@@ -188,9 +192,9 @@ pub fn Link.transmit(edit self, packet: Packet?, now: Moment) -> Size {
 
   claim @has_just_sent(now) and @backlog_before_last(now) == (old self).backlog(now)
   claim @meter.has_terms_of(old @meter)
-  claim @meter.allowance == old @meter.allowance - size_of(packet) - @meter.overhead
+  claim @meter.allowance == old @meter.allowance - (packet?.size else probe_size) - @meter.overhead
 
-  size = size_of(packet)
+  size = packet?.size else probe_size
   var bytes_ahead = 0
   for flight in @in_flight {
     if not @is_overtaken(flight) { bytes_ahead = add_bytes(bytes_ahead, flight.bytes) }
@@ -212,6 +216,8 @@ pub fn Link.transmit(edit self, packet: Packet?, now: Moment) -> Size {
   })
 
   @meter.charge(size)
+  if packet is none { @probe_budget.charge(size, now) }
+  if packet is none and size == large_probe { @stopwatch.note_test(now) }
   @next_sequence += 1
   @given = proof_only(@given + [packet])
   @last_sent_at = now
@@ -222,7 +228,9 @@ fn add_bytes(total: ByteCount, bytes: ByteCount) -> ByteCount {
   total.checked_add(bytes) else panic("no link carries 2^63 bytes")
 }
 
-fn size_of(packet: Packet?) -> PacketSize { packet?.size else probe_size }
+fn Link.is_small_probe(self, flight: Flight) -> Bool {
+  flight.packet is none and flight.bytes == @meter.cost(small_probe)
+}
 
 // Returns the packet that arrived, or none for a probe or a sequence number that isn't awaited.
 // `is_alone` says that this is the only link that's working.
@@ -247,7 +255,7 @@ pub fn Link.acknowledge(edit self, sequence: Int, now: Moment, is_alone: Bool = 
   @bytes_delivered = add_bytes(@bytes_delivered, flight.bytes)
   gap = now - (@last_heard_at else flight.sent_at)
   if @can_time(flight) { @note_timing(flight, gap, now, is_alone) }
-  (@last_heard_at, @was_probe_heard_last) = (now, flight.packet is none)
+  (@last_heard_at, @was_small_probe_heard_last) = (now, @is_small_probe(flight))
   sample = Sample {
     round_trip: now - flight.sent_at,
     bytes: flight.bytes,
@@ -258,7 +266,7 @@ pub fn Link.acknowledge(edit self, sequence: Int, now: Moment, is_alone: Bool = 
 
   if flight.packet is none {
     if not @is_overtaken(flight) {
-      @note_probe(flight, sample.round_trip, gap)
+      if @is_small_probe(flight) { @note_probe(flight, sample.round_trip, gap, is_alone) }
       (@health, @stalled_at, @is_overrun) = (:working, none, false)
     }
   } else if awaited is not none {
@@ -274,19 +282,23 @@ pub fn Link.acknowledge(edit self, sequence: Int, now: Moment, is_alone: Bool = 
 
 // Returns whether this flight's acknowledgment shows how long the link took over it.
 fn Link.can_time(self, flight: Flight) -> Bool {
-  if flight.packet is none or flight.sequence != @newest_acknowledged + 1 { return false }
+  if @is_small_probe(flight) or flight.sequence != @newest_acknowledged + 1 { return false }
   predicted = @estimate.time_to_send(flight.bytes)
   if flight.bytes < 600 and predicted < 15ms { return false }
 
   // One that's sent by itself could be late from a longer path, unless a probe has just measured
   // that. If the link is slow already, it's likelier to have slowed further.
-  flight.pause <= predicted + tick or @was_probe_heard_last or @estimate.is_slow()
+  flight.pause <= predicted + tick or @was_small_probe_heard_last or @estimate.is_slow()
 }
 
 // The link started on a flight once it had that, and had finished with the one ahead.
 fn Link.note_timing(edit self, flight: Flight, gap: Duration, now: Moment, is_alone: Bool) {
   taken = min(gap, @estimate.time_on_link(now - flight.sent_at))
   @stopwatch.note(Timing { bytes: flight.bytes, taken })
+  if flight.packet is not none and @estimate.time_to_send(flight.bytes) >= 20ms {
+    @stopwatch.note_test(now)
+  }
+
   verdict = @stopwatch.verdict(F64(@estimate.speed)) else return
 
   // With no other link to take its packets, it's better to try one that might be late.
@@ -294,16 +306,17 @@ fn Link.note_timing(edit self, flight: Flight, gap: Duration, now: Moment, is_al
 }
 
 // `gap` is the time since the link's previous acknowledgment.
-fn Link.note_probe(edit self, probe: Flight, round_trip: Duration, gap: Duration) {
+fn Link.note_probe(edit self, probe: Flight, round_trip: Duration, gap: Duration, is_alone: Bool) {
   proved require round_trip >= 0s
 
   // A probe that caught up with the flight ahead of it waited in a queue, and not on a longer path.
   was_queued = gap < round_trip and gap < probe.pause / 2
   path_trip = if was_queued { min(round_trip, @estimate.probe_trip) } else { round_trip }
-  @estimate.note_probe(path_trip, @meter.cost(probe_size))
+  @estimate.note_probe(path_trip, @meter.cost(small_probe))
 
-  // A link that has just stalled may have done so from being given too much.
-  if probe.health == :working { @estimate.restore_speed() }
+  // Too high a guess would take packets that other links could deliver, so it's only made if there
+  // are none. A link that has just stalled may have done so from being given too much.
+  if is_alone and probe.health == :working { @estimate.restore_speed() }
 }
 
 fn remove_flight(edit flights: Deque<Flight>, sequence: Int) -> Flight? {
@@ -362,9 +375,26 @@ pub fn Link.give_up_overdue(edit self, now: Moment) -> List<Packet> {
   lost
 }
 
+// Returns the size of the probe that the link should be given now, if any.
+pub fn Link.probe_to_send(self, now: Moment) -> PacketSize? {
+  if @wants_probe(now) { small_probe } else if @wants_large_probe(now) { large_probe } else { none }
+}
+
+// A slow link may be given no packets that could show it has recovered. A large probe goes right
+// behind something else, so the gap between their answers is its own time, whatever the path's is.
+fn Link.wants_large_probe(self, now: Moment) -> Bool {
+  @health == :working
+    and @estimate.is_slow()
+    and @last_sent_at is some(then)
+    and now - then < tick
+    and @stopwatch.needs_test(F64(@estimate.speed), now)
+    and @meter.can_spare(large_probe)
+    and @probe_budget.can_afford(large_probe, now)
+}
+
 // Returns whether the link has been quiet for long enough to be tested, and can pay for that.
 pub fn Link.wants_probe(self, now: Moment) -> Bool {
-  if not @meter.can_afford(probe_size) { return false }
+  if not @meter.can_afford(small_probe) { return false }
   last_sent_at = @last_sent_at else return true
   now - last_sent_at >= @probe_interval(now)
 }

@@ -114,17 +114,18 @@ test "a stalled link is probed four times a second, for five seconds" {
   expect probes[..3] == [300, 550, 800] and probes.last_items(3) == [5050, 6050, 7050]
 }
 
-test "a probe raises the speed of a link that was quiet, but not of one that had stalled" {
+test "a small probe only raises the speed of a link that's alone, and was quiet and not stalled" {
   var link = carrying(20)
   _ = link.give_up_overdue(at(300))
   for sequence in 1..=20 { _ = link.acknowledge(sequence, at(100 + 100 * sequence)) }
   slow = link.estimate.speed
   expect slow < 50_000
   probes = [link.transmit(none, at(2750)), link.transmit(none, at(3000))]
-  for probe in probes { _ = link.acknowledge(probe, at(3100)) }
+  is_alone = each(false, true)
+  for probe in probes { _ = link.acknowledge(probe, at(3100), is_alone) }
   expect link.estimate.speed == slow
-  _ = link.acknowledge(link.transmit(none, at(4000)), at(4100))
-  expect link.estimate.speed == slow * 2
+  _ = link.acknowledge(link.transmit(none, at(4000)), at(4100), is_alone)
+  expect link.estimate.speed == if is_alone { slow * 2 } else { slow }
 }
 
 test "a link that falls behind while it's still answering is overrun, and a silent one isn't" {
@@ -170,4 +171,51 @@ test "packets that are sent apart, over a path that has got longer, don't make a
   }
 
   expect link.estimate.speed == 100_000
+}
+
+// This has been found to carry about 10 kB/s, by packets that were all acknowledged by 400 ms.
+fn throttled() -> Link {
+  var link = carrying(3)
+  for sequence in 1..=3 { _ = link.acknowledge(sequence, at(100 + 100 * sequence)) }
+  link
+}
+
+// Sends all the probes that the link wants between two times, and answers them as a link of this
+// speed would. Returns when the large ones were sent.
+fn Link.probe_between(edit self, from: Int, to: Int, speed: Int) -> List<Int> {
+  var large = List<Int>()
+  for ms in from..to by 1000 {
+    var answers = List<(Size, Moment)>(), answered_at = at(ms + 100)
+    while @probe_to_send(at(ms)) is some(size) {
+      answered_at += 1s * (size + 40) / speed
+      answers.push((@transmit(none, at(ms), size), answered_at))
+      if size == 1200 { large.push(ms) }
+    }
+
+    for (sequence, time) in answers { _ = @acknowledge(sequence, time) }
+  }
+
+  large
+}
+
+test "a throttled link gets a large probe every five seconds, and is restored once it recovers" {
+  var link = throttled()
+  slow = link.estimate.speed
+  expect link.probe_between(1000, 16_000, 10_000) == [1000, 6000, 11_000]
+  expect link.estimate.speed == slow
+  expect link.probe_between(16_000, 60_000, 250_000) == [16_000, 17_000, 18_000]
+  expect link.estimate.speed == 100_000
+}
+
+test "a link gets no large probes if it isn't slow, or if they would use its reserve" {
+  var link = probed(), nearly_used_up = throttled()
+  nearly_used_up.set_allowance(each(1000, 1000 + 1239))
+  expect link.probe_between(1000, 60_000, 100_000) == []
+  expect nearly_used_up.probe_between(5000, 60_000, 10_000) == []
+}
+
+test "a slow link that's kept busy with small packets still gets a large probe" {
+  var link = throttled()
+  _ = link.transmit(Packet { ..packet(4), size: 40 }, at(6000))
+  expect link.probe_to_send(at(6000)) == 1200 and link.probe_to_send(at(6005)) is none
 }

@@ -16,7 +16,11 @@ const least_error = 60ms
 // Above this speed, a full packet takes about a tick.
 const fastest_timed = 120_000.0
 
-// How long a link took over one packet, not counting the path or any wait in a queue.
+// A link that takes part of each key frame never has to wait this long for a timing.
+const test_interval = 4500ms
+const retest_interval = 900ms
+
+// How long a link took over one packet or probe, not counting the path or any wait in a queue.
 pub data Timing { bytes: Int, taken: Duration }
 
 // Returns the speed that's nearest to the expected one, of those that this timing allows for.
@@ -32,14 +36,27 @@ fn Timing.nearest_speed(self, expected: F64) -> F64 {
 
 pub type Verdict = slower(F64) | faster(F64) | too_fast_to_time
 
-// The newest timing is first.
-pub type Stopwatch { timings: List<Timing> = [] }
+pub type Stopwatch {
+  // The newest is first.
+  timings: List<Timing> = [],
+  // When the link last had something that was large enough to show a recovery.
+  tested_at: Moment? = none,
+}
 
 pub fn Stopwatch.new() -> Stopwatch { Stopwatch {} }
 
 pub fn Stopwatch.note(edit self, timing: Timing) {
   @timings.truncate(most_timings - 1)
   @timings.insert(0, timing)
+}
+
+pub fn Stopwatch.note_test(edit self, now: Moment) { @tested_at = now }
+
+// Returns whether it's time for another timing. That's sooner if the last one didn't fit the speed.
+pub fn Stopwatch.needs_test(self, speed: F64, now: Moment) -> Bool {
+  then = @tested_at else return true
+  is_in_doubt = @timings.first() is some(last) and last.nearest_speed(speed) != speed
+  now - then > if is_in_doubt { retest_interval } else { test_interval }
 }
 
 // Returns none unless the latest timings agree that this speed is wrong. It's then corrected by as
