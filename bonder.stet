@@ -385,6 +385,10 @@ fn Bonder.next_release(edit self) -> Release? {
   held = try @queues.remove_expired(@now)
   @history = proof_only(@history.after_release(held.packet.number, not held.was_sent, @now))
   if not held.was_sent { @advisor.note_strain() }
+  if not held.was_sent and held.packet.importance != :optional {
+    for edit link in @links { link.note_drop(@now) }
+  }
+
   @advisor.burst_limit.note_expiry(held)
   Release {
     packet: held.packet.number,

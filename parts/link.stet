@@ -43,6 +43,7 @@ pub type Link {
   last_heard_at: Moment? = none,
   was_small_probe_heard_last: Bool = false,
   stalled_at: Moment? = none,
+  restored_at: Moment? = none,
   // It's taken as stalled, but hadn't gone silent, so it's probably just slower than was thought.
   pub readonly is_overrun: Bool = false,
   next_sequence: Size = 0,
@@ -373,6 +374,15 @@ pub fn Link.give_up_overdue(edit self, now: Moment) -> List<Packet> {
   }
 
   lost
+}
+
+// Notes that an essential packet was dropped for want of a link. A plan that can't pay for a large
+// probe has no other way to show that it has recovered, so if it was idle it gets another chance.
+pub fn Link.note_drop(edit self, now: Moment) {
+  if @meter.can_spare(large_probe) or not @in_flight.is_empty() { return }
+  if @restored_at is some(then) and now - then < 1s { return }
+  @restored_at = now
+  @estimate.restore_speed()
 }
 
 // Returns the size of the probe that the link should be given now, if any.

@@ -219,3 +219,19 @@ test "a slow link that's kept busy with small packets still gets a large probe" 
   _ = link.transmit(Packet { ..packet(4), size: 40 }, at(6000))
   expect link.probe_to_send(at(6000)) == 1200 and link.probe_to_send(at(6005)) is none
 }
+
+test "a drop only raises the speed of an idle link that can't pay for a large probe, once a second" {
+  var roomy = throttled(), idle = throttled()
+  slow = roomy.estimate.speed
+  idle.set_allowance(1000)
+  var busy = copy idle
+  _ = busy.transmit(packet(4), at(1000))
+  for ms in [1000, 1999, 2000] {
+    roomy.note_drop(at(ms))
+    idle.note_drop(at(ms))
+    busy.note_drop(at(ms))
+  }
+
+  expect roomy.estimate.speed == slow and busy.estimate.speed == slow
+  expect idle.estimate.speed == slow * 4
+}

@@ -447,6 +447,24 @@ static void every_plan_recovers(Stream *stream) {
   BETWEEN(290000, viewing.average_rate, 300000);
 }
 
+static void nearly_used_up_plan_is_throttled(Stream *stream) {
+  bonder_Bonder_set_allowance(&stream->bonder, 0, 5000000);
+  best_plan_is_throttled(stream);
+}
+
+// It can't pay for the large probes that would show it has recovered. Once the second link is gone,
+// the third can carry the stream's average, but not its key frames.
+static void nearly_used_up_plan_recovers(Stream *stream) {
+  stream->rate = stream->min_rate = stream->max_rate = 80000;
+  throttle(stream, 400 * MS, 2000, 150000, 100000);
+  stream->key_weight = 20;
+  run(stream, 20);
+  bonder_Bonder_set_allowance(&stream->bonder, 0, 5000000);
+  run(stream, 20);
+  set_speeds(stream, 250000, 0, 100000);
+  EQUAL(watch(stream, 80, 120).whole_key_frames, 20);
+}
+
 static void bad_numbers_are_refused(Stream *stream) {
   bonder_IntOrProblem number = bonder_Bonder_submit(&stream->bonder, 0, bonder_Importance_essential, SECOND, 0);
   EQUAL(number.kind, bonder_IntOrProblem_failed);
@@ -478,7 +496,8 @@ int main(void) {
     SCENARIO(third_plan_starts_throttled), SCENARIO(throttled_plan_with_large_key_frames),
     SCENARIO(best_plan_is_throttled), SCENARIO(best_plan_recovers),
     SCENARIO(best_plan_recovers_with_no_optional_frames), SCENARIO(every_plan_is_throttled),
-    SCENARIO(every_plan_recovers),
+    SCENARIO(every_plan_recovers), SCENARIO(nearly_used_up_plan_is_throttled),
+    SCENARIO(nearly_used_up_plan_recovers),
   };
 
   for (size_t index = 0; index < sizeof scenarios / sizeof *scenarios; index++) {
