@@ -12,6 +12,7 @@ import ./parts/estimate { Speed }
 import ./parts/link { Health, Link }
 import ./parts/meter { ByteCount, Meter, Overhead, PacketSize }
 import ./parts/packet { Importance, Packet }
+import ./parts/probe_budget { SentProbe, cost_in_minute }
 import ./parts/queues { Queues, is_as_submitted }
 import ./parts/routing
 
@@ -112,6 +113,10 @@ pub type Bonder {
         and every index, link in @links { link.copies_of(number) == held.carriers.copies_on(index) }
     }
   }
+  // **Probes.** With an overhead of 80, they cost a link at most 30,000 bytes in any minute.
+  claim every link in @links {
+    every start: Moment { cost_in_minute(link.probe_budget.sent, start) <= 30_000 }
+  }
   // **Advice.** The advisor allows for all that has happened.
   claim if @history.advised_at is some(then) { then <= @advisor.reviewed_at() }
   claim if @history.strained_at is some(then) {
@@ -144,6 +149,7 @@ export fn Bonder.add_link(edit self, plan: Plan) -> Size fails Problem {
   }
 
   claim has_same_health(@links[..old @links.size], old @links)
+  claim has_same_probes(@links[..old @links.size], old @links)
   claim has_same_copies(@links[..old @links.size], old @links, @queues)
   claim if succeeds { @links[result].health == :untested }
   claim @queues.submitted == old @queues.submitted and @history == old @history
@@ -169,6 +175,7 @@ export fn Bonder.set_allowance(edit self, link: Int, allowance: Int) fails Probl
   }
 
   claim has_same_health(@links, old @links) and has_same_copies(@links, old @links, @queues)
+  claim has_same_probes(@links, old @links)
   claim @queues.submitted == old @queues.submitted and @history == old @history
   claim @delivered == old @delivered and @now == old @now and identical(@advisor, old @advisor)
 
@@ -212,6 +219,7 @@ export fn Bonder.submit(
 // are accepted, and unknown or repeated ones are ignored.
 export fn Bonder.acknowledge(edit self, link: Int, sequence: Int, now: Moment) {
   claim has_same_meters(@links, old @links) and has_same_copies(@links, old @links, @queues)
+  claim has_same_probes(@links, old @links)
   claim @queues.submitted == old @queues.submitted and @history == old @history
   claim @now == max(old @now, now) and @advisor.largest_offer() == (old @advisor).largest_offer()
 
@@ -274,14 +282,26 @@ export fn Bonder.next(edit self, now: Moment) -> Action {
   }
 
   // **Progress.** It isn't idle while a packet can go or a link needs a probe. That includes a
-  // packet that a stalled link was carrying. Small probes only go on a link that's quiet.
+  // packet that a stalled link was carrying.
   claim if result is :idle | :lower_rate(_) | :raise_rate(_) { @has_nothing_to_send() }
   claim if result == :idle {
     every link in @links { not needs_probe(link, @now) }
   }
 
-  claim if result is :probe(probe) and probe.size != 1200 {
-    probe.size == 16 and (old @links)[probe.link].has_been_quiet_for(250ms, @now)
+  // **Probes.** Each counts toward its link's limit. A large one never uses a reserve, and a small
+  // one only goes on a link that has been quiet.
+  claim are_probes_counted(result, @links, old @links, @now)
+  claim if result is :probe(probe) {
+    after = @links[probe.link]
+    if probe.size == 1200 {
+      after.meter.allowance >= after.meter.reserve
+    } else {
+      probe.size == 16
+        and (old @links)[probe.link].has_been_quiet_for(
+          least_quiet(after, (old @links)[probe.link].meter),
+          @now,
+        )
+    }
   }
 
   // **Deadline.**
@@ -385,10 +405,7 @@ fn Bonder.next_release(edit self) -> Release? {
   held = try @queues.remove_expired(@now)
   @history = proof_only(@history.after_release(held.packet.number, not held.was_sent, @now))
   if not held.was_sent { @advisor.note_strain() }
-  if not held.was_sent and held.packet.importance != :optional {
-    for edit link in @links { link.note_drop(@now) }
-  }
-
+  if not held.was_sent and held.packet.importance != :optional { note_drop(edit @links, @now) }
   @advisor.burst_limit.note_expiry(held)
   Release {
     packet: held.packet.number,
@@ -396,12 +413,19 @@ fn Bonder.next_release(edit self) -> Release? {
   }
 }
 
+fn note_drop(edit links: List<Link>, now: Moment) {
+  claim links.size == old links.size
+  claim every index, link in links { link.differs_only_in_estimate((old links)[index]) }
+
+  for edit link in links { link.note_drop(now) }
+}
+
 fn Bonder.requeue_lost(edit self) {
   claim every number: Size {
     @queues.by_number.has(number) == (old @queues).by_number.has(number)
   }
 
-  claim has_same_meters(@links, old @links)
+  claim has_same_meters(@links, old @links) and has_same_probes(@links, old @links)
   claim is_recorded(:idle, @links, old @links, @queues.submitted)
   claim every index, before in old @links { @links[index].has_kept_flights_of(before, @now) }
   claim every index, before in old @links {
@@ -445,6 +469,7 @@ fn Bonder.next_send(edit self) -> Send? {
       and is_billed(:send(send), @links, old @links, @queues.submitted)
       and is_recorded(:send(send), @links, old @links, @queues.submitted)
       and is_fair_copy(send, @links, @queues.submitted[send.packet])
+      and has_same_probes(@links, old @links)
     none => identical(self, old self)
   }
 
@@ -480,6 +505,7 @@ fn Bonder.next_probe(edit self) -> Probe? {
     some(probe) => probe.link < @links.size
       and is_billed(:probe(probe), @links, old @links, @queues.submitted)
       and is_recorded(:probe(probe), @links, old @links, @queues.submitted)
+      and are_probes_counted(:probe(probe), @links, old @links, @now)
     none => identical(self, old self)
   }
 

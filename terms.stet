@@ -71,6 +71,29 @@ spec fn is_recorded(action: Action, links: [Link], before: [Link], submitted: [P
   }
 }
 
+spec fn has_same_probes(links: [Link], before: [Link]) -> Bool {
+  links.size == before.size and every link in 0..links.size {
+    links[link].probe_budget.sent == before[link].probe_budget.sent
+  }
+}
+
+// Says that a probe was added to those that count toward its link's limit, and nothing else was.
+spec fn are_probes_counted(action: Action, links: [Link], before: [Link], now: Moment) -> Bool {
+  links.size == before.size and every link in 0..links.size {
+    sent = before[link].probe_budget.sent
+    if action is :probe(probe) and probe.link == link {
+      links[link].probe_budget.sent == sent + [SentProbe { at: now, size: probe.size }]
+    } else {
+      links[link].probe_budget.sent == sent
+    }
+  }
+}
+
+// Returns how long a link has to be quiet before a small probe. `meter` is from before the probe.
+spec fn least_quiet(link: Link, meter: Meter) -> Duration {
+  if link.health == :stalled { 250ms } else if meter.allowance > meter.reserve { 1s } else { 5s }
+}
+
 // `links` are as they are once the packet has been sent.
 spec fn is_fair_copy(send: Send, links: [Link], packet: Packet) -> Bool {
   chosen = links.get(send.link) else return false

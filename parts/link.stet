@@ -3,7 +3,7 @@
 import ./estimate { Estimate, Sample, Speed }
 import ./meter { ByteCount, Meter, PacketSize }
 import ./packet { Packet }
-import ./probe_budget { ProbeBudget, large_probe, small_probe }
+import ./probe_budget { ProbeBudget, SentProbe, large_probe, small_probe }
 import ./stopwatch { Stopwatch, Timing, tick }
 
 // How long a flight that was taken as lost is remembered, in case it was only late.
@@ -35,7 +35,7 @@ pub type Link {
   pub readonly estimate: Estimate,
   pub readonly health: Health = :untested,
   stopwatch: Stopwatch = Stopwatch.new(),
-  probe_budget: ProbeBudget = ProbeBudget.new(),
+  pub readonly probe_budget: ProbeBudget = ProbeBudget.new(),
   // Both of these have the oldest first.
   in_flight: Deque<Flight> = Deque(),
   missing: Deque<Flight> = Deque(),
@@ -56,10 +56,15 @@ pub type Link {
   claim @given.size == @next_sequence and @newest_acknowledged < @next_sequence
   claim are_as_given(@in_flight.items(), @given) and are_as_given(@missing.items(), @given)
   claim @health == :working or every flight in @in_flight.items() { flight.packet is none }
+  claim @stalled_at is none or @health == :stalled
   // Nothing is overdue in its first 100 ms, whatever the estimates are.
   claim every flight in @in_flight.items() { flight.due >= flight.sent_at + 100ms }
   claim every pub method except [set_allowance, transmit] { @meter == old @meter }
+  claim if @probe_budget.last_probe_at is some(probed_at) {
+    @last_sent_at is some(sent_at) and probed_at <= sent_at
+  }
   claim every pub method except [transmit] { @given == old @given }
+  claim every pub method except [transmit] { @probe_budget.sent == old @probe_budget.sent }
   claim every pub method except [acknowledge, give_up_overdue] { @health == old @health }
   claim every pub method except [transmit, acknowledge, give_up_overdue] {
     @in_flight == old @in_flight
@@ -85,6 +90,10 @@ pub spec fn Link.has_kept_flights_of(self, before: Link, now: Moment) -> Bool {
   }
 }
 
+pub spec fn Link.differs_only_in_estimate(self, before: Link) -> Bool {
+  identical(self, Link { ..before, estimate: @estimate, restored_at: @restored_at })
+}
+
 pub spec fn Link.has_been_quiet_for(self, time: Duration, now: Moment) -> Bool {
   then = @last_sent_at else return true
   now - then >= time
@@ -96,7 +105,8 @@ pub spec fn Link.has_just_sent(self, now: Moment) -> Bool {
 
 // Says that this time isn't before any flight was sent.
 pub spec fn Link.was_all_sent_by(self, now: Moment) -> Bool {
-  (every flight in @in_flight.items() { flight.sent_at <= now })
+  (@last_sent_at else now) <= now
+    and (every flight in @in_flight.items() { flight.sent_at <= now })
     and every flight in @missing.items() { flight.sent_at <= now }
 }
 
@@ -183,6 +193,15 @@ pub fn Link.transmit(
 ) -> Size {
   proved require @meter.can_afford(packet?.size else probe_size)
   proved require packet is none or @health == :working
+  proved require packet is not none or @probe_budget.can_afford(probe_size, now)
+  proved require @was_all_sent_by(now)
+  claim @probe_budget.sent
+    == if packet is none {
+      old @probe_budget.sent + [SentProbe { at: now, size: probe_size }]
+    } else {
+      old @probe_budget.sent
+    }
+
   claim result == (old @given).size and @given == old @given + [packet] and @awaits(result)
   claim @in_flight.size == old @in_flight.size + 1
   claim (old @in_flight).items().is_prefix_of(@in_flight.items())

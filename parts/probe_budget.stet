@@ -12,10 +12,38 @@ const usual_overhead = 80
 const time_per_byte = 2500us
 const largest_debt = 15s
 
+pub data SentProbe { at: Moment, size: PacketSize }
+
 pub type ProbeBudget {
   // How long the debt would take to pay off, as of the last probe.
   debt: Duration = 0s,
-  last_probe_at: Moment? = none,
+  pub readonly last_probe_at: Moment? = none,
+  // Every probe so far. This takes no memory.
+  pub readonly sent: ProofOnly<List<SentProbe>> = proof_only([]),
+}
+  claim 0s <= @debt <= largest_debt and (@debt == 0s or @last_probe_at is not none)
+  claim every start: Moment { cost_in_minute(@sent, start) <= 30_000 }
+  // The debt is what hasn't been paid off, of the probes since any time.
+  claim every start: Moment {
+    if @last_probe_at is some(last) and start <= last {
+      cost_since(@sent, start) * 2500 <= @debt.micros() + (last - start).micros()
+    } else {
+      cost_since(@sent, start) == 0
+    }
+  }
+
+// Returns what the probes in the minute from this time cost, with an overhead of 80.
+pub spec fn cost_in_minute(probes: [SentProbe], start: Moment) -> Int {
+  claim result <= cost_since(probes, start)
+
+  last = probes.last() else return 0
+  cost_in_minute(probes[..probes.size - 1], start)
+    + if 0s <= last.at - start <= 60s { last.size + 80 } else { 0 }
+}
+
+spec fn cost_since(probes: [SentProbe], start: Moment) -> Int {
+  last = probes.last() else return 0
+  cost_since(probes[..probes.size - 1], start) + if start <= last.at { last.size + 80 } else { 0 }
 }
 
 pub fn ProbeBudget.new() -> ProbeBudget { ProbeBudget {} }
@@ -31,5 +59,9 @@ pub fn ProbeBudget.can_afford(self, size: PacketSize, now: Moment) -> Bool {
 }
 
 pub fn ProbeBudget.charge(edit self, size: PacketSize, now: Moment) {
+  proved require (@last_probe_at else now) <= now and @can_afford(size, now)
+  claim @sent == old @sent + [SentProbe { at: now, size }] and @last_probe_at == now
+
   (@debt, @last_probe_at) = (@debt_after(size, now), now)
+  @sent = proof_only(@sent + [SentProbe { at: now, size }])
 }
