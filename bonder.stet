@@ -125,7 +125,7 @@ pub type Bonder {
 
 // Each export that edits a bonder claims what it does to the plans, `submitted` and `history`. A
 // `claim every pub method` would be shorter, but the C header lists those as not proved, even when
-// they are. slow/header.sh checks that no export is left out.
+// they are. test/new_calls.sh proves those of a copy, so that no new call is left out.
 
 // Times are microseconds on any one clock that doesn't jump, such as CLOCK_MONOTONIC.
 export fn Bonder.new(now: Moment) -> Bonder {
