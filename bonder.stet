@@ -237,7 +237,8 @@ export fn Bonder.acknowledge(edit self, link: Int, sequence: Int, now: Moment) {
 
   @now = max(@now, now)
   if not 0 <= link < @links.size { return }
-  is_alone = @links[link].health == :working and @links.count(each => each.health == :working) == 1
+  working = @links.count(each => each.health == :working)
+  is_alone = working == if @links[link].health == :working { 1 } else { 0 }
   packet = @links[link].acknowledge(sequence, @now, is_alone) else return
   delay = @links[link].estimate.time_to_return()
   if @queues.remove(packet) is some(held) {

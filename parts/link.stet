@@ -253,7 +253,7 @@ fn Link.is_small_probe(self, flight: Flight) -> Bool {
 }
 
 // Returns the packet that arrived, or none for a probe or a sequence number that isn't awaited.
-// `is_alone` says that this is the only link that's working.
+// `is_alone` says that no other link is working.
 pub fn Link.acknowledge(edit self, sequence: Int, now: Moment, is_alone: Bool = false) -> Packet? {
   proved require @was_all_sent_by(now)
   claim @was_all_sent_by(now)

@@ -154,7 +154,8 @@ int main(int argc, char **argv) {
   for (int number = 1; number <= draws; number++) check_draw((Draw){number, kind});
 
   // These have each found a fault.
-  static const Draw kept[] = {{848, STEADY}, {909, STEADY}, {943, STEADY}, {79, CHANGING}, {1090, CHANGING}, {1681, CHANGING}};
+  static const Draw kept[] = {{848, STEADY}, {909, STEADY}, {943, STEADY}, {1200, STEADY},
+                              {79, CHANGING}, {921, CHANGING}, {1090, CHANGING}, {1681, CHANGING}};
   for (size_t index = 0; index < sizeof kept / sizeof *kept; index++) {
     if (kept[index].kind == kind && kept[index].number > draws) check_draw(kept[index]);
   }
