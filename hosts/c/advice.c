@@ -109,11 +109,6 @@ static int64_t best_fixed_rate(Draw draw, int64_t max_rate) {
   return best;
 }
 
-// Rule 8 doesn't say how high the rate should settle, but half of the best is the aim. One of the
-// usual draws is known to miss that, so it's kept from getting worse. Its far link has just over
-// half of its guessed speed, and so delivers with too little time to spare for the rate to climb.
-static double least_share(Draw draw) { return draw.kind == CHANGING && draw.number == 1 ? 0.37 : 0.5; }
-
 static void check_draw(Draw draw) {
   Stream *stream = open_drawn(draw);
   int64_t best = best_fixed_rate(draw, stream->max_rate);
@@ -135,7 +130,9 @@ static void check_draw(Draw draw) {
     double share = (stream->bytes_submitted - before) / 120.0 / best;
     check(whole >= 90, draw, "the percentage of key frames that are whole is", whole);
     check(on_time >= 98, draw, "the percentage of essential packets on time is", on_time);
-    check(share >= least_share(draw), draw, "the average rate over the best fixed one is", share);
+
+    // Rule 8 doesn't say how high the rate should settle, but half of the best is the aim.
+    check(share >= 0.5, draw, "the average rate over the best fixed one is", share);
   }
 
   stream_close(stream);
