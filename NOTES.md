@@ -1,12 +1,8 @@
 # Notes
 
 ## Open questions
-- **Is "the most important" the same as "essential"?** Taken as no, since duplicating all the essential video would nearly double the data bill. There are three levels: critical, essential and optional. Critical packets are essential too, and only they are duplicated.
-- **Is a deadline for sending or for arriving?** Taken as arriving, on the sender's clock, which is the stricter of the two.
-- **When is a plan "nearly used up"?** The caller says, by giving each plan a reserve.
-- **May a stream with time to spare be slowed to spare a plan?** Taken as yes. If its packets only arrive in time by using a reserve, it's still told to go down to what the other plans can carry.
-- **How much is "time to spare"?** The tests take it as a fifth of the deadline.
-- **Is a link with jitter "steady", for rules 8 and 9?** Taken as yes. But about one drawn stream in 75 then goes on losing over a tenth of its key frames, as the advice tries higher rates or the misses come too far apart to count. Is that worth a lower rate for every stream?
+- **How soon does a nearly used up plan have to be back in use, once it has recovered?** It can't pay for the probes that would show that, and a guess could spoil the stream. Taken as within 30 seconds of the stream needing it, which may cost the first few key frames that do.
+- **How well is "about as well" as without a link?** The tests take it as 70% of the rate, with 90% of key frames whole.
 
 ## Rules that must always hold
 1. No link is given more bytes than its plan has left, counting tests, duplicates, resends and headers.
@@ -18,23 +14,33 @@
 7. Every packet is handed back exactly once, and is never asked for after that, so its buffer can be freed.
 8. An encoder that follows the advice on steady links ends up at a rate at which its essential packets arrive in time, if it has such a rate.
 9. A steady stream whose packets all arrive with time to spare isn't slowed down.
+10. A steady link that's slower than its usual speed doesn't go on spoiling a stream that the other links could carry without it.
+11. A link that has recovered is used again.
 
 ## Other rules
+- A deadline is for arriving, on the sender's clock.
+- A stream with time to spare is still slowed to what the other plans can carry, if its packets only arrive in time by using a reserve. Time to spare is a fifth of the deadline.
+- A link with jitter counts as steady for rules 8 and 9. But the rate of every stream isn't lowered for the few that jitter costs key frames.
+- When a link is far slower than its usual speed, the stream settles within a minute, and does about as well as it would without that link. The link still carries what it can deliver in time, and is in full use within 30 seconds of getting its speed back.
 - A link carries no packets until it has answered a first probe.
 - A packet that no link is predicted to deliver in time isn't sent. It waits until its deadline in case a link improves, and doesn't hold up the packets behind it.
 - Packets are served in this order: critical, essential, duplicates, optional. Within each, the earliest deadline goes first.
 - A link is only given about 50 ms of backlog, or half its round trip if that's more. A packet that has been sent isn't recalled for an essential one that comes later.
 - A critical packet goes without its duplicate if no second link has room and data to spare before it's acknowledged.
-- An essential packet uses a reserve only if no other plan can deliver it in time, or if it has waited a third of its time and they still have no room. The packet that takes a plan down to its reserve may dip into it, and probes may use it too.
+- An essential packet uses a reserve only if no other plan can deliver it in time, or if it has waited a third of its time and they still have no room. The packet that takes a plan down to its reserve may dip into it, and small probes may use it too.
 - A packet is taken as lost once its acknowledgment is at least 100 ms later than predicted. It's then sent again, whatever its importance, if there's still time. If nothing sent after it on that link has been acknowledged, the link is stalled.
 - A late acknowledgment counts for ten seconds after the packet was sent.
 - The answer to a probe that was sent before a stall ends it too, unless something later has been acknowledged.
-- A probe is 16 bytes, plus overhead. A quiet link gets one each second, or every five if its plan is nearly used up. For the first five seconds of a stall it gets four a second.
+- A small probe is 16 bytes, plus overhead. A quiet link gets one each second, or every five if its plan is nearly used up. For the first five seconds of a stall it gets four a second.
+- A large probe is 1,200 bytes. A working link gets one about every five seconds while it's below both 60,000 bytes a second and its usual or former speed, unless its packets are being timed anyway. It's every second while the last timing doesn't fit the link's speed, if the limit on probes allows.
 - The encoder's rate is reviewed twice a second. It's told to go down to 85% of what the links can carry, if it was above that and a packet was dropped or used a reserve, or if it was above all that they can carry and a packet waited a third of its time. Plans that are nearly used up, and links too slow for the deadlines, only count if there's nothing better.
 - It's also told to go down when essential packets miss their deadlines twice in 13 seconds, or four times if links went silent under them. The new rate makes key frames 15% to 32% smaller, or more if the links' estimates call for that.
 - A miss doesn't count if a lower rate wouldn't have helped: if no link was working and near enough, if a late packet had hardly anything ahead of it, or if a lost one had less than half of what the links can deliver within its deadline ahead of it.
 - After two seconds with no packet dropped and no reserve used, the encoder is told that it may go up by 10% to 50%. A packet that only dips into a reserve counts as using it, and some working link has to have data beyond its reserve. So it's never told to go up while the stream is living on reserves. It gets less, or nothing, if its key frames wouldn't fit, or if packets have waited a third of their time in the last four seconds and it would pass 85% of what the links can carry.
 - Key frames that missed go on limiting the rate until the links can deliver a fifth more than they could then. Otherwise the limit is only eased once key frames have arrived with time to spare for eight seconds. A single miss in the next 13 seconds brings the rate down again. Each time that an eased limit comes down, the next try waits four times as long, up to four minutes.
 - Loss by itself only lowers a link's estimated speed once it's above 15%, since radio links lose packets at random. So a link that drops its excess, and doesn't queue it, spends more data on resends.
-- A link that has slowed down is brought back toward its `usual_speed` while it's quiet, or while its packets keep arriving sooner than predicted. It's only taken to be faster than that once it has delivered more.
+- A link's speed is corrected at once when three to eight packets or large probes in a row take 60 ms more or less than predicted, between them. That never raises it above its usual speed, or the one that it had before it slowed down. It's only taken to be faster than that once it has delivered more.
+- A link that has slowed down is also brought back toward its `usual_speed` while its packets keep arriving sooner than predicted.
+- A link that has no other working beside it isn't slowed by those timings, and is brought back toward its `usual_speed` while it's quiet.
+- A plan that can't pay for a large probe without its reserve is brought back toward its `usual_speed` while it's idle and essential packets are being dropped. Its speed doubles at most once a second.
 - If the caller's clock goes back, the latest time that it gave is used.
