@@ -59,10 +59,10 @@ pub type Link {
   claim @stalled_at is none or @health == :stalled
   // Nothing is overdue in its first 100 ms, whatever the estimates are.
   claim every flight in @in_flight.items() { flight.due >= flight.sent_at + 100ms }
-  claim every pub method except [set_allowance, transmit] { @meter == old @meter }
   claim if @probe_budget.last_probe_at is some(probed_at) {
     @last_sent_at is some(sent_at) and probed_at <= sent_at
   }
+  claim every pub method except [set_allowance, transmit] { @meter == old @meter }
   claim every pub method except [transmit] { @given == old @given }
   claim every pub method except [transmit] { @probe_budget.sent == old @probe_budget.sent }
   claim every pub method except [acknowledge, give_up_overdue] { @health == old @health }
@@ -183,8 +183,9 @@ pub fn Link.backlog(self, now: Moment) -> Duration {
   max(clear_at - now, 0s)
 }
 
-// Charges the plan for a packet, or for a probe if there's none, and returns the sequence number
-// that its acknowledgment has to give. Every byte that a link is given goes through here.
+// Charges the plan for a packet, or for a probe of `probe_size` if there's none, and returns the
+// sequence number that its acknowledgment has to give. Every byte that a link is given goes through
+// here.
 pub fn Link.transmit(
   edit self,
   packet: Packet?,
