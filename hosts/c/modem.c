@@ -1,9 +1,16 @@
 #include "modem.h"
+#include <math.h>
 #include <stddef.h>
 
 static int64_t random_below(Modem *modem, int64_t limit) {
   modem->random = modem->random * 6364136223846793005u + 1442695040888963407u;
   return (int64_t)(modem->random >> 33) % limit;
+}
+
+static int64_t draw_jitter(Modem *modem) {
+  enum { STEPS = 1 << 30 };
+  if (!modem->has_long_tail) return random_below(modem, modem->jitter + 1);
+  return -log((random_below(modem, STEPS) + 1.0) / STEPS) * modem->jitter / 2;
 }
 
 static Datagram *slot(Modem *modem, int64_t position) { return &modem->ring[position % RING_SIZE]; }
@@ -23,7 +30,7 @@ void modem_tick(Modem *modem, int64_t now) {
     Datagram *datagram = slot(modem, modem->launched++);
     modem->credit -= datagram->bytes;
     modem->queued_bytes -= datagram->bytes;
-    datagram->arrives_at = now + modem->delay + random_below(modem, modem->jitter + 1);
+    datagram->arrives_at = now + modem->delay + draw_jitter(modem);
     datagram->acknowledged_at = datagram->arrives_at + modem->delay;
   }
 

@@ -18,7 +18,8 @@ typedef struct {
 typedef struct {
   // A scenario can change these at any time.
   int64_t speed;          // In bytes per second. At 0, the modem keeps what it's given.
-  int64_t delay, jitter;  // One way.
+  int64_t delay, jitter;  // One way. The jitter is drawn evenly, from zero to this much.
+  bool has_long_tail;     // The jitter is exponential instead, with the same mean.
   int64_t buffer;         // It drops what doesn't fit in this many bytes.
   int loss_percent;
 

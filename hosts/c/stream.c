@@ -134,6 +134,14 @@ static void judge(Stream *stream) {
   }
 }
 
+static void count_stalls(Stream *stream) {
+  for (int link = 0; link < LINKS; link++) {
+    bool is_stalled = stream_link(stream, link).health == bonder_Health_stalled;
+    stream->stalls += is_stalled && !stream->is_stalled[link];
+    stream->is_stalled[link] = is_stalled;
+  }
+}
+
 void stream_run(Stream *stream, int64_t duration) {
   for (int64_t end = stream->now + duration; stream->now < end; stream->now += MS) {
     for (int link = 0; link < LINKS; link++) receive(stream, link);
@@ -141,6 +149,7 @@ void stream_run(Stream *stream, int64_t duration) {
     if (stream->now % (5 * MS) != 0) continue;
     encode(stream);
     transmit(stream);
+    count_stalls(stream);
   }
 }
 

@@ -36,6 +36,8 @@ typedef struct {
   int64_t lowest_advice;  // The lowest rate that the encoder has been told to go down to.
   int useless_advice;     // How often it has been told to go down to a rate that's no lower.
   int64_t longest_trip;   // The longest that a packet has taken to arrive since it was submitted.
+  int64_t stalls;         // How often a link has become stalled.
+  bool is_stalled[LINKS];
 } Stream;
 
 // Starts with 2, 1.2 and 0.8 Mbit/s of modems, and 1 GB on each plan, of which 5 MB is a reserve. The
