@@ -40,6 +40,7 @@ typedef struct { double rate, whole, stalls; } Result;
 
 static void add_run(const Case *test, int seed, Result *mean) {
   Stream *stream = stream_open(300000, seed);
+  stream->read_interval = 5 * MS;
   stream->latency = test->latency * MS;
   stream->key_weight = 8;
   stream->has_sound = false;

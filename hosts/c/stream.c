@@ -8,6 +8,7 @@ Stream *stream_open(int64_t rate, uint64_t seed) {
 
   Stream *stream = calloc(1, sizeof *stream);
   if (!stream) abort();
+  stream->read_interval = 1 * MS;
   stream->rate = stream->max_rate = rate;
   stream->min_rate = 25000;
   stream->lowest_advice = INT64_MAX;
@@ -76,6 +77,7 @@ static void receive(Stream *stream, int link) {
     packet->has_arrived = true;
   }
 
+  if (stream->now % stream->read_interval != 0) return;
   while ((datagram = modem_next_acknowledgment(modem, stream->now))) {
     bonder_Bonder_acknowledge(&stream->bonder, link, datagram->sequence, stream->now);
   }

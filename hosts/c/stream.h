@@ -21,6 +21,7 @@ typedef struct {
   bonder_Bonder bonder;
   Modem modems[LINKS];
   int64_t now;
+  int64_t read_interval;  // How often acknowledgments are passed on.
   int64_t rate;  // The encoder's, in bytes per second.
   int64_t min_rate, max_rate;
   int64_t latency;     // How long each packet has to arrive.
