@@ -1,3 +1,5 @@
+import random
+
 fn at(ms: Int) -> Moment { Moment.epoch() + 1ms * ms }
 
 fn packet(number: Size) -> Packet {
@@ -234,4 +236,61 @@ test "a drop only raises the speed of an idle link that can't pay for a large pr
 
   expect roomy.estimate.speed == slow and busy.estimate.speed == slow
   expect idle.estimate.speed == slow * 4
+}
+
+// Gives the link packets of one size for a minute, as fast as `rate` and its backlog allow. It
+// really carries `speed`, and holds each one up by a random time, but keeps them in order. Returns
+// the lowest and the highest that its speed was taken to be, after the first 20 seconds.
+fn Link.speeds_under_jitter(
+  edit self,
+  speed: Int,
+  jitter: Duration,
+  size: PacketSize,
+  rate: Int,
+) -> (Int, Int) {
+  var rng = random.new(1), answers = Deque<(Size, Moment)>(), clear_at = at(0), next_at = at(0)
+  var lowest = Int.max_value(), highest = 0
+  for ms in 1000..60_000 by 5 {
+    now = at(ms)
+    while answers.first() is some((sequence, time)) and time <= now {
+      _ = @acknowledge(sequence, now)
+      answers.pop_front()
+    }
+
+    _ = @give_up_overdue(now)
+    if ms >= 20_000 {
+      (lowest, highest) = (min(lowest, @estimate.speed), max(highest, @estimate.speed))
+    }
+
+    has_room = @health == :working and @backlog(now) < @estimate.backlog_limit()
+    sequence = if @probe_to_send(now) is some(probe_size) {
+      @transmit(none, now, probe_size)
+    } else if has_room and now >= next_at {
+      next_at = now + 1s * size / rate
+      @transmit(Packet { ..packet(0), size }, now)
+    } else {
+      continue
+    }
+
+    clear_at = max(clear_at, now) + 1s * (@in_flight.last()?.bytes else 0) / speed
+    answers.push_back((sequence, clear_at + 60ms + jitter * rng.below(1001) / 1000))
+  }
+
+  (lowest, highest)
+}
+
+test "jitter doesn't make a busy link look much faster or slower than it is" {
+  speed = each(15_000, 30_000, 50_000)
+  var link = Link.new(Meter.new(1_000_000_000, 0, 80), 125_000)
+  (lowest, highest) =
+    link.speeds_under_jitter(speed, each(0ms, 40ms, 100ms, 150ms), 1200, 1_000_000)
+  expect speed * 2 / 3 <= lowest and highest <= speed * 3 / 2
+}
+
+test "jitter doesn't make a link look too slow for the small packets that it's carrying" {
+  var link = throttled()
+  link.set_allowance(1_000_000_000)
+  (lowest, _) =
+    link.speeds_under_jitter(each(15_000, 50_000), each(0ms, 40ms, 100ms, 150ms), 120, 6000)
+  expect lowest >= 8000
 }
