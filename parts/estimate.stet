@@ -23,6 +23,8 @@ pub data Sample {
   bytes_delivered: Int,
   // How long the packet was predicted to wait for those ahead of it.
   backlog: Duration = 0s,
+  // How far jitter has been putting the link's timings out.
+  scatter: Duration = 0s,
 }
 
 pub type Estimate {
@@ -36,6 +38,8 @@ pub type Estimate {
   // The share of recent packets that were lost, from 0 to 1.
   pub readonly loss: F64 = 0.0,
   usual_speed: Speed,
+  // Until the link has delivered more than its speed, that may be a guess on its way down.
+  has_outrun_speed: Bool = false,
   // The highest speed that timings have brought it down from, and at least the usual one.
   former_speed: Speed,
   // The last small probe's round trip, and what it cost.
@@ -202,10 +206,9 @@ pub fn Estimate.note_speed(edit self, sample: Sample) {
   // it was struggling, since otherwise it may just have had little to carry.
   measured = min(F64(sample.bytes_delivered) / sample.round_trip.float_seconds(), F64(max_speed))
   speed = F64(@speed)
+  if measured > speed { @has_outrun_speed = true }
   change = if measured > speed {
-    // The first of those deliveries may have been mostly sent already, which flatters a slow link.
-    head_start = if @is_slow() { full_cost / sample.round_trip.float_seconds() } else { 0.0 }
-    max(measured - speed - head_start, 0.0) / 4.0
+    max(@least_speed(sample, measured) - speed, 0.0) / 4.0
   } else if @was_struggling(sample) {
     (max(measured, speed / 2.0) - speed) / 8.0
   } else {
@@ -216,10 +219,25 @@ pub fn Estimate.note_speed(edit self, sample: Sample) {
   @shown_speed = min(@shown_speed + max(measured - @shown_speed, 0.0) / 4.0, F64(@speed))
 }
 
+// Returns what's left of a measured speed, without what may have flattered it.
+fn Estimate.least_speed(self, sample: Sample, measured: F64) -> F64 {
+  // Jitter can hold back earlier deliveries until they're counted with this packet's.
+  seconds = sample.round_trip.float_seconds()
+  share = seconds / (seconds + sample.scatter.float_seconds() / 4.0)
+  if not @is_slow() { return measured * share }
+
+  // The first of them may have been mostly sent already. Jitter also pulls the speed down, and
+  // small packets could never bring it back up if a full one were left out.
+  head_start = if sample.scatter > 0s { min(F64(sample.bytes), full_cost) } else { full_cost }
+  measured * share - head_start / seconds
+}
+
 // A link that's given too much either queues it or drops it. Either can also happen by chance,
 // so it only counts if the link had something to carry.
 fn Estimate.was_struggling(self, sample: Sample) -> Bool {
-  waited = sample.round_trip - @base_trip - @time_to_send(sample.bytes)
+  // Jitter looks like a queue too, but that's no reason to keep a guess.
+  held = if @has_outrun_speed { sample.scatter } else { 0s }
+  waited = sample.round_trip - @base_trip - @time_to_send(sample.bytes) - held
   was_loaded = @time_to_send(sample.bytes_ahead) >= @base_trip / 2
   was_loaded and (waited > @backlog_limit() or @loss > 0.15)
 }

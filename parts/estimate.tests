@@ -181,3 +181,32 @@ test "a slow link has a margin on its backlog, but none on a packet that has it 
   expect estimate.time_to_arrive(0s, 1000) == 100ms + 50ms
   expect estimate.time_to_arrive(80ms, 1000) == 100ms + 100ms + 50ms
 }
+
+test "a wait that jitter accounts for isn't taken for a queue, but a longer one is" {
+  var estimate = probed()
+  estimate.repeat(flowing(110_000, 100ms))
+  before = estimate.speed
+  estimate.repeat(Sample { ..flowing(40_000, 300ms), scatter: 150ms })
+  expect estimate.speed == before
+  estimate.repeat(Sample { ..flowing(40_000, 600ms), scatter: 150ms })
+  expect 39_000 <= estimate.speed <= 41_000
+}
+
+test "jitter doesn't keep a guess from coming down" {
+  var estimate = probed()
+  estimate.repeat(Sample { ..flowing(40_000, 300ms), scatter: 150ms })
+  expect 39_000 <= estimate.speed <= 41_000
+}
+
+test "deliveries that jitter may have bunched up count for less" {
+  var estimate = probed()
+  estimate.repeat(Sample { ..flowing(300_000, 100ms), scatter: 80ms })
+  expect 249_000 <= estimate.speed <= 250_000
+}
+
+test "small packets bring back up a slow link that has jitter" {
+  var estimate = probed()
+  estimate.note_verdict(:slower(3000.0))
+  estimate.repeat(Sample { ..flowing(10_000, 160ms), bytes: 160, scatter: 40ms })
+  expect 8000 <= estimate.speed <= 10_000
+}

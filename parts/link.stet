@@ -1,7 +1,7 @@
 // Keeps track of what one connection is carrying, and what that shows about it.
 
 import ./estimate { Estimate, Sample, Speed }
-import ./meter { ByteCount, Meter, PacketSize }
+import ./meter { BilledSize, ByteCount, Meter, PacketSize }
 import ./packet { Packet }
 import ./probe_budget { ProbeBudget, SentProbe, large_probe, small_probe }
 import ./stopwatch { Stopwatch, Timing, tick }
@@ -17,7 +17,7 @@ type Flight {
   sequence: Size,
   // This is none for a probe.
   packet: Packet?,
-  bytes: ByteCount,
+  bytes: BilledSize,
   sent_at: Moment,
   // It's taken as lost after this.
   due: Moment,
@@ -283,6 +283,7 @@ pub fn Link.acknowledge(edit self, sequence: Int, now: Moment, is_alone: Bool = 
     bytes_ahead: flight.bytes_ahead,
     bytes_delivered: @bytes_delivered - flight.delivered_before,
     backlog: flight.backlog,
+    scatter: @stopwatch.scatter,
   }
 
   if flight.packet is none {

@@ -6,6 +6,9 @@ pub type ByteCount = Int where it >= 0
 pub type PacketSize = Int where 1 <= it <= 65_535
 pub type Overhead = Int where 0 <= it <= 65_535
 
+// A size with its overhead.
+pub type BilledSize = Int where it >= 1
+
 // Only this module can change the allowance, and its type keeps it from going below zero.
 pub type Meter {
   pub readonly allowance: ByteCount,

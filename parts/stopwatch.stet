@@ -1,6 +1,8 @@
 // Finds a link's speed from how long it takes over single packets. That only works for a slow link,
 // but it needs just a few packets, and a slow link may never be given more.
 
+import ./meter { BilledSize }
+
 // The caller reports acknowledgments about this often, so no timing is more exact.
 pub const tick = 5ms
 
@@ -8,10 +10,15 @@ pub const tick = 5ms
 pub const full_cost = 1280.0
 
 // Jitter makes single timings too long or too short. So a speed is only wrong if several in a row
-// say so, and between them are out by this much.
+// say so, and between them are out by this much more than the link's scatter accounts for.
 const fewest_timings = 3
 const most_timings = 8
 const least_error = 60ms
+
+// A stall makes two large differences between timings, and a new speed makes one. Jitter goes on
+// making them, so it's measured by the largest of the rest.
+const differences_kept = 32
+const differences_ignored = 3
 
 // Above this speed, a full packet takes about a tick.
 const fastest_timed = 120_000.0
@@ -21,7 +28,7 @@ const test_interval = 4500ms
 const retest_interval = 900ms
 
 // How long a link took over one packet or probe, not counting the path or any wait in a queue.
-pub data Timing { bytes: Int, taken: Duration }
+pub data Timing { bytes: BilledSize, taken: Duration }
 
 // Returns the speed that's nearest to the expected one, of those that this timing allows for.
 fn Timing.nearest_speed(self, expected: F64) -> F64 {
@@ -34,11 +41,21 @@ fn Timing.nearest_speed(self, expected: F64) -> F64 {
   bytes / (taken - margin * min(bytes / full_cost, 1.0))
 }
 
+// Returns how far two timings disagree, over the smaller one's bytes. Each may be out by a tick.
+fn Timing.difference_from(self, other: Timing) -> Duration {
+  bytes = min(@bytes, other.bytes)
+  max((@taken * bytes / @bytes - other.taken * bytes / other.bytes).abs() - tick * 2, 0s)
+}
+
 pub type Verdict = slower(F64) | faster(F64) | too_fast_to_time
 
 pub type Stopwatch {
-  // The newest is first.
+  // Both of these have the newest first. Each difference is between a timing and the one before it.
   timings: List<Timing> = [],
+  differences: List<Duration> = [],
+  // How far jitter puts the link's timings out. Unlike the spread of its round trips, this doesn't
+  // grow with a backlog, and is zero on a steady link that has no jitter.
+  pub readonly scatter: Duration = 0s,
   // When the link last had something that was large enough to show a recovery.
   tested_at: Moment? = none,
 }
@@ -46,6 +63,13 @@ pub type Stopwatch {
 pub fn Stopwatch.new() -> Stopwatch { Stopwatch {} }
 
 pub fn Stopwatch.note(edit self, timing: Timing) {
+  if @timings.first() is some(last) {
+    @differences.truncate(differences_kept - 1)
+    @differences.insert(0, timing.difference_from(last))
+    ranked = @differences.filter(difference => difference > 0s).sorted()
+    @scatter = ranked.get(ranked.size - 1 - differences_ignored) else 0s
+  }
+
   @timings.truncate(most_timings - 1)
   @timings.insert(0, timing)
 }
@@ -62,6 +86,9 @@ pub fn Stopwatch.needs_test(self, speed: F64, now: Moment) -> Bool {
 // Returns none unless the latest timings agree that this speed is wrong. It's then corrected by as
 // little as they allow.
 pub fn Stopwatch.verdict(self, speed: F64) -> Verdict? {
+  // Packets that bunch up behind one that was held are all early, and so agree with each other.
+  // But however many there are, jitter only moves the start and the end of their run.
+  slack = @scatter.float_seconds() * 2.0
   var lowest = F64.infinity(), highest = 0.0, bytes = 0.0
   for age, timing in @timings {
     nearest = timing.nearest_speed(speed)
@@ -70,9 +97,14 @@ pub fn Stopwatch.verdict(self, speed: F64) -> Verdict? {
     if lowest <= speed <= highest { return none }
     if age + 1 < fewest_timings { continue }
 
-    if bytes / highest - bytes / speed >= least_error.float_seconds() { return :slower(highest) }
-    if bytes / speed - bytes / lowest >= least_error.float_seconds() {
-      return if lowest >= fastest_timed { :too_fast_to_time } else { :faster(lowest) }
+    (shortest, longest) = (bytes / highest - slack, bytes / lowest + slack)
+    if shortest - bytes / speed >= least_error.float_seconds() { return :slower(bytes / shortest) }
+    if bytes / speed - longest >= least_error.float_seconds() {
+      return if bytes / longest >= fastest_timed {
+        :too_fast_to_time
+      } else {
+        :faster(bytes / longest)
+      }
     }
   }
 

@@ -41,3 +41,25 @@ test "a steady link's true speed is never found wrong" (
     expect stopwatch.verdict(F64(speed)) is none
   }
 }
+
+// A link that takes 30 ms over each packet, but holds some up, so that others bunch behind them.
+const wobbling: List<Int> = [70, 0, 20, 30, 80, 0, 10, 30, 65, 0, 25, 30]
+
+test "a stall and a new speed leave no scatter, but jitter does, until it has stopped" {
+  expect timed([10, 10, 2000, 10, 10, 160, 165, 156]).scatter == 0s
+  expect timed(wobbling).scatter == 40ms
+  expect timed(wobbling + List.filled(32, 30)).scatter == 0s
+}
+
+test "packets that jitter has bunched up or spread out don't change the speed" {
+  run = each(List.filled(3, 0), List.filled(4, 0), List.filled(3, 65))
+  expect timed([30, 30] + run).verdict(42_667.0) is not none
+  expect timed(wobbling + run).verdict(42_667.0) is none
+}
+
+test "a link with jitter is still found to be throttled, and to have recovered" {
+  throttled = wobbling + [330, 310, 320]
+  expect timed(throttled).verdict(42_667.0) is some(:slower(slow)) and 4000.0 <= slow <= 5000.0
+  expect timed(throttled + [40, 0, 30]).verdict(4000.0) is some(:faster(fast))
+    and 12_000.0 <= fast <= 42_667.0
+}
