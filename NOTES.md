@@ -1,8 +1,7 @@
 # Notes
 
 ## Open questions
-- **How soon does a nearly used up plan have to be back in use, once it has recovered?** It can't pay for the probes that would show that, and a guess could spoil the stream. Taken as within 30 seconds of the stream needing it, which may cost the first few key frames that do.
-- **How well is "about as well" as without a link?** The tests take it as 70% of the rate, with 90% of key frames whole.
+- **How many key frames may jitter cost on weak links, under rule 12?** The tests take it that nine streams in ten keep 90% of them whole, or three in four if the jitter has a long tail. README.md says which fall short. Doing better would probably take a lower rate.
 
 ## Rules that must always hold
 1. No link is given more bytes than its plan has left, counting tests, duplicates, resends and headers.
@@ -16,12 +15,14 @@
 9. A steady stream whose packets all arrive with time to spare isn't slowed down.
 10. A steady link that's slower than its usual speed doesn't go on spoiling a stream that the other links could carry without it.
 11. A link that has recovered is used again.
+12. An encoder that follows the advice on weak links with jitter ends up at a rate at which its essential packets arrive in time, if it has such a rate.
 
 ## Other rules
 - A deadline is for arriving, on the sender's clock.
 - A stream with time to spare is still slowed to what the other plans can carry, if its packets only arrive in time by using a reserve. Time to spare is a fifth of the deadline.
 - A link with jitter counts as steady for rules 8 and 9. But the rate of every stream isn't lowered for the few that jitter costs key frames.
-- When a link is far slower than its usual speed, the stream settles within a minute, and does about as well as it would without that link. The link still carries what it can deliver in time, and is in full use within 30 seconds of getting its speed back.
+- When a link is far slower than its usual speed, the stream settles within a minute, and does about as well as it would without that link. That means 70% of the rate, with 90% of key frames whole. The link still carries what it can deliver in time, and is in full use within 30 seconds of getting its speed back.
+- A nearly used up plan that has recovered is back in use within 30 seconds of the stream needing it, which may cost the first few key frames that do.
 - A link carries no packets until it has answered a first probe.
 - A packet that no link is predicted to deliver in time isn't sent. It waits until its deadline in case a link improves, and doesn't hold up the packets behind it.
 - Packets are served in this order: critical, essential, duplicates, optional. Within each, the earliest deadline goes first.
@@ -40,6 +41,7 @@
 - Key frames that missed go on limiting the rate until the links can deliver a fifth more than they could then. Otherwise the limit is only eased once key frames have arrived with time to spare for eight seconds. A single miss in the next 13 seconds brings the rate down again. Each time that an eased limit comes down, the next try waits four times as long, up to four minutes.
 - Loss by itself only lowers a link's estimated speed once it's above 15%, since radio links lose packets at random. So a link that drops its excess, and doesn't queue it, spends more data on resends.
 - A link's speed is corrected at once when three to eight packets or large probes in a row take 60 ms more or less than predicted, between them. That never raises it above its usual speed, or the one that it had before it slowed down. It's only taken to be faster than that once it has delivered more.
+- What a link's jitter accounts for isn't taken for a change of speed, so a link with jitter needs a larger error to be corrected, and is corrected by less. Its jitter is judged by how much its last 33 timings disagree, leaving out what one stall and one change of speed would cause.
 - A link that has slowed down is also brought back toward its `usual_speed` while its packets keep arriving sooner than predicted.
 - A link that has no other working beside it isn't slowed by those timings, and is brought back toward its `usual_speed` while it's quiet.
 - A plan that can't pay for a large probe without its reserve is brought back toward its `usual_speed` while it's idle and essential packets are being dropped. Its speed doubles at most once a second.
