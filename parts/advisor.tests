@@ -63,3 +63,13 @@ test "after two calm seconds the rate may rise, by a tenth to a half" {
       == if ms == 2500 { some(Advice.raise(raised)) } else { none }
   }
 }
+
+test "an encoder that's down to a frame a second may rise too" {
+  var advisor = Advisor.new(at(0)), rates = List<Advice>()
+  for ms in 500..=4000 by 500 {
+    if ms % 1000 == 0 { advisor.offer(20) }
+    if advisor.review([route()], at(ms)) is some(advice) { rates.push(advice) }
+  }
+
+  expect rates == [:raise(15_000), :raise(15_000)]
+}

@@ -81,6 +81,18 @@ static void every_link_goes_down(Stream *stream) {
   EQUAL(stream->rate, 300000);
 }
 
+static void encoder_stops_when_told_to(Stream *stream) {
+  stream->min_rate = 0;
+  run(stream, 5);
+  for (int link = 0; link < LINKS; link++) stream->modems[link].speed = 0;
+  run(stream, 3);
+  EQUAL(stream->rate, 0);
+
+  for (int link = 0; link < LINKS; link++) stream->modems[link].speed = 200000;
+  run(stream, 30);
+  EQUAL(stream->rate, 300000);
+}
+
 static void slow_down(Stream *stream) {
   for (int link = 0; link < LINKS; link++) stream->modems[link].speed = 70000;
 }
@@ -497,7 +509,7 @@ int main(void) {
     SCENARIO(best_plan_is_throttled), SCENARIO(best_plan_recovers),
     SCENARIO(best_plan_recovers_with_no_optional_frames), SCENARIO(every_plan_is_throttled),
     SCENARIO(every_plan_recovers), SCENARIO(nearly_used_up_plan_is_throttled),
-    SCENARIO(nearly_used_up_plan_recovers),
+    SCENARIO(nearly_used_up_plan_recovers), SCENARIO(encoder_stops_when_told_to),
   };
 
   for (size_t index = 0; index < sizeof scenarios / sizeof *scenarios; index++) {
