@@ -52,7 +52,11 @@ static void submit(Stream *stream, int64_t bytes, bonder_Importance importance, 
 static void encode(Stream *stream) {
   enum { SOUND_PACKET = 80, SOUND_RATE = 50 * SOUND_PACKET, FRAME_RATE = 25 };
 
-  if (stream->rate == 0) return;
+  if (stream->rate <= stream->slideshow_rate) {
+    if (stream->now % SECOND == 0) submit(stream, stream->rate, bonder_Importance_essential, true);
+    return;
+  }
+
   if (stream->has_sound && stream->now % (20 * MS) == 0) submit(stream, SOUND_PACKET, bonder_Importance_critical, false);
   if (stream->now % (40 * MS) != 0) return;
 

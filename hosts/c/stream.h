@@ -24,6 +24,7 @@ typedef struct {
   int64_t read_interval;  // How often acknowledgments are passed on.
   int64_t rate;  // The encoder's, in bytes per second.
   int64_t min_rate, max_rate;
+  int64_t slideshow_rate;  // At this rate or less, it only makes one frame a second, and no sound.
   int64_t latency;     // How long each packet has to arrive.
   int64_t group;       // The number of frames from one key frame to the next.
   int64_t key_weight;  // A key frame is this many times the size of another frame.
