@@ -38,6 +38,7 @@
 - It's also told to go down when essential packets miss their deadlines twice in 13 seconds, or four times if links went silent under them. The new rate makes key frames 15% to 32% smaller, or more if the links' estimates call for that.
 - A miss doesn't count if a lower rate wouldn't have helped: if no link was working and near enough, if a late packet had hardly anything ahead of it, or if a lost one had less than half of what the links can deliver within its deadline ahead of it.
 - After two seconds with no packet dropped and no reserve used, the encoder is told that it may go up by 10% to 50%. A packet that only dips into a reserve counts as using it, and some working link has to have data beyond its reserve. So it's never told to go up while the stream is living on reserves. It gets less, or nothing, if its key frames wouldn't fit, or if packets have waited a third of their time in the last four seconds and it would pass 85% of what the links can carry.
+- An encoder that has submitted nothing for two seconds, after it was told to go down, is told every two seconds that it may start again at 8,000 bytes a second. That too needs a working link with data beyond its reserve. One that stopped by itself gets no advice.
 - Key frames that missed go on limiting the rate until the links can deliver a fifth more than they could then. Otherwise the limit is only eased once key frames have arrived with time to spare for eight seconds. A single miss in the next 13 seconds brings the rate down again. Each time that an eased limit comes down, the next try waits four times as long, up to four minutes.
 - Loss by itself only lowers a link's estimated speed once it's above 15%, since radio links lose packets at random. So a link that drops its excess, and doesn't queue it, spends more data on resends.
 - A link's speed is corrected at once when three to eight packets or large probes in a row take 60 ms more or less than predicted, between them. That never raises it above its usual speed, or the one that it had before it slowed down. It's only taken to be faster than that once it has delivered more.

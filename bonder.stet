@@ -64,7 +64,7 @@ pub type Action =
   // many bytes per second, or as near as it goes. It's 0 if every link is stalled or out of data.
   | lower_rate(Int)
   // The links are keeping up. If the encoder is below this many bytes per second, it may go up to
-  // it.
+  // it. If it has stopped, it can start again at this rate, or as near as it goes.
   | raise_rate(Int)
 
 pub data LinkStatus {

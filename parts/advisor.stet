@@ -14,6 +14,10 @@ const calm_before_raising = 2s
 // The share of the links' speed to aim for. The rest clears the queue and absorbs key frames.
 const target_load = 0.85
 
+// An encoder that has stopped starts again at this rate. The speeds of idle links are no guide,
+// and a rate that swamped them would only get it stopped again.
+const restart_rate = 8000
+
 pub type Advice = lower(Int) | raise(Int)
 
 // What has happened since the last review. The totals are floats, as they only feed an estimate.
@@ -36,6 +40,10 @@ pub type Advisor {
   // How long it has been since the last strain or raise, and what was offered in that time.
   calm: Duration = 0s,
   offered_in_calm: F64 = 0.0,
+  // When a period last ended in which anything was offered.
+  last_offer_at: Moment? = none,
+  // The encoder was told to go down, and hasn't had a calm stream since.
+  was_lowered: Bool = false,
   last_long_wait_at: Moment? = none,
   output: Output,
   pub burst_limit: BurstLimit,
@@ -133,6 +141,7 @@ pub fn Advisor.review(
   is_overloaded = @is_overloaded(elapsed, overrun_speed)
   period = replace(edit @period, Period { start: now })
   if period.had_long_wait { @last_long_wait_at = now }
+  if period.offered > 0.0 { @last_offer_at = now }
   @output.end_period(period.offered, elapsed, now)
   keeps_missing = @burst_limit.review(@output, routes, now)
 
@@ -140,8 +149,11 @@ pub fn Advisor.review(
   budget = period.budget(routes)
   ceiling = @output.rate_for_bursts_of(@burst_limit.bytes(@output, routes, period.longest_lifetime))
 
-  if keeps_missing or is_overloaded or period.is_strained or period.offered == 0.0 {
+  // An encoder that has stopped by itself is left alone.
+  has_stopped = not (@last_offer_at is some(then) and now - then < calm_before_raising)
+  if keeps_missing or is_overloaded or period.is_strained or (has_stopped and not @was_lowered) {
     (@calm, @offered_in_calm) = (0s, 0.0)
+    if keeps_missing or is_overloaded { @was_lowered = true }
     if keeps_missing { return :lower(whole(min(budget, ceiling))) }
     return if is_overloaded { :lower(whole(budget)) } else { none }
   }
@@ -149,11 +161,15 @@ pub fn Advisor.review(
   @calm += elapsed
   @offered_in_calm += period.offered
   if @calm < calm_before_raising { return none }
+
+  // The ceiling depends on the deadlines, so an encoder that's between frames waits for its next.
+  if period.offered == 0.0 and not has_stopped { return none }
   offered = @offered_in_calm / @calm.float_seconds()
-  (@calm, @offered_in_calm) = (0s, 0.0)
+  (@calm, @offered_in_calm, @was_lowered) = (0s, 0.0, has_stopped)
 
   // Packets with long deadlines can wait for seconds with nowhere to go, before any is dropped.
   if routes.all(route => route.meter.is_nearly_used_up()) { return none }
+  if has_stopped { return :raise(restart_rate) }
 
   // A link only shows its speed under load, so the rate has to go past the budget to find more,
   // unless packets are having to wait already. The upper limit is there because an idle link's

@@ -66,10 +66,27 @@ test "after two calm seconds the rate may rise, by a tenth to a half" {
 
 test "an encoder that's down to a frame a second may rise too" {
   var advisor = Advisor.new(at(0)), rates = List<Advice>()
-  for ms in 500..=4000 by 500 {
+  for ms in 500..=5000 by 500 {
     if ms % 1000 == 0 { advisor.offer(20) }
     if advisor.review([route()], at(ms)) is some(advice) { rates.push(advice) }
   }
 
-  expect rates == [:raise(15_000), :raise(15_000)]
+  // The first is from three frames in two and a half seconds.
+  expect rates == [:raise(18_000), :raise(15_000)]
+}
+
+test "an encoder that has stopped is only told to start if it was told to go down" {
+  was_lowered = each(false, true)
+  var advisor = Advisor.new(at(0)), rates = List<Advice>()
+  advisor.offer(20)
+  if was_lowered { advisor.note_strain() }
+  expect (advisor.review([], at(500)) == :lower(0)) == was_lowered
+
+  // It may have had one more frame on the way.
+  advisor.offer(each(0, 20))
+  for ms in 1000..=5000 by 500 {
+    if advisor.review([route()], at(ms)) is some(advice) { rates.push(advice) }
+  }
+
+  expect rates == if was_lowered { List.filled(2, Advice.raise(8000)) } else { [] }
 }
