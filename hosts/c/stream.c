@@ -2,6 +2,14 @@
 #include <assert.h>
 #include <stdlib.h>
 
+static void open_bonder(Stream *stream, const int64_t usual_speeds[LINKS]) {
+  bonder_Bonder_new(stream->now, &stream->bonder);
+  for (int link = 0; link < LINKS; link++) {
+    bonder_Plan plan = {.allowance = 1000000000, .reserve = 5000000, .overhead = OVERHEAD, .usual_speed = usual_speeds[link]};
+    if (bonder_Bonder_add_link(&stream->bonder, &plan).kind != bonder_IntOrProblem_ok) abort();
+  }
+}
+
 Stream *stream_open(int64_t rate, uint64_t seed) {
   static const int64_t speeds[LINKS] = {250000, 150000, 100000};
   static const int64_t delays[LINKS] = {30 * MS, 45 * MS, 70 * MS};
@@ -16,16 +24,19 @@ Stream *stream_open(int64_t rate, uint64_t seed) {
   stream->group = 50;
   stream->key_weight = 6;
   stream->has_sound = stream->has_optional_frames = true;
-  bonder_Bonder_new(stream->now, &stream->bonder);
+  open_bonder(stream, (int64_t[]){125000, 125000, 125000});
 
   for (int link = 0; link < LINKS; link++) {
-    bonder_Plan plan = {.allowance = 1000000000, .reserve = 5000000, .overhead = OVERHEAD, .usual_speed = 125000};
-    if (bonder_Bonder_add_link(&stream->bonder, &plan).kind != bonder_IntOrProblem_ok) abort();
     stream->modems[link] = (Modem){.speed = speeds[link], .delay = delays[link], .jitter = 20 * MS,
                                    .buffer = 300000, .loss_percent = 1, .random = seed * LINKS + link};
   }
 
   return stream;
+}
+
+void stream_guess_speeds(Stream *stream, const int64_t usual_speeds[LINKS]) {
+  bonder_drop_Bonder(&stream->bonder);
+  open_bonder(stream, usual_speeds);
 }
 
 void stream_close(Stream *stream) {

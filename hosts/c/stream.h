@@ -45,6 +45,10 @@ typedef struct {
 // Starts with 2, 1.2 and 0.8 Mbit/s of modems, and 1 GB on each plan, of which 5 MB is a reserve. The
 // encoder can go from 200 kbit/s up to `rate`.
 Stream *stream_open(int64_t rate, uint64_t seed);
+
+// Starts a new stream's bonder again, with these in place of the usual speeds of 125,000.
+void stream_guess_speeds(Stream *stream, const int64_t usual_speeds[LINKS]);
+
 void stream_run(Stream *stream, int64_t duration);
 void stream_close(Stream *stream);
 

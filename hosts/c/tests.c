@@ -477,6 +477,27 @@ static void nearly_used_up_plan_recovers(Stream *stream) {
   EQUAL(watch(stream, 80, 120).whole_key_frames, 20);
 }
 
+static void guess_every_speed(Stream *stream, int64_t usual_speed, int64_t latency) {
+  stream_guess_speeds(stream, (int64_t[]){usual_speed, usual_speed, usual_speed});
+  start_interview(stream);
+  stream->key_weight = 8;
+  stream->latency = latency;
+}
+
+// At this speed, no full packet would arrive in time.
+static void speeds_are_guessed_far_too_low(Stream *stream) {
+  guess_every_speed(stream, 5000, 200 * MS);
+  expect_to_settle(stream, 140000);
+}
+
+// It can't pay for large probes. Its reserve is large enough for the essential packets.
+static void nearly_used_up_plan_is_guessed_far_too_low(Stream *stream) {
+  guess_every_speed(stream, 5000, 200 * MS);
+  stream->rate = stream->max_rate = 25000;
+  for (int link = 0; link < LINKS; link++) bonder_Bonder_set_allowance(&stream->bonder, link, link == 0 ? 5000000 : 0);
+  EQUAL(watch(stream, 30, 60).whole_key_frames, 15);
+}
+
 static void bad_numbers_are_refused(Stream *stream) {
   bonder_IntOrProblem number = bonder_Bonder_submit(&stream->bonder, 0, bonder_Importance_essential, SECOND, 0);
   EQUAL(number.kind, bonder_IntOrProblem_failed);
@@ -510,6 +531,7 @@ int main(void) {
     SCENARIO(best_plan_recovers_with_no_optional_frames), SCENARIO(every_plan_is_throttled),
     SCENARIO(every_plan_recovers), SCENARIO(nearly_used_up_plan_is_throttled),
     SCENARIO(nearly_used_up_plan_recovers), SCENARIO(encoder_stops_when_told_to),
+    SCENARIO(speeds_are_guessed_far_too_low), SCENARIO(nearly_used_up_plan_is_guessed_far_too_low),
   };
 
   for (size_t index = 0; index < sizeof scenarios / sizeof *scenarios; index++) {
