@@ -33,7 +33,7 @@
 - A late acknowledgment counts for ten seconds after the packet was sent.
 - The answer to a probe that was sent before a stall ends it too, unless something later has been acknowledged.
 - A small probe is 16 bytes, plus overhead. A quiet link gets one each second, or every five if its plan is nearly used up. For the first five seconds of a stall it gets four a second.
-- A large probe is 1,200 bytes. A working link gets one about every five seconds while it's below both 60,000 bytes a second and its usual or former speed, unless its packets are being timed anyway. It's every second while the last timing doesn't fit the link's speed, if the limit on probes allows.
+- A large probe is 1,200 bytes. A working link gets one about every five seconds while it's below 60,000 bytes a second, even if that's its usual speed, unless its packets are being timed anyway. It's every second while the last timing doesn't fit the link's speed, if the limit on probes allows.
 - The encoder's rate is reviewed twice a second. It's told to go down to 85% of what the links can carry, if it was above that and a packet was dropped or used a reserve, or if it was above all that they can carry and a packet waited a third of its time. Plans that are nearly used up, and links too slow for the deadlines, only count if there's nothing better.
 - It's also told to go down when essential packets miss their deadlines twice in 13 seconds, or four times if links went silent under them. The new rate makes key frames 15% to 32% smaller, or more if the links' estimates call for that.
 - A miss doesn't count if a lower rate wouldn't have helped: if no link was working and near enough, if a late packet had hardly anything ahead of it, or if a lost one had less than half of what the links can deliver within its deadline ahead of it.
@@ -41,9 +41,9 @@
 - An encoder that has submitted nothing for two seconds, after it was told to go down, is told every two seconds that it may start again at 8,000 bytes a second. That too needs a working link with data beyond its reserve. One that stopped by itself gets no advice.
 - Key frames that missed go on limiting the rate until the links can deliver a fifth more than they could then. Otherwise the limit is only eased once key frames have arrived with time to spare for eight seconds. A single miss in the next 13 seconds brings the rate down again. Each time that an eased limit comes down, the next try waits four times as long, up to four minutes.
 - Loss by itself only lowers a link's estimated speed once it's above 15%, since radio links lose packets at random. So a link that drops its excess, and doesn't queue it, spends more data on resends.
-- A link's speed is corrected at once when three to eight packets or large probes in a row take 60 ms more or less than predicted, between them. That never raises it above its usual speed, or the one that it had before it slowed down. It's only taken to be faster than that once it has delivered more.
+- A link's speed is corrected at once when three to eight packets or large probes in a row take 60 ms more or less than predicted, between them. That never raises it above the highest of its usual speed, the one that it had before it slowed down and 120,000 bytes a second. It's only taken to be faster than that once it has delivered more.
 - What a link's jitter accounts for isn't taken for a change of speed, so a link with jitter needs a larger error to be corrected, and is corrected by less. Its jitter is judged by how much its last 33 timings disagree, leaving out what one stall and one change of speed would cause.
-- A link that has slowed down is also brought back toward its `usual_speed` while its packets keep arriving sooner than predicted.
+- A link is also brought up toward its `usual_speed`, or 120,000 if that's more, while its packets keep arriving sooner than predicted.
+- A plan that can't pay for a large probe without its reserve is brought up toward that same speed while it's idle and essential packets are being dropped. Its speed doubles at most once a second.
 - A link that has no other working beside it isn't slowed by those timings, and is brought back toward its `usual_speed` while it's quiet.
-- A plan that can't pay for a large probe without its reserve is brought back toward its `usual_speed` while it's idle and essential packets are being dropped. Its speed doubles at most once a second.
 - If the caller's clock goes back, the latest time that it gave is used.

@@ -1,6 +1,6 @@
 // Learns a link's speed and delay from its acknowledgments.
 
-import ./stopwatch { Verdict, full_cost }
+import ./stopwatch { Verdict, fastest_timed, full_cost }
 
 // The estimate stays above zero so that it can be divided by, and below 100 Gbit/s.
 const min_speed = 1_000
@@ -61,11 +61,15 @@ pub fn Estimate.new(usual_speed: Speed) -> Estimate {
   }
 }
 
+// Returns the speed that the link is brought toward. A guess may be too low for it to be given what
+// would show that, so this is at least the highest speed that timings can measure.
+fn Estimate.hoped_speed(self) -> Speed { max(@usual_speed, fastest_timed) }
+
 // Returns whether no delivery has moved the speed yet.
 pub fn Estimate.is_first_guess(self) -> Bool { @shown_speed == F64(@usual_speed) }
 
-// Returns whether the link is slower than it should be, and so slow that each packet matters.
-pub fn Estimate.is_slow(self) -> Bool { @speed < min(@former_speed, slow_speed) }
+// Returns whether the link is so slow that each packet matters.
+pub fn Estimate.is_slow(self) -> Bool { @speed < slow_speed }
 
 pub fn Estimate.time_to_send(self, bytes: Int) -> Duration { 1s * bytes / @speed }
 
@@ -127,7 +131,7 @@ pub fn Estimate.note_delivery(edit self, sample: Sample) {
 const early_to_restore = 8
 
 // With a short deadline, a link that's thought to be slow is never given enough at once to deliver
-// more. If it's in use it gets no probes either, so only early packets show that it has recovered.
+// more. If it's in use it gets no probes either, so only early packets show that it's faster.
 fn Estimate.restore_speed_if_early(edit self, sample: Sample) {
   // A shorter time can't be measured.
   predicted = sample.backlog + @time_to_send(sample.bytes)
@@ -141,8 +145,9 @@ fn Estimate.restore_speed_if_early(edit self, sample: Sample) {
   }
 
   // A link that drops its excess is early with the rest.
-  if @early_deliveries == early_to_restore and @speed < @usual_speed and @loss < 0.05 {
-    (@speed, @early_deliveries) = (min(@speed + @speed / 8, @usual_speed), 0)
+  limit = @hoped_speed()
+  if @early_deliveries == early_to_restore and @speed < limit and @loss < 0.05 {
+    (@speed, @early_deliveries) = (min(@speed + @speed / 8, limit), 0)
   }
 }
 
@@ -172,8 +177,13 @@ pub fn Estimate.note_probe(edit self, round_trip: Duration, bytes: Size = 0) {
 }
 
 // Gives a link another chance, with nothing to show that it's any faster.
-pub fn Estimate.restore_speed(edit self) {
-  if @speed < @usual_speed { @speed = min(@speed * 2, @usual_speed) }
+pub fn Estimate.restore_speed(edit self) { @double_speed(@usual_speed) }
+
+// The same, for a link that can't be tested. Its usual speed may then be what keeps it idle.
+pub fn Estimate.restore_untested_speed(edit self) { @double_speed(@hoped_speed()) }
+
+fn Estimate.double_speed(edit self, limit: Speed) {
+  if @speed < limit { @speed = min(@speed * 2, limit) }
 }
 
 // Returns how much of a round trip was spent waiting for the link, or being sent by it.
@@ -181,16 +191,18 @@ pub fn Estimate.time_on_link(self, round_trip: Duration) -> Duration {
   round_trip - @probe_trip + @time_to_send(@probe_bytes)
 }
 
-// Timings can only give back the speed that the link had. Any more has to be delivered.
+// Timings can only give a speed that they can measure, or that the link had. Any more has to be
+// delivered.
 pub fn Estimate.note_verdict(edit self, verdict: Verdict) {
+  limit = max(@former_speed, fastest_timed)
   match verdict {
     :slower(speed) => {
       @former_speed = max(@former_speed, @speed)
       @speed = speed.to_int_clamped(min_speed, max_speed)
       @shown_speed = min(@shown_speed, F64(@speed))
     }
-    :faster(speed) => @raise_speed(min(speed.to_int_clamped(min_speed, max_speed), @former_speed))
-    :too_fast_to_time => @raise_speed(@former_speed)
+    :faster(speed) => @raise_speed(min(speed.to_int_clamped(min_speed, max_speed), limit))
+    :too_fast_to_time => @raise_speed(limit)
   }
 }
 

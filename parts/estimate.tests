@@ -84,7 +84,7 @@ test "a link that's in light use gets its speed back, but only if it's really fa
   // Beyond this, one packet is too quick to measure.
   expect 50_000 <= estimate.speed <= 57_000 and estimate.shown_speed < 25_100.0
   estimate.repeat(Sample { ..alone(400_000), bytes_ahead: 2000, backlog: 20ms })
-  expect estimate.speed == 100_000
+  expect estimate.speed == 120_000
 }
 
 test "early packets don't restore the speed of a link that's dropping others" {

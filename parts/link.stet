@@ -403,7 +403,7 @@ pub fn Link.note_drop(edit self, now: Moment) {
   if @meter.can_spare(large_probe) or not @in_flight.is_empty() { return }
   if @restored_at is some(then) and now - then < 1s { return }
   @restored_at = now
-  @estimate.restore_speed()
+  @estimate.restore_untested_speed()
 }
 
 // Returns the size of the probe that the link should be given now, if any.

@@ -206,7 +206,15 @@ test "a throttled link gets a large probe every five seconds, and is restored on
   expect link.probe_between(1000, 16_000, 10_000) == [1000, 6000, 11_000]
   expect link.estimate.speed == slow
   expect link.probe_between(16_000, 60_000, 250_000) == [16_000, 17_000, 18_000]
-  expect link.estimate.speed == 100_000
+  expect link.estimate.speed == 120_000
+}
+
+test "large probes correct a guess that's too low, and leave one that's right" {
+  (guess, speed, found) = each((1000, 250_000, 120_000), (10_000, 10_000, 10_000))
+  var link = Link.new(Meter.new(1_000_000, 1000, 40), guess)
+  _ = link.acknowledge(link.transmit(none, at(-100)), at(0))
+  expect not link.probe_between(1000, 10_000, speed).is_empty()
+  expect link.estimate.speed == found
 }
 
 test "a link gets no large probes if it isn't slow, or if they would use its reserve" {

@@ -21,7 +21,7 @@ const differences_kept = 32
 const differences_ignored = 3
 
 // Above this speed, a full packet takes about a tick.
-const fastest_timed = 120_000.0
+pub const fastest_timed = 120_000
 
 // A link that takes part of each key frame never has to wait this long for a timing.
 const test_interval = 4500ms
@@ -100,7 +100,7 @@ pub fn Stopwatch.verdict(self, speed: F64) -> Verdict? {
     (shortest, longest) = (bytes / highest - slack, bytes / lowest + slack)
     if shortest - bytes / speed >= least_error.float_seconds() { return :slower(bytes / shortest) }
     if bytes / speed - longest >= least_error.float_seconds() {
-      return if bytes / longest >= fastest_timed {
+      return if bytes / longest >= F64(fastest_timed) {
         :too_fast_to_time
       } else {
         :faster(bytes / longest)
