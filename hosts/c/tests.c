@@ -498,6 +498,16 @@ static void nearly_used_up_plan_is_guessed_far_too_low(Stream *stream) {
   EQUAL(watch(stream, 30, 60).whole_key_frames, 15);
 }
 
+// The deadline is one round trip, and at its usual speed the link couldn't deliver a key frame.
+static void far_link_is_faster_than_its_guess(Stream *stream) {
+  start_interview(stream);
+  set_speeds(stream, 400000, 0, 0);
+  stream->modems[0].delay = 100 * MS;
+  stream->latency = 200 * MS;
+  stream->key_weight = 30;
+  expect_to_settle(stream, 24000);
+}
+
 static void bad_numbers_are_refused(Stream *stream) {
   bonder_IntOrProblem number = bonder_Bonder_submit(&stream->bonder, 0, bonder_Importance_essential, SECOND, 0);
   EQUAL(number.kind, bonder_IntOrProblem_failed);
@@ -532,6 +542,7 @@ int main(void) {
     SCENARIO(every_plan_recovers), SCENARIO(nearly_used_up_plan_is_throttled),
     SCENARIO(nearly_used_up_plan_recovers), SCENARIO(encoder_stops_when_told_to),
     SCENARIO(speeds_are_guessed_far_too_low), SCENARIO(nearly_used_up_plan_is_guessed_far_too_low),
+    SCENARIO(far_link_is_faster_than_its_guess),
   };
 
   for (size_t index = 0; index < sizeof scenarios / sizeof *scenarios; index++) {
