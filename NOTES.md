@@ -41,9 +41,9 @@
 - An encoder that has submitted nothing for two seconds, after it was told to go down, is told every two seconds that it may start again at 8,000 bytes a second. That too needs a working link with data beyond its reserve. One that stopped by itself gets no advice.
 - Key frames that missed go on limiting the rate until the links can deliver a fifth more than they could then. Otherwise the limit is only eased once key frames have arrived with time to spare for eight seconds. A single miss in the next 13 seconds brings the rate down again. Each time that an eased limit comes down, the next try waits four times as long, up to four minutes.
 - Loss by itself only lowers a link's estimated speed once it's above 15%, since radio links lose packets at random. So a link that drops its excess, and doesn't queue it, spends more data on resends.
-- A link's speed is corrected at once when three to eight packets or large probes in a row take 60 ms more or less than predicted, between them. That never raises it above the highest of its usual speed, the one that it had before it slowed down and 120,000 bytes a second. It's only taken to be faster than that once it has delivered more.
+- A link's speed is corrected at once when three to eight packets or large probes in a row take 60 ms more or less than predicted, between them. That never raises it above the highest of its usual speed, the one that it had before it slowed down and 120,000 bytes a second.
 - What a link's jitter accounts for isn't taken for a change of speed, so a link with jitter needs a larger error to be corrected, and is corrected by less. Its jitter is judged by how much its last 33 timings disagree, leaving out what one stall and one change of speed would cause.
-- A link is also brought up toward its `usual_speed`, or 120,000 if that's more, while its packets keep arriving sooner than predicted.
+- A link is also brought up toward its `usual_speed`, or 120,000 if that's more, while its packets keep arriving sooner than predicted. There's no such limit if it's the only working link, and essential packets have less than two round trips to arrive in.
 - A plan that can't pay for a large probe without its reserve is brought up toward that same speed while it's idle and essential packets are being dropped. Its speed doubles at most once a second.
 - A link that has no other working beside it isn't slowed by those timings, and is brought back toward its `usual_speed` while it's quiet.
 - If the caller's clock goes back, the latest time that it gave is used.

@@ -25,6 +25,8 @@ pub data Sample {
   backlog: Duration = 0s,
   // How far jitter has been putting the link's timings out.
   scatter: Duration = 0s,
+  // The stream depends on this link, and its deadlines leave no time to fill it.
+  is_cramped: Bool = false,
 }
 
 pub type Estimate {
@@ -144,8 +146,10 @@ fn Estimate.restore_speed_if_early(edit self, sample: Sample) {
     0
   }
 
+  // Early packets can overstate a speed, so they're only relied on if nothing better can show it.
+  limit = if sample.is_cramped { max_speed } else { @hoped_speed() }
+
   // A link that drops its excess is early with the rest.
-  limit = @hoped_speed()
   if @early_deliveries == early_to_restore and @speed < limit and @loss < 0.05 {
     (@speed, @early_deliveries) = (min(@speed + @speed / 8, limit), 0)
   }

@@ -284,6 +284,7 @@ pub fn Link.acknowledge(edit self, sequence: Int, now: Moment, is_alone: Bool = 
     bytes_delivered: @bytes_delivered - flight.delivered_before,
     backlog: flight.backlog,
     scatter: @stopwatch.scatter,
+    is_cramped: is_alone and @was_urgent(flight),
   }
 
   if flight.packet is none {
@@ -300,6 +301,12 @@ pub fn Link.acknowledge(edit self, sequence: Int, now: Moment, is_alone: Bool = 
 
   @newest_acknowledged = max(@newest_acknowledged, sequence)
   flight.packet
+}
+
+// Returns whether a flight was an essential packet with less than two base trips to arrive in.
+fn Link.was_urgent(self, flight: Flight) -> Bool {
+  packet = flight.packet else return false
+  packet.importance != :optional and packet.deadline - flight.sent_at < @estimate.base_trip * 2
 }
 
 // Returns whether this flight's acknowledgment shows how long the link took over it.
