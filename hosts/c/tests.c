@@ -490,6 +490,12 @@ static void speeds_are_guessed_far_too_low(Stream *stream) {
   expect_to_settle(stream, 140000);
 }
 
+// This is 24 Mbit/s, as a carrier might advertise.
+static void speeds_are_guessed_far_too_high(Stream *stream) {
+  guess_every_speed(stream, 3000000, 400 * MS);
+  expect_to_settle(stream, 270000);
+}
+
 // It can't pay for large probes. Its reserve is large enough for the essential packets.
 static void nearly_used_up_plan_is_guessed_far_too_low(Stream *stream) {
   guess_every_speed(stream, 5000, 200 * MS);
@@ -542,7 +548,7 @@ int main(void) {
     SCENARIO(every_plan_recovers), SCENARIO(nearly_used_up_plan_is_throttled),
     SCENARIO(nearly_used_up_plan_recovers), SCENARIO(encoder_stops_when_told_to),
     SCENARIO(speeds_are_guessed_far_too_low), SCENARIO(nearly_used_up_plan_is_guessed_far_too_low),
-    SCENARIO(far_link_is_faster_than_its_guess),
+    SCENARIO(far_link_is_faster_than_its_guess), SCENARIO(speeds_are_guessed_far_too_high),
   };
 
   for (size_t index = 0; index < sizeof scenarios / sizeof *scenarios; index++) {
