@@ -5,8 +5,10 @@
 #include "draw.h"
 #include "stream.h"
 
-typedef enum { RIGHT, TOO_LOW, GUESSES } Guess;
-static const char *const guess_names[GUESSES] = {"right", "too low"};
+typedef enum { RIGHT, TOO_LOW, TOO_HIGH, GUESSES } Guess;
+static const char *const guess_names[GUESSES] = {"right", "too low", "too high"};
+
+static const int64_t high_guesses[] = {500000, 1000000, 3000000, 10000000, 100000000, 12500000000};
 
 typedef struct { double rate, whole; } Result;
 
@@ -25,7 +27,8 @@ static Result run_draw(int number, Guess guess) {
   for (int link = 0; link < LINKS; link++) {
     Modem *modem = &stream->modems[link];
     int64_t speed = PICK(40, 70, 100, 150, 250, 400) * 1000;
-    int64_t guesses[GUESSES] = {speed, PICK(1, 1, 2, 4, 8, 16, 32) * 1000};
+    int64_t low = PICK(1, 1, 2, 4, 8, 16, 32) * 1000;
+    int64_t guesses[GUESSES] = {speed, low, high_guesses[(number + link) % 6]};
     usual_speeds[link] = guesses[guess];
     modem->speed = link < links ? speed : 0;
     modem->delay = PICK(15, 30, 45, 70, 100) * MS;
