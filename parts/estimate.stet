@@ -9,6 +9,9 @@ const max_speed = 12_500_000_000
 // Below this speed, a full packet takes long enough to be timed.
 const slow_speed = 60_000
 
+// A cheap plan can be expected to carry this, which is 1 Mbit/s.
+const modest_speed = 125_000
+
 // Bytes per second.
 pub type Speed = Int where min_speed <= it <= max_speed
 
@@ -254,6 +257,9 @@ fn Estimate.was_struggling(self, sample: Sample) -> Bool {
   // Jitter looks like a queue too, but that's no reason to keep a guess.
   held = if @has_outrun_speed { sample.scatter } else { 0s }
   waited = sample.round_trip - @base_trip - @time_to_send(sample.bytes) - held
-  was_loaded = @time_to_send(sample.bytes_ahead) >= @base_trip / 2
+
+  // By a guess that's far too high, no stream would ever load the link.
+  speed = if @has_outrun_speed { @speed } else { min(@speed, modest_speed) }
+  was_loaded = 1s * sample.bytes_ahead / speed >= @base_trip / 2
   was_loaded and (waited > @backlog_limit() or @loss > 0.15)
 }

@@ -210,3 +210,10 @@ test "small packets bring back up a slow link that has jitter" {
   estimate.repeat(Sample { ..flowing(10_000, 160ms), bytes: 160, scatter: 40ms })
   expect 8000 <= estimate.speed <= 10_000
 }
+
+test "however high a guess is, it comes down once packets queue up" {
+  var estimate = Estimate.new(each(1_000_000, 12_500_000_000))
+  estimate.note_probe(100ms)
+  for _ in 0..3 { estimate.repeat(flowing(150_000, 300ms)) }
+  expect 149_000 <= estimate.speed <= 151_000
+}
