@@ -471,6 +471,7 @@ fn Bonder.next_send(edit self) -> Send? {
       and is_recorded(:send(send), @links, old @links, @queues.submitted)
       and is_fair_copy(send, @links, @queues.submitted[send.packet])
       and has_same_probes(@links, old @links)
+      and @history == (old @history).after(:send(send), @links, @now)
     none => identical(self, old self)
   }
 

@@ -65,6 +65,9 @@ pub type Link {
   claim every pub method except [set_allowance, transmit] { @meter == old @meter }
   claim every pub method except [transmit] { @given == old @given }
   claim every pub method except [transmit] { @probe_budget.sent == old @probe_budget.sent }
+  // The claims on quiet links and on stalls are stated in terms of these two.
+  claim every pub method except [transmit] { @last_sent_at == old @last_sent_at }
+  claim every pub method except [acknowledge] { @newest_acknowledged == old @newest_acknowledged }
   claim every pub method except [acknowledge, give_up_overdue] { @health == old @health }
   claim every pub method except [transmit, acknowledge, give_up_overdue] {
     @in_flight == old @in_flight
