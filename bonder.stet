@@ -196,7 +196,8 @@ export fn Bonder.submit(
   claim if succeeds {
     result == (old @queues.submitted).size
       and @queues.submitted
-        == old @queues.submitted + [Packet { number: result, size: bytes, importance, deadline }]
+        == old @queues.submitted
+          + [Packet { number: result, size: bytes, importance, submitted_at: @now, deadline }]
   }
 
   claim if fails { identical(self, old self) }

@@ -191,11 +191,9 @@ spec fn Bonder.lacks_duplicate(self, packet: Packet) -> Bool {
 // Says that a packet has waited a third of its time, or that no plan above its reserve could
 // deliver it.
 spec fn Bonder.has_only_reserves_for(self, packet: Packet) -> Bool {
-  (@queues.by_number.get(packet.number) is some(held)
-      and (@now - held.submitted_at) * 3 > packet.deadline - held.submitted_at)
-    or every link in @links {
-      link.meter.allowance <= link.meter.reserve or not could_deliver(link, packet, @now)
-    }
+  (@now - packet.submitted_at) * 3 > packet.deadline - packet.submitted_at or every link in @links {
+    link.meter.allowance <= link.meter.reserve or not could_deliver(link, packet, @now)
+  }
 }
 
 // Says that a link has room for a packet and could deliver it, and that no rule holds it back.

@@ -42,8 +42,15 @@ test "a link that's too slow or nearly used up doesn't count, unless there's non
 test "overhead and duplicates come out of the rate, and resends don't" {
   var advisor = Advisor.new(at(0))
   advisor.offer(300)
-  packet = Packet { number: 0, size: 1000, importance: :critical, deadline: at(1000) }
-  first = Held { packet, submitted_at: at(0) }
+  packet = Packet {
+    number: 0,
+    size: 1000,
+    importance: :critical,
+    submitted_at: at(0),
+    deadline: at(1000),
+  }
+
+  first = Held { packet }
   resend = Held { ..first, was_sent: true }
   for held in [first, Held { ..resend, carriers: :one(0) }, resend] {
     advisor.note_send(held, Meter.new(99_000, 0, 1000))

@@ -82,7 +82,7 @@ pub fn BurstLimit.note_acknowledgment(edit self, held: Held, delay: Duration, no
   if arrived_at + 5ms > held.packet.deadline {
     @note_miss(held, burst)
   } else if not held.was_lost and edit @time_used.first() is some(most) {
-    queued = arrived_at - held.submitted_at - delay
+    queued = arrived_at - held.packet.submitted_at - delay
     most = max(most, queued.float_seconds() / max(held.lifetime() - delay, 1ms).float_seconds())
   }
 }
@@ -104,13 +104,13 @@ fn BurstLimit.give_up_unconfirmed(edit self, now: Moment) {
 
 fn BurstLimit.note_miss(edit self, held: Held, burst: Burst) {
   // With no room, no link was working and near enough, so no rate would have helped.
-  if burst.room == 0.0 or held.submitted_at < @counts_from { return }
+  if burst.room == 0.0 or held.packet.submitted_at < @counts_from { return }
   if @miss is some(first)
-      and (first.submitted_at, first.burst.bytes) <= (held.submitted_at, burst.bytes) {
+      and (first.submitted_at, first.burst.bytes) <= (held.packet.submitted_at, burst.bytes) {
     return
   }
 
-  @miss = Miss { burst, submitted_at: held.submitted_at, lifetime: held.lifetime() }
+  @miss = Miss { burst, submitted_at: held.packet.submitted_at, lifetime: held.lifetime() }
 }
 
 // Ends a period. Returns whether essential packets keep missing, and so the limit has come down.

@@ -23,8 +23,15 @@ fn start() -> Run {
 // Runs for the four seconds after a key frame, and returns whether the limit came down.
 fn Run.key_frame(edit self, fate: Fate, size: Int = 40_000) -> Bool {
   burst = Burst { bytes: @output.note_essential(size, at(@ms)), room: room_within(@routes, 550ms) }
-  packet = Packet { number: @ms, size: 1000, importance: :essential, deadline: at(@ms + 550) }
-  held = Held { packet, submitted_at: at(@ms), burst }
+  packet = Packet {
+    number: @ms,
+    size: 1000,
+    importance: :essential,
+    submitted_at: at(@ms),
+    deadline: at(@ms + 550),
+  }
+
+  held = Held { packet, burst }
   match fate {
     :arrives(ms) => {
       @limit.note_expiry(Held { ..held, was_sent: true })

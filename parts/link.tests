@@ -3,7 +3,7 @@ import random
 fn at(ms: Int) -> Moment { Moment.epoch() + 1ms * ms }
 
 fn packet(number: Size) -> Packet {
-  Packet { number, size: 960, importance: :essential, deadline: at(60_000) }
+  Packet { number, size: 960, importance: :essential, submitted_at: at(0), deadline: at(60_000) }
 }
 
 fn new_link() -> Link { Link.new(Meter.new(1_000_000, 1000, 40), 100_000) }

@@ -7,4 +7,10 @@ import ./meter { PacketSize }
 pub type Importance = optional | essential | critical
 
 // Packets are numbered from 0, in the order they were submitted.
-pub data Packet { number: Size, size: PacketSize, importance: Importance, deadline: Moment }
+pub data Packet {
+  number: Size,
+  size: PacketSize,
+  importance: Importance,
+  submitted_at: Moment,
+  deadline: Moment,
+}

@@ -29,7 +29,6 @@ pub data Burst { bytes: F64, room: F64 }
 
 pub data Held {
   packet: Packet,
-  submitted_at: Moment,
   // This is none for an optional packet.
   burst: Burst? = none,
   carriers: Carriers = :nobody,
@@ -51,10 +50,12 @@ pub fn Held.stage(self) -> Stage {
   }
 }
 
-pub fn Held.lifetime(self) -> Duration { @packet.deadline - @submitted_at }
+pub fn Held.lifetime(self) -> Duration { @packet.deadline - @packet.submitted_at }
 
 // Returns whether the packet has used up more than a third of its time.
-pub fn Held.is_running_late(self, now: Moment) -> Bool { (now - @submitted_at) * 3 > @lifetime() }
+pub fn Held.is_running_late(self, now: Moment) -> Bool {
+  (now - @packet.submitted_at) * 3 > @lifetime()
+}
 
 pub fn Held.note_sent(edit self, link: Size) {
   @carriers = if @carriers is :one(first) { :two(first, link) } else { :one(link) }
@@ -140,14 +141,15 @@ pub fn Queues.admit(
   now: Moment,
 ) -> Size {
   claim result == (old @submitted).size
-  claim @submitted == old @submitted + [Packet { number: result, size, importance, deadline }]
+  claim @submitted
+    == old @submitted + [Packet { number: result, size, importance, submitted_at: now, deadline }]
   claim @by_number.get(result) is some(held) and held.carriers == :nobody and not held.was_sent
   claim @differs_only_at(old self, result)
 
-  packet = Packet { number: @next_number, size, importance, deadline }
+  packet = Packet { number: @next_number, size, importance, submitted_at: now, deadline }
   @next_number += 1
   @submitted = proof_only(@submitted + [packet])
-  @put(Held { packet, submitted_at: now, burst })
+  @put(Held { packet, burst })
   packet.number
 }
 

@@ -4,8 +4,7 @@ fn at(ms: Int) -> Moment { Moment.epoch() + 1ms * ms }
 
 fn held(number: Size, importance: Importance, deadline: Int) -> Held {
   Held {
-    packet: Packet { number, size: 100, importance, deadline: at(deadline) },
-    submitted_at: at(0),
+    packet: Packet { number, size: 100, importance, submitted_at: at(0), deadline: at(deadline) },
   }
 }
 

@@ -16,8 +16,7 @@ fn route(
 
 fn held(number: Size, importance: Importance, deadline: Int = 900) -> Held {
   Held {
-    packet: Packet { number, size: 1000, importance, deadline: at(deadline) },
-    submitted_at: at(0),
+    packet: Packet { number, size: 1000, importance, submitted_at: at(0), deadline: at(deadline) },
   }
 }
 
