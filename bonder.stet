@@ -347,6 +347,9 @@ export fn Bonder.next(edit self, now: Moment) -> Action {
     @links[send.link].meter.allowance >= @links[send.link].meter.reserve
   }
 
+  // A plan that's nearly used up only gets a packet that can't wait for another plan.
+  claim if result is :send(send) { @has_spared_reserve(send) }
+
   // **Advice.** It comes at most twice a second.
   claim if result is :lower_rate(rate) | :raise_rate(rate) {
     rate >= 0 and is_at_least_ago((old @history).advised_at, 500ms, @now)
@@ -471,6 +474,7 @@ fn Bonder.next_send(edit self) -> Send? {
       and is_billed(:send(send), @links, old @links, @queues.submitted)
       and is_recorded(:send(send), @links, old @links, @queues.submitted)
       and is_fair_copy(send, @links, @queues.submitted[send.packet])
+      and @has_spared_reserve(send)
       and has_same_probes(@links, old @links)
       and @history == (old @history).after(:send(send), @links, @now)
     none => identical(self, old self)

@@ -196,6 +196,15 @@ spec fn Bonder.has_only_reserves_for(self, packet: Packet) -> Bool {
   }
 }
 
+// Says that the plan which has just paid for a packet was above its reserve until then, or that
+// only reserves were left for the packet.
+spec fn Bonder.has_spared_reserve(self, send: Send) -> Bool {
+  packet = @queues.submitted.get(send.packet) else return false
+  link = @links.get(send.link) else return false
+  link.meter.allowance + packet.size + link.meter.overhead > link.meter.reserve
+    or @has_only_reserves_for(packet)
+}
+
 // Says that a link has room for a packet and could deliver it, and that no rule holds it back.
 spec fn Bonder.can_go(self, packet: Packet, link: Link) -> Bool {
   beyond_reserve = link.meter.allowance - link.meter.reserve
