@@ -19,12 +19,15 @@ void modem_send(Modem *modem, Datagram datagram) {
   modem->billed += datagram.bytes;
   bool is_full = modem->queued_bytes + datagram.bytes > modem->buffer ||
                  modem->queued - modem->acknowledged == RING_SIZE;
-  if (is_full || random_below(modem, 100) < modem->loss_percent) return;
+  bool is_policed = modem->burst && modem->burst_used + datagram.bytes > modem->burst;
+  if (is_full || is_policed || random_below(modem, 100) < modem->loss_percent) return;
+  if (modem->burst) modem->burst_used += datagram.bytes;
   *slot(modem, modem->queued++) = datagram;
   modem->queued_bytes += datagram.bytes;
 }
 
 void modem_tick(Modem *modem, int64_t now) {
+  if (modem->burst) modem->burst_used = fmax(modem->burst_used - modem->policed_speed / 1000.0, 0);
   modem->credit += modem->speed / 1000.0;
   while (modem->launched < modem->queued && slot(modem, modem->launched)->bytes <= modem->credit) {
     Datagram *datagram = slot(modem, modem->launched++);

@@ -22,6 +22,8 @@ typedef struct {
   bool has_long_tail;     // The jitter is exponential instead, with the same mean.
   int64_t buffer;         // It drops what doesn't fit in this many bytes.
   int loss_percent;
+  // A carrier may pass this many bytes at full speed, and then drop what's beyond `policed_speed`.
+  int64_t burst, policed_speed;
 
   int64_t billed;  // Everything that it was given, whether or not that arrived.
 
@@ -30,7 +32,7 @@ typedef struct {
   Datagram ring[RING_SIZE];
   int64_t queued, launched, arrived, acknowledged;
   int64_t queued_bytes;
-  double credit;
+  double credit, burst_used;
   uint64_t random;
 } Modem;
 

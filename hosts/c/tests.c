@@ -459,6 +459,13 @@ static void every_plan_recovers(Stream *stream) {
   BETWEEN(290000, viewing.average_rate, 300000);
 }
 
+// With a deadline of 400 ms, this loses most key frames. NOTES.md asks what should be done there.
+static void best_plan_drops_its_excess(Stream *stream) {
+  throttle(stream, 1 * SECOND, 250000, 150000, 100000);
+  stream->modems[0].burst = stream->modems[0].policed_speed = 16000;
+  expect_to_settle(stream, 165000);
+}
+
 static void nearly_used_up_plan_is_throttled(Stream *stream) {
   bonder_Bonder_set_allowance(&stream->bonder, 0, 5000000);
   best_plan_is_throttled(stream);
@@ -549,6 +556,7 @@ int main(void) {
     SCENARIO(nearly_used_up_plan_recovers), SCENARIO(encoder_stops_when_told_to),
     SCENARIO(speeds_are_guessed_far_too_low), SCENARIO(nearly_used_up_plan_is_guessed_far_too_low),
     SCENARIO(far_link_is_faster_than_its_guess), SCENARIO(speeds_are_guessed_far_too_high),
+    SCENARIO(best_plan_drops_its_excess),
   };
 
   for (size_t index = 0; index < sizeof scenarios / sizeof *scenarios; index++) {
