@@ -1,6 +1,10 @@
 # Notes
 
 ## Open questions
+- **Should a link that drops packets be left out when the deadline is short?** Rule 10 doesn't hold for a carrier that passes a burst and drops the rest. At 400 ms, such a link leaves 5 of 60 key frames whole, where the other links alone keep all. Heavy random loss does similar harm. Today the link is used whenever one try is predicted to be in time. The alternative is to rest it. But probes within their limit can't use up its burst, so only the stream could show that it has recovered. Trying every 30 seconds, for rule 11, would then cost about a key frame each time.
+- **Should optional packets leave room for essential ones that haven't come yet?** Today they may fill a link's backlog, and rule 3 only protects a waiting packet that's predicted to be in time there at that moment. If the encoder stays above the advice, with a deadline of 150 ms, that loses a third of essential packets that would all have arrived alone. Sound with a much shorter deadline than the picture suffers in the same way. The alternative is a smaller backlog for optional packets, which would deliver fewer of them.
+- **Should an encoder that has stopped start again if only reserves are left?** Today it isn't told to, since it's never told to go up on reserves. The alternative is to let it start at the lowest rate.
+- **Should a deadline such as INT64_MAX be refused with an error, or mean "never"?** Today it aborts the process, like any time more than 18,000 years from zero. Refusing it would add a case to `Problem`.
 - **How many key frames may jitter cost on weak links, under rule 12?** The tests take it that nine streams in ten keep 90% of them whole, or three in four if the jitter has a long tail. README.md says which fall short. Doing better would probably take a lower rate.
 
 ## Rules that must always hold
@@ -40,10 +44,11 @@
 - After two seconds with no packet dropped and no reserve used, the encoder is told that it may go up by 10% to 50%. A packet that only dips into a reserve counts as using it, and some working link has to have data beyond its reserve. So it's never told to go up while the stream is living on reserves. It gets less, or nothing, if its key frames wouldn't fit, or if packets have waited a third of their time in the last four seconds and it would pass 85% of what the links can carry.
 - An encoder that has submitted nothing for two seconds, after it was told to go down, is told every two seconds that it may start again at 8,000 bytes a second. That too needs a working link with data beyond its reserve. One that stopped by itself gets no advice.
 - Key frames that missed go on limiting the rate until the links can deliver a fifth more than they could then. Otherwise the limit is only eased once key frames have arrived with time to spare for eight seconds. A single miss in the next 13 seconds brings the rate down again. Each time that an eased limit comes down, the next try waits four times as long, up to four minutes.
+- A queue only lowers a link's speed if the link had half a round trip of bytes to carry. Until it has delivered more than its speed, that's judged at no more than 125,000 bytes a second.
 - Loss by itself only lowers a link's estimated speed once it's above 15%, since radio links lose packets at random. So a link that drops its excess, and doesn't queue it, spends more data on resends.
 - A link's speed is corrected at once when three to eight packets or large probes in a row take 60 ms more or less than predicted, between them. That never raises it above the highest of its usual speed, the one that it had before it slowed down and 120,000 bytes a second.
 - What a link's jitter accounts for isn't taken for a change of speed, so a link with jitter needs a larger error to be corrected, and is corrected by less. Its jitter is judged by how much its last 33 timings disagree, leaving out what one stall and one change of speed would cause.
 - A link is also brought up toward its `usual_speed`, or 120,000 if that's more, while its packets keep arriving sooner than predicted. There's no such limit if it's the only working link, and essential packets have less than two round trips to arrive in.
 - A plan that can't pay for a large probe without its reserve is brought up toward that same speed while it's idle and essential packets are being dropped. Its speed doubles at most once a second.
-- A link that has no other working beside it isn't slowed by those timings, and is brought back toward its `usual_speed` while it's quiet.
+- A link that has no other working beside it isn't slowed by timings, and is brought back toward its `usual_speed` while it's quiet.
 - If the caller's clock goes back, the latest time that it gave is used.
