@@ -76,6 +76,9 @@ pub fn Estimate.is_first_guess(self) -> Bool { @shown_speed == F64(@usual_speed)
 // Returns whether the link is so slow that each packet matters.
 pub fn Estimate.is_slow(self) -> Bool { @speed < slow_speed }
 
+// The same, if it's also slower than it should be.
+fn Estimate.has_slowed(self) -> Bool { @is_slow() and @speed < @former_speed }
+
 pub fn Estimate.time_to_send(self, bytes: Int) -> Duration { 1s * bytes / @speed }
 
 // Returns how much backlog the link may be given. Packets beyond that wait in the library, where
@@ -91,8 +94,8 @@ pub fn Estimate.backlog_limit(self) -> Duration {
 // Returns how long a packet should take to reach the receiver, with a margin for jitter. The way
 // back is taken to be half of the base trip, and to have no backlog.
 pub fn Estimate.time_to_arrive(self, backlog: Duration, bytes: Int) -> Duration {
-  // A slow link's backlog is only known roughly, and it would be filled right up to each deadline.
-  wait = if @is_slow() { backlog * 5 / 4 } else { backlog }
+  // A slowed link's backlog is only known roughly, and it would be filled up to each deadline.
+  wait = if @has_slowed() { backlog * 5 / 4 } else { backlog }
   modeled = wait + @time_to_send(bytes) + @base_trip
   max(modeled, @round_trip) - @base_trip / 2 + @jitter * 2
 }
@@ -243,7 +246,7 @@ fn Estimate.least_speed(self, sample: Sample, measured: F64) -> F64 {
   // Jitter can hold back earlier deliveries until they're counted with this packet's.
   seconds = sample.round_trip.float_seconds()
   share = seconds / (seconds + sample.scatter.float_seconds() / 4.0)
-  if not @is_slow() { return measured * share }
+  if not @has_slowed() { return measured * share }
 
   // The first of them may have been mostly sent already. Jitter also pulls the speed down, and
   // small packets could never bring it back up if a full one were left out.

@@ -296,6 +296,14 @@ test "the rules hold whatever the caller and the network do" (
   expect books.entries.all(entry => entry.is_released)
 }
 
+test "a link that's as fast as its low guess is given all that it can deliver in time" {
+  var books = open_books([(0, 0), (0, 0), (0, 0)])
+  books.run([:top_up(1, 139), :act, :answer_all(1)])
+  books.run([:submit(1, :critical, 1), :submit(1, :optional, 2), :submit(1, :optional, 2)])
+  books.run([:act_fully])
+  expect books.entries.all(entry => entry.sends.size == 1)
+}
+
 // Generated runs are short, so this is a long one, in which packets compete and plans run out.
 test "the rules hold in a long, busy stream" (seed: u8) {
   var rng = random.new(seed)
