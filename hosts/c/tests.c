@@ -532,6 +532,38 @@ static void bad_numbers_are_refused(Stream *stream) {
   ON_TIME(100, 100, 100);
 }
 
+// Returns the packet's number, or -1 minus the problem if it's refused.
+static int64_t submit_by(bonder_Bonder *bonder, int64_t bytes, int64_t deadline, int64_t now) {
+  bonder_IntOrProblem number = bonder_Bonder_submit(bonder, bytes, bonder_Importance_essential, deadline, now);
+  return number.kind == bonder_IntOrProblem_ok ? number.ok : -1 - number.failed;
+}
+
+// These are written as numbers, since a problem has to keep its number.
+enum { BAD_SIZE = -1 - 4, BAD_DEADLINE = -1 - 5 };
+#define FARTHEST (INT64_C(1) << 59)
+
+static void distant_deadlines_are_refused(Stream *stream) {
+  bonder_Bonder *bonder = &stream->bonder;
+  for (int link = 1; link < LINKS; link++) bonder_Bonder_set_allowance(bonder, link, 0);
+  EQUAL(bonder_Bonder_next(bonder, 0).kind, bonder_Action_probe);
+  bonder_Bonder_acknowledge(bonder, 0, 0, 60 * MS);
+
+  EQUAL(submit_by(bonder, 1200, INT64_MAX, 900 * MS), BAD_DEADLINE);
+  EQUAL(submit_by(bonder, 1200, INT64_MIN, 900 * MS), BAD_DEADLINE);
+  EQUAL(submit_by(bonder, 1200, FARTHEST + 1, 900 * MS), BAD_DEADLINE);
+  EQUAL(submit_by(bonder, 1200, -FARTHEST - 1, 900 * MS), BAD_DEADLINE);
+  EQUAL(submit_by(bonder, 0, INT64_MAX, 900 * MS), BAD_SIZE);
+
+  // The second would be too late if a refusal had moved the clock.
+  EQUAL(submit_by(bonder, 1200, FARTHEST, 60 * MS), 0);
+  EQUAL(submit_by(bonder, 1200, 500 * MS, 60 * MS), 1);
+  for (int packet = 1; packet >= 0; packet--) {
+    bonder_Action action = bonder_Bonder_next(bonder, 60 * MS);
+    EQUAL(action.kind, bonder_Action_send);
+    EQUAL(action.send.packet, packet);
+  }
+}
+
 #define SCENARIO(name) {#name, name}
 
 int main(void) {
@@ -556,7 +588,7 @@ int main(void) {
     SCENARIO(nearly_used_up_plan_recovers), SCENARIO(encoder_stops_when_told_to),
     SCENARIO(speeds_are_guessed_far_too_low), SCENARIO(nearly_used_up_plan_is_guessed_far_too_low),
     SCENARIO(far_link_is_faster_than_its_guess), SCENARIO(speeds_are_guessed_far_too_high),
-    SCENARIO(best_plan_drops_its_excess),
+    SCENARIO(best_plan_drops_its_excess), SCENARIO(distant_deadlines_are_refused),
   };
 
   for (size_t index = 0; index < sizeof scenarios / sizeof *scenarios; index++) {
