@@ -4,7 +4,6 @@
 - **Should a link that drops packets be left out when the deadline is short?** Rule 10 doesn't hold for a carrier that passes a burst and drops the rest. At 400 ms, such a link leaves 5 of 60 key frames whole, where the other links alone keep all. Heavy random loss does similar harm. Today the link is used whenever one try is predicted to be in time. The alternative is to rest it. But probes within their limit can't use up its burst, so only the stream could show that it has recovered. Trying every 30 seconds, for rule 11, would then cost about a key frame each time.
 - **Should optional packets leave room for essential ones that haven't come yet?** Today they may fill a link's backlog, and rule 3 only protects a waiting packet that's predicted to be in time there at that moment. If the encoder stays above the advice, with a deadline of 150 ms, that loses a third of essential packets that would all have arrived alone. Sound with a much shorter deadline than the picture suffers in the same way. The alternative is a smaller backlog for optional packets, which would deliver fewer of them.
 - **Should an encoder that has stopped start again if only reserves are left?** Today it isn't told to, since it's never told to go up on reserves. The alternative is to let it start at the lowest rate.
-- **Should a deadline such as INT64_MAX be refused with an error, or mean "never"?** Today it aborts the process, like any time more than 18,000 years from zero. Refusing it would add a case to `Problem`.
 - **How many key frames may jitter cost on weak links, under rule 12?** The tests take it that nine streams in ten keep 90% of them whole, or three in four if the jitter has a long tail. README.md says which fall short. Doing better would probably take a lower rate.
 
 ## Rules that must always hold
@@ -20,6 +19,7 @@
 10. A steady link that's slower than its usual speed doesn't go on spoiling a stream that the other links could carry without it.
 11. A link that has recovered is used again.
 12. An encoder that follows the advice on weak links with jitter ends up at a rate at which its essential packets arrive in time, if it has such a rate.
+13. No deadline that is submitted ends the program.
 
 ## Other rules
 - A deadline is for arriving, on the sender's clock.

@@ -40,6 +40,8 @@ pub type Problem =
   | bad_speed
   // The size isn't from 1 to 65,535.
   | bad_size
+  // The deadline is more than 2^59 microseconds from zero, which is about 18,000 years.
+  | bad_deadline
 
 // Send this packet on this link now. The receiver acknowledges it by the link and the sequence.
 pub data Send { packet: Size, link: Size, sequence: Size }
@@ -184,20 +186,23 @@ export fn Bonder.set_allowance(edit self, link: Int, allowance: Int) fails Probl
 }
 
 // Queues a packet that has to reach the receiver by `deadline`, and returns its number. Packets
-// are numbered from 0. Keep its contents until `next` releases that number.
+// are numbered from 0. Keep its contents until `next` releases that number. The deadline is in
+// microseconds on the same clock as `now`, and may be any number, since one that's too far away is
+// refused.
 export fn Bonder.submit(
   edit self,
   bytes: Int,
   importance: Importance,
-  deadline: Moment,
+  deadline: Int,
   now: Moment,
 ) -> Size fails Problem {
-  claim fails == not 1 <= bytes <= 65_535
+  claim succeeds == (1 <= bytes <= 65_535 and -(1 << 59) <= deadline <= 1 << 59)
   claim if succeeds {
     result == (old @queues.submitted).size
+      and Moment.checked_from_micros(deadline) is some(due)
       and @queues.submitted
         == old @queues.submitted
-          + [Packet { number: result, size: bytes, importance, submitted_at: @now, deadline }]
+          + [Packet { number: result, size: bytes, importance, submitted_at: @now, deadline: due }]
   }
 
   claim if fails { identical(self, old self) }
@@ -210,10 +215,11 @@ export fn Bonder.submit(
   claim identical(@links, old @links)
 
   size = PacketSize.of(bytes) else fail :bad_size
+  due = Moment.checked_from_micros(deadline) else fail :bad_deadline
   @now = max(@now, now)
-  @advisor.note_offer(size, deadline - @now)
-  burst = @advisor.add_to_burst(size, importance, deadline, @now)
-  @queues.admit(size, importance, deadline, burst, @now)
+  @advisor.note_offer(size, due - @now)
+  burst = @advisor.add_to_burst(size, importance, due, @now)
+  @queues.admit(size, importance, due, burst, @now)
 }
 
 // Reports that the receiver got a packet or a probe. These numbers come from the network, so any

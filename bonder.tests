@@ -14,7 +14,7 @@ fn Bonder.actions(edit self, ms: Int) -> List<Action> {
 
 // Submits a packet that costs 1,000 bytes, which is 10 ms of a link's time.
 fn Bonder.add(edit self, importance: Importance, deadline: Int = 1000) {
-  _ = @submit(960, importance, at(deadline), @now)
+  _ = @submit(960, importance, at(deadline).micros(), @now)
 }
 
 // Every link has answered its first probe by time 0. They took 100, 200 and 300 ms.
@@ -55,7 +55,7 @@ test "with no links, packets are dropped at their deadline" {
 
 test "a packet that's already late is dropped, even if the clock then goes back" {
   var bonder = ready([roomy])
-  _ = bonder.submit(960, :critical, at(400), at(500))
+  _ = bonder.submit(960, :critical, at(400).micros(), at(500))
   expect bonder.actions(0) == [release(0, :dropped)]
 }
 
@@ -144,7 +144,10 @@ test "the encoder is told to lower its rate before any packet is dropped" {
 test "a number that's out of range is refused, and changes nothing" {
   var bonder = ready([roomy])
   before = bonder
-  expect bonder.submit(each(-1, 0, 65_536), :essential, at(900), at(5)) fails :bad_size
+  expect bonder.submit(each(-1, 0, 65_536), :essential, at(900).micros(), at(5)) fails :bad_size
+  too_far = each(Int.min_value(), -(1 << 59) - 1, (1 << 59) + 1, Int.max_value())
+  expect bonder.submit(1, :essential, too_far, at(5)) fails :bad_deadline
+  expect bonder.submit(0, :essential, too_far, at(5)) fails :bad_size
   expect bonder.set_allowance(0, -1) fails :negative_allowance
   expect bonder.add_link(Plan { ..roomy, allowance: -1 }) fails :negative_allowance
   expect bonder.add_link(Plan { ..roomy, reserve: -1 }) fails :negative_allowance
@@ -152,7 +155,7 @@ test "a number that's out of range is refused, and changes nothing" {
   expect bonder.add_link(Plan { ..roomy, usual_speed: each(999, 12_500_000_001) }) fails :bad_speed
   expect bonder.now == before.now and bonder.links.size == 1
   expect bonder.link_status(0) == before.link_status(0)
-  expect bonder.submit(1, :essential, at(900), at(5)) == 0
+  expect bonder.submit(1, :essential, at(900).micros(), at(5)) == 0
 }
 
 test "the largest numbers and the most distant times are handled" {
@@ -169,7 +172,7 @@ test "the largest numbers and the most distant times are handled" {
 
   expect bonder.next(first) == probe(0, 0)
   bonder.acknowledge(0, 0, first + 1us)
-  _ = bonder.submit(65_535, :critical, last, first)
+  _ = bonder.submit(65_535, :critical, last.micros(), first)
   expect bonder.next(first) == send(0, 0, 1)
   bonder.acknowledge(0, 1, last)
   expect bonder.next(last) == release(0, :delivered) and bonder.next(last) == probe(0, 2)
@@ -179,7 +182,7 @@ test "the largest numbers and the most distant times are handled" {
 // told that it may go up. Whatever is sent is acknowledged.
 fn Bonder.is_raised_after_streaming(edit self, importance: Importance) -> Bool {
   for ms in 100..2000 by 500 {
-    _ = @submit(960, importance, at(ms + 30_000), at(ms))
+    _ = @submit(960, importance, at(ms + 30_000).micros(), at(ms))
     for action in @actions(ms) {
       match action {
         :send(send) => @acknowledge(send.link, send.sequence, at(ms + 110))

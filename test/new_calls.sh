@@ -38,5 +38,5 @@ expect_refusal() {
 }
 
 expect_refusal 'if @links.size > 0 { @links[0].set_allowance(5) }'
-expect_refusal '_ = @submit(1, :optional, @now, @now) catch _ { 0 }'
+expect_refusal '_ = @submit(1, :optional, 0, @now) catch _ { 0 }'
 echo "No call changes a plan or a packet without saying so."

@@ -106,7 +106,7 @@ fn Books.run(edit self, steps: [Step]) {
 
 fn Books.submit(edit self, size: Length, importance: Importance, lifetime: Duration) {
   deadline = @now + lifetime
-  expect @bonder.submit(size, importance, deadline, @now) == @entries.size
+  expect @bonder.submit(size, importance, deadline.micros(), @now) == @entries.size
   @entries.push(Entry { size, importance, submitted_at: @now, deadline })
 }
 
