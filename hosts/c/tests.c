@@ -521,6 +521,30 @@ static void far_link_is_faster_than_its_guess(Stream *stream) {
   expect_to_settle(stream, 24000);
 }
 
+static void set_losses(Stream *stream, int percent) {
+  for (int link = 0; link < LINKS; link++) stream->modems[link].loss_percent = percent;
+}
+
+static void outage_with_only_reserves_left(Stream *stream) {
+  start_interview(stream);
+  stream->read_interval = 5 * MS;
+  stream->key_weight = 8;
+  stream->latency = 1 * SECOND;
+  stream->rate = stream->max_rate = 40000;
+  stream->min_rate = 0;
+  for (int link = 0; link < LINKS; link++) bonder_Bonder_set_allowance(&stream->bonder, link, 5000000);
+  stream_run(stream, 20 * SECOND + (seed - 1) * 200 * MS);
+  set_losses(stream, 100);
+  run(stream, 3);
+  set_losses(stream, 0);
+
+  Viewing viewing = watch(stream, 40, 90);
+  EQUAL(viewing.whole_key_frames, 25);
+  EQUAL(viewing.lowest_rate, 8000);
+  EQUAL(stream->rate, 8000);
+  EQUAL(stream->tallies[bonder_Importance_optional].on_time, 0);
+}
+
 static void bad_numbers_are_refused(Stream *stream) {
   bonder_IntOrProblem number = bonder_Bonder_submit(&stream->bonder, 0, bonder_Importance_essential, SECOND, 0);
   EQUAL(number.kind, bonder_IntOrProblem_failed);
@@ -589,6 +613,7 @@ int main(void) {
     SCENARIO(speeds_are_guessed_far_too_low), SCENARIO(nearly_used_up_plan_is_guessed_far_too_low),
     SCENARIO(far_link_is_faster_than_its_guess), SCENARIO(speeds_are_guessed_far_too_high),
     SCENARIO(best_plan_drops_its_excess), SCENARIO(distant_deadlines_are_refused),
+    SCENARIO(outage_with_only_reserves_left),
   };
 
   for (size_t index = 0; index < sizeof scenarios / sizeof *scenarios; index++) {
