@@ -1,5 +1,6 @@
 // Cuts off drawn streams whose encoders can go all the way down. What's right is found by running the
 // same stream with an encoder that can't, since going lower for a while should cost nothing later.
+// If only reserves are left, an encoder that has stopped should start again at 8,000, and stay there.
 #include <stdio.h>
 #include <stdlib.h>
 #include "draw.h"
@@ -10,8 +11,8 @@ static const char *const encoder_names[ENCODERS] = {"keeps going", "stops", "sho
 
 typedef struct { double rate, whole; } Result;
 
-// Gives the stream a minute to settle after the outage, and returns how it went from then on.
-static Result run_draw(int number, Encoder encoder) {
+// Returns a stream whose outage has just ended, though its plans may have nothing left.
+static Stream *cut_off(int number, Encoder encoder) {
   uint64_t random = number * UINT64_C(0x9e3779b97f4a7c15);
   Stream *stream = stream_open(PICK(150000, 300000, 600000), number);
   stream->min_rate = encoder == KEEPS_GOING ? 12000 : encoder == STOPS ? 0 : 2000;
@@ -37,11 +38,14 @@ static Result run_draw(int number, Encoder encoder) {
   }
 
   stream_run(stream, PICK(1500, 3100, 10400, 40000) * MS);
-  for (int link = 0; link < LINKS; link++) {
-    bonder_Bonder_set_allowance(&stream->bonder, link, 1000000000);
-    stream->modems[link].loss_percent = 0;
-  }
+  for (int link = 0; link < LINKS; link++) stream->modems[link].loss_percent = 0;
+  return stream;
+}
 
+// Gives the stream a minute to settle after the outage, and returns how it went from then on.
+static Result run_draw(int number, Encoder encoder) {
+  Stream *stream = cut_off(number, encoder);
+  for (int link = 0; link < LINKS; link++) bonder_Bonder_set_allowance(&stream->bonder, link, 1000000000);
   stream_run(stream, 60 * SECOND);
   stream->key_frames = (Tally){0, 0};
   stream->bytes_submitted = 0;
@@ -52,10 +56,38 @@ static Result run_draw(int number, Encoder encoder) {
   return result;
 }
 
+// Returns whether an encoder that the outage stopped is running on reserves within 15 seconds, and is
+// never led above 8,000. The first plan is always plugged in, and the others may have nothing.
+static bool restarts_on_reserves(int number) {
+  enum { RESERVE = 5000000, RESTART_RATE = 8000 };
+  uint64_t random = number * UINT64_C(0xc2b2ae3d27d4eb4f);
+  Stream *stream = cut_off(number, STOPS);
+  bool has_stopped = stream->rate == 0;
+  for (int link = 0; link < LINKS; link++) {
+    bonder_Bonder_set_allowance(&stream->bonder, link, link == 0 ? PICK(RESERVE, RESERVE / 2) : PICK(RESERVE, 1000, 0));
+  }
+
+  int64_t highest = 0, started_at = INT64_MAX, start = stream->now;
+  while (stream->now < start + 60 * SECOND) {
+    stream_run(stream, 100 * MS);
+    if (stream->rate > highest) highest = stream->rate;
+    if (stream->rate > 0 && started_at == INT64_MAX) started_at = stream->now;
+  }
+
+  bool is_running = stream->rate > 0;
+  stream_close(stream);
+  return !has_stopped || (started_at <= start + 15 * SECOND && highest == RESTART_RATE && is_running);
+}
+
 // Give it a number to try more draws than the usual 100.
 int main(int argc, char **argv) {
   int draws = argc > 1 ? atoi(argv[1]) : 100, failures = 0;
   for (int number = 1; number <= draws; number++) {
+    if (!restarts_on_reserves(number)) {
+      printf("FAILED: draw %d, with only reserves left: the encoder isn't kept running at up to 8,000\n", number);
+      failures++;
+    }
+
     // A stream that loses key frames anyway gives nothing to compare with.
     Result wanted = run_draw(number, KEEPS_GOING);
     if (wanted.whole < 95) continue;
