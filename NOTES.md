@@ -3,7 +3,6 @@
 ## Open questions
 - **Should a link that drops packets be left out when the deadline is short?** Rule 10 doesn't hold for a carrier that passes a burst and drops the rest. At 400 ms, such a link leaves 5 of 60 key frames whole, where the other links alone keep all. Heavy random loss does similar harm. Today the link is used whenever one try is predicted to be in time. The alternative is to rest it. But probes within their limit can't use up its burst, so only the stream could show that it has recovered. Trying every 30 seconds, for rule 11, would then cost about a key frame each time.
 - **Should optional packets leave room for essential ones that haven't come yet?** Today they may fill a link's backlog, and rule 3 only protects a waiting packet that's predicted to be in time there at that moment. If the encoder stays above the advice, with a deadline of 150 ms, that loses a third of essential packets that would all have arrived alone. Sound with a much shorter deadline than the picture suffers in the same way. The alternative is a smaller backlog for optional packets, which would deliver fewer of them.
-- **Should an encoder that has stopped start again if only reserves are left?** Today it isn't told to, since it's never told to go up on reserves. The alternative is to let it start at the lowest rate.
 - **How many key frames may jitter cost on weak links, under rule 12?** The tests take it that nine streams in ten keep 90% of them whole, or three in four if the jitter has a long tail. README.md says which fall short. Doing better would probably take a lower rate.
 
 ## Rules that must always hold
@@ -20,6 +19,7 @@
 11. A link that has recovered is used again.
 12. An encoder that follows the advice on weak links with jitter ends up at a rate at which its essential packets arrive in time, if it has such a rate.
 13. No deadline that is submitted ends the program.
+14. An encoder that was told to stop is told to start again once a working link can pay for its packets.
 
 ## Other rules
 - A deadline is for arriving, on the sender's clock.
@@ -41,8 +41,8 @@
 - The encoder's rate is reviewed twice a second. It's told to go down to 85% of what the links can carry, if it was above that and a packet was dropped or used a reserve, or if it was above all that they can carry and a packet waited a third of its time. Plans that are nearly used up, and links too slow for the deadlines, only count if there's nothing better.
 - It's also told to go down when essential packets miss their deadlines twice in 13 seconds, or four times if links went silent under them. The new rate makes key frames 15% to 32% smaller, or more if the links' estimates call for that.
 - A miss doesn't count if a lower rate wouldn't have helped: if no link was working and near enough, if a late packet had hardly anything ahead of it, or if a lost one had less than half of what the links can deliver within its deadline ahead of it.
-- After two seconds with no packet dropped and no reserve used, the encoder is told that it may go up by 10% to 50%. A packet that only dips into a reserve counts as using it, and some working link has to have data beyond its reserve. So it's never told to go up while the stream is living on reserves. It gets less, or nothing, if its key frames wouldn't fit, or if packets have waited a third of their time in the last four seconds and it would pass 85% of what the links can carry.
-- An encoder that has submitted nothing for two seconds, after it was told to go down, is told every two seconds that it may start again at 8,000 bytes a second. That too needs a working link with data beyond its reserve. One that stopped by itself gets no advice.
+- After two seconds with no packet dropped and no reserve used, the encoder is told that it may go up by 10% to 50%. A packet that only dips into a reserve counts as using it, and some working link has to have data beyond its reserve. So an encoder that's running is never told to go up while the stream is living on reserves. It gets less, or nothing, if its key frames wouldn't fit, or if packets have waited a third of their time in the last four seconds and it would pass 85% of what the links can carry.
+- An encoder that has submitted nothing for two seconds, after it was told to go down, is told every two seconds that it may start again at 8,000 bytes a second. That needs a working link that has data beyond its reserve, or can pay for a packet of 1,200 bytes. One that stopped by itself gets no advice, and that's assumed if it went on for two calm seconds, or any five, after it was last told to go down.
 - Key frames that missed go on limiting the rate until the links can deliver a fifth more than they could then. Otherwise the limit is only eased once key frames have arrived with time to spare for eight seconds. A single miss in the next 13 seconds brings the rate down again. Each time that an eased limit comes down, the next try waits four times as long, up to four minutes.
 - A queue only lowers a link's speed if the link had half a round trip of bytes to carry. Until it has delivered more than its speed, that's judged at no more than 125,000 bytes a second.
 - Loss by itself only lowers a link's estimated speed once it's above 15%, since radio links lose packets at random. So a link that drops its excess, and doesn't queue it, spends more data on resends.

@@ -124,6 +124,10 @@ pub type Bonder {
   claim if @history.strained_at is some(then) {
     then <= @now and @advisor.allows_for_strain_at(then)
   }
+  claim every packet in @queues.submitted {
+    packet.submitted_at <= @now and @advisor.allows_for_offer_at(packet.submitted_at)
+  }
+  claim if @advisor.was_lowered { @history.was_ever_lowered }
 
 // Each export that edits a bonder claims what it does to the plans, `submitted` and `history`. A
 // `claim every pub method` would be shorter, but the C header lists those as not proved, even when
@@ -361,10 +365,11 @@ export fn Bonder.next(edit self, now: Moment) -> Action {
     rate >= 0 and is_at_least_ago((old @history).advised_at, 500ms, @now)
   }
 
-  // The rate only goes up if a working link has data beyond its reserve, and if for two seconds no
-  // packet has been dropped or has used a reserve.
-  claim if result is :raise_rate(_) {
-    has_data_to_spare(@links) and is_at_least_ago(@history.strained_at, 2s, @now)
+  // The rate only goes up if for two seconds no packet has been dropped or has used a reserve. A
+  // working link has to have data beyond its reserve, except to restart an encoder at 8,000.
+  claim if result is :raise_rate(rate) {
+    is_at_least_ago(@history.strained_at, 2s, @now)
+      and (has_data_to_spare(@links) or (rate == 8000 and @may_restart()))
   }
 
   // It goes down to 0 if no working link can pay for the largest packet since the last review.
@@ -528,7 +533,10 @@ fn Bonder.next_probe(edit self) -> Probe? {
 }
 
 fn Bonder.next_advice(edit self) -> Advice? {
-  claim if result is some(:raise(_)) { has_data_to_spare(@links) }
+  claim if result is some(:raise(rate)) {
+    has_data_to_spare(@links) or (rate == 8000 and @may_restart())
+  }
+
   claim if result is some(:lower(rate)) and can_take_none(@links, (old @advisor).largest_offer()) {
     rate == 0
   }
@@ -536,6 +544,6 @@ fn Bonder.next_advice(edit self) -> Advice? {
   if @queues.is_falling_behind(@now) { @advisor.note_long_wait() }
   overrun_speed = @links.sum(link => if link.is_overrun { F64(link.estimate.speed) } else { 0.0 })
   advice = try @advisor.review(routing.working_routes(@links, @now), @now, overrun_speed)
-  @history = proof_only(History { ..@history, advised_at: @now })
+  @history = proof_only(@history.after_advice(advice is :lower(_), @now))
   advice
 }

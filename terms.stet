@@ -5,6 +5,7 @@ part of bonder
 spec data History {
   released: List<Size> = [],
   advised_at: Moment? = none,
+  was_ever_lowered: Bool = false,
   // When a packet was last dropped, or used a reserve.
   strained_at: Moment? = none,
 }
@@ -14,7 +15,8 @@ spec fn History.after(self, action: Action, links: [Link], now: Moment) -> Histo
   match action {
     :release(release) => @after_release(release.packet, release.outcome == :dropped, now)
     :send(send) if send.link < links.size => @after_send(links[send.link].meter, now)
-    :lower_rate(_) | :raise_rate(_) => History { ..self, advised_at: now }
+    :lower_rate(_) => @after_advice(true, now)
+    :raise_rate(_) => @after_advice(false, now)
     else => self
   }
 }
@@ -29,6 +31,10 @@ spec fn History.after_release(self, packet: Size, is_dropped: Bool, now: Moment)
 
 spec fn History.after_send(self, meter: Meter, now: Moment) -> History {
   if meter.allowance < meter.reserve { History { ..self, strained_at: now } } else { self }
+}
+
+spec fn History.after_advice(self, is_lowering: Bool, now: Moment) -> History {
+  History { ..self, advised_at: now, was_ever_lowered: @was_ever_lowered or is_lowering }
 }
 
 spec fn has_same_meters(links: [Link], before: [Link]) -> Bool {
@@ -244,6 +250,14 @@ spec fn has_data_to_spare(links: [Link]) -> Bool {
   any link in links {
     link.health == :working and link.meter.allowance > link.meter.reserve
   }
+}
+
+// Says that the encoder has been told to go down and has submitted nothing for two seconds, and
+// that a working link can pay for a full packet.
+spec fn Bonder.may_restart(self) -> Bool {
+  @history.was_ever_lowered
+    and (every packet in @queues.submitted { @now - packet.submitted_at >= 2s })
+    and not can_take_none(@links, 1200)
 }
 
 spec fn can_take_none(links: [Link], size: Int) -> Bool {

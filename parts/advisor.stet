@@ -6,7 +6,7 @@ import ./meter { Meter, PacketSize }
 import ./output { Output, longest_key_gap }
 import ./packet { Importance }
 import ./queues { Burst, Held }
-import ./routing { Route, room_within }
+import ./routing { Route, full_packet, room_within }
 
 const period_length = 500ms
 const calm_before_raising = 2s
@@ -17,6 +17,10 @@ const target_load = 0.85
 // An encoder that has stopped starts again at this rate. The speeds of idle links are no guide,
 // and a rate that swamped them would only get it stopped again.
 const restart_rate = 8000
+
+// A stream on reserves is never calm. If it goes on for this long after it was told to go down,
+// that advice isn't why it stops.
+const time_to_obey = 5s
 
 pub type Advice = lower(Int) | raise(Int)
 
@@ -34,6 +38,7 @@ type Period {
   // What the links' speeds added up to, when any was first working.
   first_speed: F64 = 0.0,
 }
+  claim @offered >= 0.0
 
 pub type Advisor {
   period: Period,
@@ -42,8 +47,9 @@ pub type Advisor {
   offered_in_calm: F64 = 0.0,
   // When a period last ended in which anything was offered.
   last_offer_at: Moment? = none,
-  // The encoder was told to go down, and hasn't had a calm stream since.
-  was_lowered: Bool = false,
+  // The encoder was told to go down, and hasn't had a calm or a lasting stream since.
+  pub readonly was_lowered: Bool = false,
+  streamed_since_lowered: Duration = 0s,
   last_long_wait_at: Moment? = none,
   output: Output,
   pub burst_limit: BurstLimit,
@@ -59,6 +65,11 @@ pub spec fn Advisor.largest_offer(self) -> Int { @period.largest_size }
 // Says that a strain at this time hasn't been counted as calm, and won't be.
 pub spec fn Advisor.allows_for_strain_at(self, then: Moment) -> Bool {
   @period.is_strained or @calm <= @period.start - then
+}
+
+// Says that an offer at this time has been counted, or will be when the period ends.
+pub spec fn Advisor.allows_for_offer_at(self, then: Moment) -> Bool {
+  @period.offered > 0.0 or (@last_offer_at is some(last) and then <= last)
 }
 
 pub fn Advisor.new(now: Moment) -> Advisor {
@@ -122,8 +133,19 @@ pub fn Advisor.review(
     }
   }
 
-  claim if result is some(:raise(_)) {
-    any route in routes { route.meter.allowance > route.meter.reserve }
+  claim every then: Moment {
+    if then <= now and (old self).allows_for_offer_at(then) { @allows_for_offer_at(then) }
+  }
+
+  claim if @was_lowered { old @was_lowered or result is some(:lower(_)) }
+  claim if result is some(:raise(rate))
+      and every route in routes { route.meter.allowance <= route.meter.reserve } {
+    rate == 8000
+      and old @was_lowered
+      and (any route in routes { route.meter.allowance >= 1200 + route.meter.overhead })
+      and every then: Moment {
+        if then <= now and (old self).allows_for_offer_at(then) { now - then >= 2s }
+      }
   }
 
   claim if result is some(:lower(rate)) {
@@ -141,7 +163,7 @@ pub fn Advisor.review(
   is_overloaded = @is_overloaded(elapsed, overrun_speed)
   period = replace(edit @period, Period { start: now })
   if period.had_long_wait { @last_long_wait_at = now }
-  if period.offered > 0.0 { @last_offer_at = now }
+  if period.offered > 0.0 { @note_streaming(elapsed, now) }
   @output.end_period(period.offered, elapsed, now)
   keeps_missing = @burst_limit.review(@output, routes, now)
 
@@ -153,7 +175,7 @@ pub fn Advisor.review(
   has_stopped = not (@last_offer_at is some(then) and now - then < calm_before_raising)
   if keeps_missing or is_overloaded or period.is_strained or (has_stopped and not @was_lowered) {
     (@calm, @offered_in_calm) = (0s, 0.0)
-    if keeps_missing or is_overloaded { @was_lowered = true }
+    if keeps_missing or is_overloaded { (@was_lowered, @streamed_since_lowered) = (true, 0s) }
     if keeps_missing { return :lower(whole(min(budget, ceiling))) }
     return if is_overloaded { :lower(whole(budget)) } else { none }
   }
@@ -167,9 +189,12 @@ pub fn Advisor.review(
   offered = @offered_in_calm / @calm.float_seconds()
   (@calm, @offered_in_calm, @was_lowered) = (0s, 0.0, has_stopped)
 
-  // Packets with long deadlines can wait for seconds with nowhere to go, before any is dropped.
-  if routes.all(route => route.meter.is_nearly_used_up()) { return none }
-  if has_stopped { return :raise(restart_rate) }
+  // Reserves are there to keep the stream going, and not for a better picture. Packets with long
+  // deadlines can wait for seconds with nowhere to go, so calm doesn't show that there's more.
+  has_only_reserves = routes.all(route => route.meter.is_nearly_used_up())
+  can_restart = not has_only_reserves or routes.any(route => route.meter.can_afford(full_packet))
+  if has_stopped and can_restart { return :raise(restart_rate) }
+  if has_only_reserves { return none }
 
   // A link only shows its speed under load, so the rate has to go past the budget to find more,
   // unless packets are having to wait already. The upper limit is there because an idle link's
@@ -178,6 +203,12 @@ pub fn Advisor.review(
   wanted = if is_loaded { budget } else { max(budget, offered * 1.1) }
   raised = min(min(wanted, offered * 1.5), ceiling)
   if raised > offered { :raise(whole(raised)) } else { none }
+}
+
+fn Advisor.note_streaming(edit self, elapsed: Duration, now: Moment) {
+  @last_offer_at = now
+  @streamed_since_lowered += elapsed
+  if @streamed_since_lowered > time_to_obey { @was_lowered = false }
 }
 
 // Returns whether the links are struggling with the stream's average rate. A key frame can make one

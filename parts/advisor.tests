@@ -97,3 +97,39 @@ test "an encoder that has stopped is only told to start if it was told to go dow
 
   expect rates == if was_lowered { List.filled(2, Advice.raise(8000)) } else { [] }
 }
+
+// The encoder has been told to stop at 500 ms.
+fn lowered() -> Advisor {
+  var advisor = Advisor.new(at(0))
+  advisor.offer(20)
+  advisor.note_strain()
+  expect advisor.review([], at(500)) == :lower(0)
+  advisor
+}
+
+fn Advisor.advice_between(edit self, from: Int, to: Int, routes: [Route]) -> List<Advice> {
+  var rates = List<Advice>()
+  for ms in from..=to by 500 {
+    if @review(routes, at(ms)) is some(advice) { rates.push(advice) }
+  }
+
+  rates
+}
+
+test "an encoder starts again on a reserve, if that can pay for a full packet" {
+  (allowance, restarts) = each((5000, 2), (1200, 2), (1199, 0))
+  var advisor = lowered()
+  expect advisor.advice_between(1000, 5000, [route(allowance)])
+    == List.filled(restarts, Advice.raise(8000))
+}
+
+test "an encoder that has gone on for a while on reserves, and then stops by itself, is left alone" {
+  var advisor = lowered()
+  for ms in 1000..=6000 by 500 {
+    advisor.offer(8)
+    advisor.note_strain()
+    expect advisor.review([route(5000)], at(ms)) is none
+  }
+
+  expect advisor.advice_between(6500, 20_000, [route(5000)]) == []
+}

@@ -43,7 +43,7 @@ pub fn working_routes(links: [Link], now: Moment) -> List<Route> {
 }
 
 // A large frame is taken to come in packets of about this size.
-const full_packet = 1200
+pub const full_packet = 1200
 
 // Returns about how many bytes of packets idle links could deliver in this time.
 pub fn room_within(routes: [Route], time: Duration) -> F64 {

@@ -253,7 +253,11 @@ fn Books.check_advice(edit self, rate: Int, is_raise: Bool) {
 
   working = List.filled_by(3, link => link).filter(link => @status(link).health == :working)
   if is_raise {
-    expect working.any(link => @accounts[link].left > @accounts[link].reserve)
+    if working.all(link => @accounts[link].left <= @accounts[link].reserve) {
+      expect rate == 8000 and @entries.all(entry => @now - entry.submitted_at >= 2s)
+      expect working.any(link => @accounts[link].left >= 1200 + overhead)
+    }
+
     if @strained_at is some(then) { expect @now - then >= 2s }
   } else if working.all(link => @accounts[link].left <= overhead) {
     expect rate == 0
