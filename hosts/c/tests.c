@@ -250,6 +250,29 @@ static void key_frames_four_seconds_apart(Stream *stream) {
   BETWEEN(110000, viewing.average_rate, 300000);
 }
 
+static void expect_to_settle_with_a_long_gap(Stream *stream, int64_t least_rate) {
+  stream->read_interval = 5 * MS;
+  stream->group = 250;
+
+  // The first seed starts at the full rate, and the others lower.
+  stream->rate -= (seed - 1) * 30000;
+  Viewing viewing = watch(stream, 120, 360);
+  BETWEEN(22, viewing.whole_key_frames, 24);
+  BETWEEN(least_rate, viewing.average_rate, 300000);
+}
+
+static void key_frames_ten_seconds_apart(Stream *stream) {
+  start_interview(stream);
+  expect_to_settle_with_a_long_gap(stream, 100000);
+}
+
+static void huge_key_frames_ten_seconds_apart(Stream *stream) {
+  start_interview(stream);
+  stream->key_weight = 60;
+  stream->latency = 1 * SECOND;
+  expect_to_settle_with_a_long_gap(stream, 110000);
+}
+
 static void interview_starts_slowly(Stream *stream) {
   stream->rate = 100000;
   key_frames_too_large_for_the_deadline(stream);
@@ -590,7 +613,8 @@ static void distant_deadlines_are_refused(Stream *stream) {
 
 #define SCENARIO(name) {#name, name}
 
-int main(void) {
+// Give it a word to run only the scenarios that have that in their names.
+int main(int argc, char **argv) {
   static const struct { const char *name; void (*run)(Stream *); } scenarios[] = {
     SCENARIO(more_than_any_one_link), SCENARIO(stall), SCENARIO(links_take_turns_to_vanish),
     SCENARIO(every_link_goes_down), SCENARIO(crowd), SCENARIO(encoder_ignores_the_advice),
@@ -613,11 +637,13 @@ int main(void) {
     SCENARIO(speeds_are_guessed_far_too_low), SCENARIO(nearly_used_up_plan_is_guessed_far_too_low),
     SCENARIO(far_link_is_faster_than_its_guess), SCENARIO(speeds_are_guessed_far_too_high),
     SCENARIO(best_plan_drops_its_excess), SCENARIO(distant_deadlines_are_refused),
-    SCENARIO(outage_with_only_reserves_left),
+    SCENARIO(outage_with_only_reserves_left), SCENARIO(key_frames_ten_seconds_apart),
+    SCENARIO(huge_key_frames_ten_seconds_apart),
   };
 
   for (size_t index = 0; index < sizeof scenarios / sizeof *scenarios; index++) {
     scenario = scenarios[index].name;
+    if (argc > 1 && !strstr(scenario, argv[1])) continue;
     for (seed = 1; seed <= 10; seed++) {
       Stream *stream = stream_open(300000, seed);
       scenarios[index].run(stream);
