@@ -9,10 +9,11 @@
 // The sound's headers and duplicates cost this many bytes a second, on top of its share of the rate.
 enum { LOWEST_RATE = 12000, SOUND_COST = 12000 };
 
-// Each draw is tried on every kind of links. Changing links get new speeds a few times, and then
-// stay at the draw's own.
-typedef enum { STEADY, JITTERY, CHANGING, KINDS } Kind;
-static const char *const kind_names[KINDS] = {"steady", "jittery", "changing"};
+// Each draw is tried in each of these ways. Changing links get new speeds a few times, and then
+// stay at the draw's own. A sparse draw has steady links, and key frames 4 to 10 seconds apart, so
+// it's given twice as long for everything.
+typedef enum { STEADY, JITTERY, CHANGING, SPARSE, KINDS } Kind;
+static const char *const kind_names[KINDS] = {"steady", "jittery", "changing", "sparse"};
 
 typedef struct { int number; Kind kind; } Draw;
 
@@ -38,8 +39,16 @@ static Stream *open_drawn(Draw draw) {
   }
 
   for (int link = 0; link < LINKS && draw.kind == JITTERY; link++) stream->modems[link].jitter = PICK(5, 10, 20, 40) * MS;
+  if (draw.kind == SPARSE) {
+    stream->group = PICK(110, 125, 150, 180, 200, 225, 240, 250, 250);
+    stream->key_weight *= PICK(1, 1, 2);
+    stream->has_optional_frames = PICK(true, true, false);
+  }
+
   return stream;
 }
+
+static int64_t scaled(Draw draw, int seconds) { return (draw.kind == SPARSE ? 2 : 1) * seconds * SECOND; }
 
 static int64_t total_speed(const Stream *stream) {
   return stream->modems[0].speed + stream->modems[1].speed + stream->modems[2].speed;
@@ -64,7 +73,7 @@ static int64_t run_through_changes(Stream *stream, Draw draw) {
 
 static void check(bool holds, Draw draw, const char *what, double value) {
   if (holds) return;
-  printf("FAILED: draw %d, on %s links: %s %g\n", draw.number, kind_names[draw.kind], what, value);
+  printf("FAILED: %s draw %d: %s %g\n", kind_names[draw.kind], draw.number, what, value);
   failures++;
 }
 
@@ -92,7 +101,7 @@ static bool works_at(Draw draw, int64_t rate) {
   stream_run(stream, 8 * SECOND);
   bool started_well = lost_nothing(stream, bonder_Importance_optional);
   forget_scores(stream);
-  stream_run(stream, 16 * SECOND);
+  stream_run(stream, scaled(draw, 16));
   bool works = rate <= 0.9 * speed - (stream->has_sound ? SOUND_COST : 0) && lost_nothing(stream, bonder_Importance_essential);
 
   bool had_time_to_spare = works && started_well && lost_nothing(stream, bonder_Importance_optional) &&
@@ -120,14 +129,14 @@ static void check_draw(Draw draw) {
   }
 
   if (best > 0) {
-    stream_run(stream, 60 * SECOND);
+    stream_run(stream, scaled(draw, 60));
     forget_scores(stream);
     int64_t before = stream->bytes_submitted;
-    stream_run(stream, 120 * SECOND);
+    stream_run(stream, scaled(draw, 120));
 
     double whole = 100.0 * stream->key_frames.on_time / stream->key_frames.due;
     double on_time = stream_take_score(stream, bonder_Importance_essential);
-    double share = (stream->bytes_submitted - before) / 120.0 / best;
+    double share = (double)(stream->bytes_submitted - before) * SECOND / scaled(draw, 120) / best;
     check(whole >= 90, draw, "the percentage of key frames that are whole is", whole);
     check(on_time >= 98, draw, "the percentage of essential packets on time is", on_time);
 
@@ -138,12 +147,12 @@ static void check_draw(Draw draw) {
   stream_close(stream);
 }
 
-// Give it a kind of links, and a number to try more draws than the usual 100.
+// Give it a kind of draw, and a number to try more draws than the usual 100.
 int main(int argc, char **argv) {
   Kind kind = STEADY;
   while (kind < KINDS && (argc < 2 || strcmp(argv[1], kind_names[kind]) != 0)) kind++;
   if (kind == KINDS) {
-    fputs("usage: advice steady|jittery|changing [DRAWS]\n", stderr);
+    fputs("usage: advice steady|jittery|changing|sparse [DRAWS]\n", stderr);
     return 2;
   }
 
@@ -157,6 +166,6 @@ int main(int argc, char **argv) {
     if (kept[index].kind == kind && kept[index].number > draws) check_draw(kept[index]);
   }
 
-  if (!failures) printf("The advice was good in every draw on %s links.\n", kind_names[kind]);
+  if (!failures) printf("The advice was good in every %s draw.\n", kind_names[kind]);
   return failures != 0;
 }
