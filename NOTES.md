@@ -13,7 +13,7 @@
 5. The reserve of a plan is never spent on optional packets or duplicates.
 6. A stalled link gets nothing but tests until it answers one, and what it was carrying moves to the others.
 7. Every packet is handed back exactly once, and is never asked for after that, so its buffer can be freed.
-8. An encoder that follows the advice on steady links ends up at a rate at which its essential packets arrive in time, if it has such a rate.
+8. An encoder that follows the advice on steady links ends up at a rate at which its essential packets arrive in time, if it has such a rate and its key frames are at most ten seconds apart.
 9. A steady stream whose packets all arrive with time to spare isn't slowed down.
 10. A steady link that's slower than its usual speed doesn't go on spoiling a stream that the other links could carry without it.
 11. A link that has recovered is used again.
@@ -39,6 +39,7 @@
 - A small probe is 16 bytes, plus overhead. A quiet link gets one each second, or every five if its plan is nearly used up. For the first five seconds of a stall it gets four a second.
 - A large probe is 1,200 bytes. A working link gets one about every five seconds while it's below 60,000 bytes a second, even if that's its usual speed, unless its packets are being timed anyway. It's every second while the last timing doesn't fit the link's speed, if the limit on probes allows.
 - The encoder's rate is reviewed twice a second. It's told to go down to 85% of what the links can carry, if it was above that and a packet was dropped or used a reserve, or if it was above all that they can carry and a packet waited a third of its time. Plans that are nearly used up, and links too slow for the deadlines, only count if there's nothing better.
+- The times of 4, 8 and 13 seconds below are for key frames up to four seconds apart. With a longer gap, up to ten seconds, they're one gap, two gaps, and three gaps and a second. The gap is the longest between two key frames in the last 21 seconds, and the advice settles within two minutes.
 - It's also told to go down when essential packets miss their deadlines twice in 13 seconds, or four times if links went silent under them. The new rate makes key frames 15% to 32% smaller, or more if the links' estimates call for that.
 - A miss doesn't count if a lower rate wouldn't have helped: if no link was working and near enough, if a late packet had hardly anything ahead of it, or if a lost one had less than half of what the links can deliver within its deadline ahead of it.
 - After two seconds with no packet dropped and no reserve used, the encoder is told that it may go up by 10% to 50%. A packet that only dips into a reserve counts as using it, and some working link has to have data beyond its reserve. So an encoder that's running is never told to go up while the stream is living on reserves. It gets less, or nothing, if its key frames wouldn't fit, or if packets have waited a third of their time in the last four seconds and it would pass 85% of what the links can carry.

@@ -3,12 +3,11 @@
 
 import ./burst_limit { BurstLimit }
 import ./meter { Meter, PacketSize }
-import ./output { Output, longest_key_gap }
+import ./output { Output, period_length }
 import ./packet { Importance }
 import ./queues { Burst, Held }
 import ./routing { Route, full_packet, room_within }
 
-const period_length = 500ms
 const calm_before_raising = 2s
 
 // The share of the links' speed to aim for. The rest clears the queue and absorbs key frames.
@@ -199,7 +198,7 @@ pub fn Advisor.review(
   // A link only shows its speed under load, so the rate has to go past the budget to find more,
   // unless packets are having to wait already. The upper limit is there because an idle link's
   // speed may be just a guess.
-  is_loaded = @last_long_wait_at is some(then) and now - then <= longest_key_gap
+  is_loaded = @last_long_wait_at is some(then) and now - then <= @output.time_between_keys()
   wanted = if is_loaded { budget } else { max(budget, offered * 1.1) }
   raised = min(min(wanted, offered * 1.5), ceiling)
   if raised > offered { :raise(whole(raised)) } else { none }

@@ -1,7 +1,7 @@
 // Learns how large a burst of essential packets the links deliver in time. Their estimates give a
 // first answer, and the packets that miss their deadlines correct it.
 
-import ./output { Output, longest_key_gap, periods_kept }
+import ./output { Output, periods_kept }
 import ./queues { Burst, Held }
 import ./routing { Route, room_within }
 
@@ -12,9 +12,7 @@ const target_share = 0.85
 const target_time_used = 0.8
 const largest_growth = 1.45
 
-// Strikes are remembered for long enough to span four key frames.
 const strikes_to_lower = 4
-const strike_memory = longest_key_gap * 3 + 1s
 
 // After a miss, the queues and the encoder get this long to settle before another one counts.
 const settling_time = 1s
@@ -23,8 +21,7 @@ const settling_time = 1s
 // arrived.
 const patience = 1s
 
-// A limit isn't eased until it has held for this long.
-const first_hold = 8s
+// A limit isn't eased until it has held for two gaps between key frames, or at most this long.
 const longest_hold = 4m
 
 // An essential packet that missed its deadline, and that a smaller burst might have got through.
@@ -59,7 +56,7 @@ pub fn BurstLimit.bytes(self, output: Output, routes: [Route], lifetime: Duratio
 
 // Returns how large bursts could be, going by the time that the recent ones had to spare.
 fn BurstLimit.grown_burst(self, output: Output) -> F64 {
-  used = @time_used.max() else 0.0
+  used = @time_used.first_items(output.recent_periods() + 1).max() else 0.0
   output.largest_recent_burst() * min(target_time_used / used, largest_growth)
 }
 
@@ -122,12 +119,12 @@ pub fn BurstLimit.review(edit self, output: Output, routes: [Route], now: Moment
 
   miss = @miss.take() else return false
   @counts_from = now + settling_time
-  if not @add_strikes(miss) { return false }
+  if not @add_strikes(miss, output) { return false }
 
   // What was ahead of the first packet to miss got through. But a small frame can miss in the wake
   // of a large one, so the step is limited.
   bytes = max(miss.burst.bytes, @key_frame_size(output) * 0.8) * target_share
-  @lesson = Lesson { bytes, miss, hold: @next_hold(), learned_at: now }
+  @lesson = Lesson { bytes, miss, hold: @next_hold(output), learned_at: now }
   true
 }
 
@@ -140,23 +137,23 @@ fn BurstLimit.key_frame_size(self, output: Output) -> F64 {
 
 // Returns whether there have been enough misses to act on. That's two, or four if links went silent
 // under them, or just one if the limit has only just been eased.
-fn BurstLimit.add_strikes(edit self, miss: Miss) -> Bool {
+fn BurstLimit.add_strikes(edit self, miss: Miss, output: Output) -> Bool {
+  // This is long enough to span four key frames.
+  memory = output.time_between_keys() * 3 + 1s
   had_stall = @last_stall_at is some(stall) and stall >= miss.submitted_at
-  count = if had_stall { 1 } else if @follows_easing(miss) { strikes_to_lower } else { 2 }
-  @strikes.retain(strike => miss.submitted_at - strike <= strike_memory)
+  count = if had_stall { 1 } else if @follows_easing(miss, memory) { strikes_to_lower } else { 2 }
+  @strikes.retain(strike => miss.submitted_at - strike <= memory)
   @strikes.grow_by(count, miss.submitted_at)
   @strikes.size >= strikes_to_lower
 }
 
-fn BurstLimit.follows_easing(self, miss: Miss) -> Bool {
-  @lesson is some(lesson)
-    and lesson.eased_at is some(then)
-    and miss.submitted_at - then <= strike_memory
+fn BurstLimit.follows_easing(self, miss: Miss, memory: Duration) -> Bool {
+  @lesson is some(lesson) and lesson.eased_at is some(then) and miss.submitted_at - then <= memory
 }
 
 // Each time that an eased limit has to come down again, the next try is put off for longer.
-fn BurstLimit.next_hold(self) -> Duration {
-  lesson = @lesson else return first_hold
+fn BurstLimit.next_hold(self, output: Output) -> Duration {
+  lesson = @lesson else return output.time_between_keys() * 2
   if lesson.eased_at is none { lesson.hold } else { min(lesson.hold * 4, longest_hold) }
 }
 

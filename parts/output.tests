@@ -2,7 +2,7 @@ fn at(ms: Int) -> Moment { Moment.epoch() + 1ms * ms }
 
 // Puts out 25 frames a second at 100 kB/s, with key frames 20 times the size of the others.
 fn steady(group: Int, seconds: Int) -> Output {
-  require 1 <= group <= 100
+  require 1 <= group <= 250
 
   var output = Output.new(at(0)), bytes = 0
   for ms in 0..seconds * 1000 by 20 {
@@ -41,4 +41,26 @@ test "a burst is a frame's packets so far, and is forgotten after eight seconds"
   expect output.largest_recent_burst() == 1500.0 and output.largest_burst_after(at(500)) == 0.0
   output.end_period(0.0, 500ms, at(8500))
   expect output.rate_for_bursts_of(1.0) == F64.infinity()
+}
+
+test "the time between key frames is found, up to ten seconds, and is taken to be at least four" {
+  (group, gap) = each((1, 4s), (12, 4s), (100, 4s), (125, 5s), (250, 10s))
+  expect steady(group, each(21, 26, 30, 43)).time_between_keys() == gap
+}
+
+test "a key frame that's ten seconds from the next still limits the rate until then" {
+  output = steady(250, each(21..=30))
+  expect output.largest_recent_burst() >= 20.0 * 3717.0
+  expect 46_000.0 <= output.rate_for_bursts_of(output.largest_recent_burst() / 2.0) <= 52_000.0
+}
+
+test "what's left of a key frame in the next period isn't taken for a larger one" {
+  var output = Output.new(at(0))
+  for ms in 500..=30_000 by 500 {
+    size = if ms % 10_000 == 0 { 60_000 } else { 100 }
+    _ = output.note_essential(size, at(if ms == 20_500 { 20_020 } else { ms }))
+    output.end_period(F64(5000 + size), 500ms, at(ms))
+  }
+
+  expect output.time_between_keys() == 10s
 }
