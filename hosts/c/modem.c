@@ -18,6 +18,7 @@ static Datagram *slot(Modem *modem, int64_t position) { return &modem->ring[posi
 void modem_send(Modem *modem, Datagram datagram) {
   modem->billed += datagram.bytes;
   bool is_full = modem->queued_bytes + datagram.bytes > modem->buffer ||
+                 (modem->most_datagrams && modem->queued - modem->launched >= modem->most_datagrams) ||
                  modem->queued - modem->acknowledged == RING_SIZE;
   bool is_policed = modem->burst && modem->burst_used + datagram.bytes > modem->burst;
   if (is_full || is_policed || random_below(modem, 100) < modem->loss_percent) return;

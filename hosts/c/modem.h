@@ -21,6 +21,7 @@ typedef struct {
   int64_t delay, jitter;  // One way. The jitter is drawn evenly, from zero to this much.
   bool has_long_tail;     // The jitter is exponential instead, with the same mean.
   int64_t buffer;         // It drops what doesn't fit in this many bytes.
+  int most_datagrams;     // Unless this is 0, it also holds no more than this many, with the one being sent.
   int loss_percent;
   // A carrier may pass this many bytes at full speed, and then drop what's beyond `policed_speed`.
   int64_t burst, policed_speed;

@@ -482,7 +482,7 @@ static void every_plan_recovers(Stream *stream) {
   BETWEEN(290000, viewing.average_rate, 300000);
 }
 
-// With a deadline of 400 ms, this loses most key frames. NOTES.md asks what should be done there.
+// dropping.c has the same with a short deadline.
 static void best_plan_drops_its_excess(Stream *stream) {
   throttle(stream, 1 * SECOND, 250000, 150000, 100000);
   stream->modems[0].burst = stream->modems[0].policed_speed = 16000;
