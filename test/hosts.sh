@@ -10,7 +10,7 @@ done
 
 # They run side by side, to keep this under a minute.
 processes=
-for command in demo tests "advice steady" "advice jittery" "advice changing" throttling \
+for command in demo tests "advice steady" "advice jittery" "advice changing" "throttling slow" \
   poor_coverage jitter outages guesses deadlines; do
   dist/$command &
   processes="$processes $!"

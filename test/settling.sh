@@ -4,13 +4,13 @@
 set -eu
 
 stet build --lib c bonder.stet -o dist/settling/c
-for program in advice dropping; do
+for program in advice dropping throttling; do
   cc -O2 -Wall -Wextra -Werror -Idist/settling/c hosts/c/$program.c hosts/c/stream.c hosts/c/modem.c \
     dist/settling/c/libbonder.a -lm -o dist/settling/$program
 done
 
 processes=
-for command in "advice sparse" dropping; do
+for command in "advice sparse" dropping "throttling policed" "throttling shallow" "throttling lossy"; do
   dist/settling/$command &
   processes="$processes $!"
 done

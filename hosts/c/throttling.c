@@ -2,18 +2,37 @@
 // that link, or with the link never throttled, so nothing here depends on how the library decides.
 #include <stdio.h>
 #include <stdlib.h>
+#include <string.h>
 #include "draw.h"
 #include "stream.h"
 
 typedef enum { UNPLUGGED, THROTTLED, RECOVERED, UNTOUCHED } Fate;
 
+// A slow link queues what it's given. The others drop it: beyond a burst, beyond a few datagrams, or
+// at random.
+typedef enum { SLOW, POLICED, SHALLOW, LOSSY, FAULTS } Fault;
+static const char *const fault_names[FAULTS] = {"slow", "policed", "shallow", "lossy"};
+
 typedef struct { double rate, whole; } Result;
 
 static int failures;
 
-// Gives the stream a minute to settle after its link is throttled, or 30 seconds after that has
-// recovered, and returns how it went from then on. `is_recovery` says which of the two is judged.
-static Result run_draw(int number, Fate fate, bool is_recovery) {
+static void throttle(Modem *modem, int number, Fault fault, int64_t slow_speed) {
+  uint64_t random = number * UINT64_C(0xc2b2ae3d27d4eb4f);
+  if (fault == SLOW || fault == SHALLOW) modem->speed = slow_speed;
+  if (fault == SHALLOW) modem->most_datagrams = PICK(1, 2, 2, 3, 4);
+  if (fault == POLICED) modem->policed_speed = slow_speed, modem->burst = PICK(4, 8, 16, 16, 32, 64) * 1000;
+  if (fault == LOSSY) modem->loss_percent = PICK(10, 10, 15, 20, 30, 50, 80);
+}
+
+static void recover(Modem *modem, int64_t full_speed) {
+  modem->speed = full_speed;
+  modem->burst = modem->most_datagrams = modem->loss_percent = 0;
+}
+
+// Gives the stream a minute to settle after its link is throttled, and returns how it went from then
+// on. If `is_recovery`, that's from 30 seconds after a slow link has recovered, or 60 for another.
+static Result run_draw(int number, Fault fault, Fate fate, bool is_recovery) {
   uint64_t random = number * UINT64_C(0x9e3779b97f4a7c15);
   Stream *stream = stream_open(PICK(150000, 300000, 300000, 600000), number);
   stream->latency = PICK(200, 300, 400, 500, 600, 1000, 2000) * MS;
@@ -35,10 +54,10 @@ static Result run_draw(int number, Fate fate, bool is_recovery) {
   if (fate == UNPLUGGED) victim->speed = 0;
   stream_run(stream, PICK(0, 0, 20000, 20700, 31300) * MS);
 
-  if (fate == THROTTLED || fate == RECOVERED) victim->speed = slow_speed;
+  if (fate == THROTTLED || fate == RECOVERED) throttle(victim, number, fault, slow_speed);
   stream_run(stream, is_recovery ? PICK(10000, 41100, 100500, 200000) * MS : 60 * SECOND);
-  if (fate == RECOVERED) victim->speed = full_speed;
-  if (is_recovery) stream_run(stream, 30 * SECOND);
+  if (fate == RECOVERED) recover(victim, full_speed);
+  if (is_recovery) stream_run(stream, (fault == SLOW ? 30 : 60) * SECOND);
 
   stream->key_frames = (Tally){0, 0};
   int64_t before = stream->bytes_submitted;
@@ -48,27 +67,34 @@ static Result run_draw(int number, Fate fate, bool is_recovery) {
   return result;
 }
 
-static void check(bool holds, int number, const char *link, const char *what, double value) {
+static void check(bool holds, int number, Fault fault, const char *when, const char *what, double value) {
   if (holds) return;
-  printf("FAILED: draw %d, with a %s link: %s %g\n", number, link, what, value);
+  printf("FAILED: draw %d, %s its link is %s: %s %g\n", number, when, fault_names[fault], what, value);
   failures++;
 }
 
 // A stream that loses key frames anyway gives nothing to compare with.
-static void compare(int number, const char *link, Result result, Result wanted) {
+static void compare(int number, Fault fault, const char *when, Result result, Result wanted) {
   if (wanted.whole < 95) return;
-  check(result.whole >= 90, number, link, "the percentage of key frames that are whole is", result.whole);
-  check(result.rate >= 0.7 * wanted.rate, number, link, "the share of the rate that's kept is", result.rate / wanted.rate);
+  check(result.whole >= 90, number, fault, when, "the percentage of key frames that are whole is", result.whole);
+  check(result.rate >= 0.7 * wanted.rate, number, fault, when, "the share of the rate that's kept is", result.rate / wanted.rate);
 }
 
-// Give it a number to try more draws than the usual 100.
+// Give it a fault, and a number to try more draws than the usual 100.
 int main(int argc, char **argv) {
-  int draws = argc > 1 ? atoi(argv[1]) : 100;
-  for (int number = 1; number <= draws; number++) {
-    compare(number, "throttled", run_draw(number, THROTTLED, false), run_draw(number, UNPLUGGED, false));
-    compare(number, "recovered", run_draw(number, RECOVERED, true), run_draw(number, UNTOUCHED, true));
+  Fault fault = SLOW;
+  while (fault < FAULTS && (argc < 2 || strcmp(argv[1], fault_names[fault]) != 0)) fault++;
+  if (fault == FAULTS) {
+    fputs("usage: throttling slow|policed|shallow|lossy [DRAWS]\n", stderr);
+    return 2;
   }
 
-  if (!failures) puts("No draw was spoiled by a throttled link.");
+  int draws = argc > 2 ? atoi(argv[2]) : 100;
+  for (int number = 1; number <= draws; number++) {
+    compare(number, fault, "while", run_draw(number, fault, THROTTLED, false), run_draw(number, fault, UNPLUGGED, false));
+    compare(number, fault, "after", run_draw(number, fault, RECOVERED, true), run_draw(number, fault, UNTOUCHED, true));
+  }
+
+  if (!failures) printf("No draw was spoiled by a %s link.\n", fault_names[fault]);
   return failures != 0;
 }
