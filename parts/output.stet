@@ -81,7 +81,11 @@ pub fn Output.end_period(edit self, bytes: F64, elapsed: Duration, now: Moment) 
 // gap can't be told from key frames that have got smaller.
 fn measure_key_gap(readings: [Reading]) -> KeyGap {
   busy = readings.filter(reading => reading.bytes > 0.0)
-  key_share = (busy.map(reading => reading.burst_share()).max() else 0.0) * 0.6
+  shares = busy.map(reading => reading.burst_share()).sorted()
+  largest = shares.last() else return shortest_gap
+
+  // Key frames vary, so this is well below the largest, but it has to be above the other frames.
+  key_share = max(largest * 0.4, shares[shares.size / 4] * 1.3)
   var longest = 0, later: Size? = none
   for age, reading in busy {
     if reading.burst_share() < key_share { continue }

@@ -1,14 +1,14 @@
 fn at(ms: Int) -> Moment { Moment.epoch() + 1ms * ms }
 
-// Puts out 25 frames a second at 100 kB/s, with key frames 20 times the size of the others.
-fn steady(group: Int, seconds: Int) -> Output {
-  require 1 <= group <= 250
+// Puts out 25 frames a second at 100 kB/s, with key frames `weight` times the size of the others.
+fn steady(group: Int, seconds: Int, weight: Int = 20) -> Output {
+  require 1 <= group <= 250 and weight >= 1
 
   var output = Output.new(at(0)), bytes = 0
   for ms in 0..seconds * 1000 by 20 {
     if ms % 40 == 0 {
-      for _ in 0..if ms / 40 % group == 0 { 20 } else { 1 } {
-        size = 4000 * group / (group + 19)
+      for _ in 0..if ms / 40 % group == 0 { weight } else { 1 } {
+        size = 4000 * group / (group + weight - 1)
         _ = output.note_essential(size, at(ms))
         bytes += size
       }
@@ -45,7 +45,7 @@ test "a burst is a frame's packets so far, and is forgotten after eight seconds"
 
 test "the time between key frames is found, up to ten seconds, and is taken to be at least four" {
   (group, gap) = each((1, 4s), (12, 4s), (100, 4s), (125, 5s), (250, 10s))
-  expect steady(group, each(21, 26, 30, 43)).time_between_keys() == gap
+  expect steady(group, each(21, 26, 30, 43), each(2, 3, 20, 80)).time_between_keys() == gap
 }
 
 test "a key frame that's ten seconds from the next still limits the rate until then" {
@@ -63,4 +63,15 @@ test "what's left of a key frame in the next period isn't taken for a larger one
   }
 
   expect output.time_between_keys() == 10s
+}
+
+test "two key frames that are twice the usual size don't make the gap look longer" {
+  var output = Output.new(at(0))
+  for ms in 500..=10_000 by 500 {
+    size = if ms is 2000 | 8000 { 6000 } else if ms % 2000 == 0 { 3000 } else { 400 }
+    _ = output.note_essential(size, at(ms))
+    output.end_period(F64(5000 + size), 500ms, at(ms))
+  }
+
+  expect output.time_between_keys() == 4s
 }
