@@ -1,9 +1,8 @@
 # Notes
 
 ## Open questions
-- **Should a link that drops packets be left out when the deadline is short?** Rule 10 doesn't hold for a carrier that passes a burst and drops the rest. At 400 ms, such a link leaves 5 of 60 key frames whole, where the other links alone keep all. Heavy random loss does similar harm. Today the link is used whenever one try is predicted to be in time. The alternative is to rest it. But probes within their limit can't use up its burst, so only the stream could show that it has recovered. Trying every 30 seconds, for rule 11, would then cost about a key frame each time.
-- **Should optional packets leave room for essential ones that haven't come yet?** Today they may fill a link's backlog, and rule 3 only protects a waiting packet that's predicted to be in time there at that moment. If the encoder stays above the advice, with a deadline of 150 ms, that loses a third of essential packets that would all have arrived alone. Sound with a much shorter deadline than the picture suffers in the same way. The alternative is a smaller backlog for optional packets, which would deliver fewer of them.
-- **How many key frames may jitter cost on weak links, under rule 12?** The tests take it that nine streams in ten keep 90% of them whole, or three in four if the jitter has a long tail. README.md says which fall short. Doing better would probably take a lower rate.
+- **Should a lossy link rest even if the only sound one is far weaker?** Today it does, if the deadline is too short to make up for its losses. A link of 250,000 that loses 10%, beside a sound one of 16,000, gives 99% of key frames whole at a rate of 25,000, where using it in full gave 47% at 136,000. The alternative is to call a link better only if it has some share of the lossy one's speed, which would break rule 15 for streams that it could carry.
+- **Is a sound link better than a lossy one if it only has its reserve?** Today it isn't, so the lossy link stays in use and the reserve is spared. The alternative would keep key frames whole until the reserve ran out.
 
 ## Rules that must always hold
 1. No link is given more bytes than its plan has left, counting tests, duplicates, resends and headers.
@@ -17,15 +16,21 @@
 9. A steady stream whose packets all arrive with time to spare isn't slowed down.
 10. A steady link that's slower than its usual speed doesn't go on spoiling a stream that the other links could carry without it.
 11. A link that has recovered is used again.
-12. An encoder that follows the advice on weak links with jitter ends up at a rate at which its essential packets arrive in time, if it has such a rate.
+12. An encoder that follows the advice on weak links with jitter ends up at a rate at which its essential packets arrive in time, if it has such a rate. Jitter may still cost key frames: nine streams in ten keep 90% of them whole, or three in four if the jitter has a long tail.
 13. No deadline that is submitted ends the program.
 14. An encoder that was told to stop is told to start again once a working link can pay for its packets.
+15. A link that drops a tenth or more of what it's given doesn't go on spoiling a stream that the other links could carry without it, and is used again once it recovers.
 
 ## Other rules
 - A deadline is for arriving, on the sender's clock.
 - A stream with time to spare is still slowed to what the other plans can carry, if its packets only arrive in time by using a reserve. Time to spare is a fifth of the deadline.
 - A link with jitter counts as steady for rules 8 and 9. But the rate of every stream isn't lowered for the few that jitter costs key frames.
 - When a link is far slower than its usual speed, the stream settles within a minute, and does about as well as it would without that link. That means 70% of the rate, with 90% of key frames whole. The link still carries what it can deliver in time, and is in full use within 30 seconds of getting its speed back.
+- The same goes for a link that keeps dropping a tenth or more, except that it's in full use within 60 seconds of recovering. Trying it again may cost a key frame now and then.
+- A link is rested once it has kept dropping over 7% of its bytes for five seconds. One outage isn't enough. The rest ends 40 seconds after it was last caught, and the advice counts on it again five seconds later. For two minutes from being caught, a few drops close together are enough to catch it again. `link_status` calls it working throughout.
+- A resting link still takes a packet if there's time for three tries, if no sound link could deliver it in time without using a reserve, or if more essential packets are waiting than the others can deliver. A sound link is one that has lately dropped under 3%. While there is one and an essential packet is waiting, a resting link takes no optional packet.
+- While a sound link is near enough for the deadlines, the advice only counts on a resting one for a quarter more than it has been delivering, and only if there's time for three tries. A packet that's first sent on it with less time counts as dropped, for the advice.
+- When a link begins to rest, one miss from before that is enough to bring the rate down, and the limit on key frames goes back to what it was without that link.
 - A nearly used up plan that has recovered is back in use within 30 seconds of the stream needing it, which may cost the first few key frames that do.
 - A link carries no packets until it has answered a first probe.
 - A packet that no link is predicted to deliver in time isn't sent. It waits until its deadline in case a link improves, and doesn't hold up the packets behind it.

@@ -294,7 +294,7 @@ export fn Bonder.next(edit self, now: Moment) -> Action {
   }
 
   // **Progress.** It isn't idle while a packet can go or a link needs a probe. That includes a
-  // packet that a stalled link was carrying.
+  // packet that a stalled link was carrying, and one that only a resting link can deliver.
   claim if result is :idle | :lower_rate(_) | :raise_rate(_) { @has_nothing_to_send() }
   claim if result == :idle {
     every link in @links { not needs_probe(link, @now) }
@@ -453,6 +453,7 @@ fn Bonder.requeue_lost(edit self) {
       and every index in link..@links.size { identical(@links[index], (old @links)[index]) }
 
     was_working = @links[link].health == :working
+    was_resting = @links[link].drops.is_resting(@now)
     lost = @links[link].give_up_overdue(@now)
     for done, packet in lost {
       invariant every number: Size {
@@ -470,7 +471,9 @@ fn Bonder.requeue_lost(edit self) {
       @queues.put(held)
     }
 
-    if was_working and @links[link].health == :stalled and not @links[link].is_overrun {
+    if @links[link].drops.is_resting(@now) {
+      if not was_resting { @advisor.note_rest(@now) }
+    } else if was_working and @links[link].health == :stalled and not @links[link].is_overrun {
       @advisor.burst_limit.note_stall(@now)
     }
   }
@@ -506,6 +509,7 @@ fn Bonder.next_send(edit self) -> Send? {
   var held = @queues.remove_at(choice.stage, choice.index)
   sequence = @links[link].transmit(held.packet, @now)
   @advisor.note_send(held, choice.route.meter)
+  if not held.was_sent and choice.route.is_risky_for(held.packet, @now) { @advisor.note_risk(held) }
   held.note_sent(link)
   @queues.put(held)
   @history = proof_only(@history.after_send(@links[link].meter, @now))

@@ -211,12 +211,32 @@ spec fn Bonder.has_spared_reserve(self, send: Send) -> Bool {
     or @has_only_reserves_for(packet)
 }
 
+// Says that a link was caught dropping packets in the last 40 seconds, and may leave this one to a
+// link that drops hardly any. An optional packet may also have to wait for the essential ones.
+spec fn Bonder.may_rest(self, packet: Packet, link: Link) -> Bool {
+  if is_at_least_ago(link.drops.caught_at, 40s, @now) { return false }
+  cost = packet.size + link.meter.overhead
+  has_time = link.estimate.time_for_tries(link.backlog(@now), cost) <= packet.deadline - @now
+  any other in @links {
+    other.health == :working
+      and other.drops.standing(@now) == :sound
+      and ((packet.importance == :optional and @has_waiting_essential())
+        or (not has_time
+          and could_deliver(other, packet, @now)
+          and packet.size + other.meter.overhead <= other.meter.allowance - other.meter.reserve))
+  }
+}
+
+spec fn Bonder.has_waiting_essential(self) -> Bool {
+  any packet in @queues.submitted { packet.importance != :optional and @is_waiting(packet) }
+}
+
 // Says that a link has room for a packet and could deliver it, and that no rule holds it back.
 spec fn Bonder.can_go(self, packet: Packet, link: Link) -> Bool {
   beyond_reserve = link.meter.allowance - link.meter.reserve
   is_spare = packet.size + link.meter.overhead <= beyond_reserve
   if link.backlog(@now) >= link.estimate.backlog_limit() { return false }
-  if not could_deliver(link, packet, @now) { return false }
+  if not could_deliver(link, packet, @now) or @may_rest(packet, link) { return false }
   if not @is_waiting(packet) {
     return is_spare and @lacks_duplicate(packet) and link.copies_of(packet.number) == 0
   }

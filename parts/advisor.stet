@@ -6,7 +6,7 @@ import ./meter { Meter, PacketSize }
 import ./output { Output, period_length }
 import ./packet { Importance }
 import ./queues { Burst, Held }
-import ./routing { Route, full_packet, room_within }
+import ./routing { Route, full_packet, has_sound_link, room_within }
 
 const calm_before_raising = 2s
 
@@ -34,6 +34,7 @@ type Period {
   billed: F64 = 0.0,
   is_strained: Bool = false,
   had_long_wait: Bool = false,
+  rested_at: Moment? = none,
   // What the links' speeds added up to, when any was first working.
   first_speed: F64 = 0.0,
 }
@@ -107,8 +108,19 @@ pub fn Advisor.note_send(edit self, held: Held, meter: Meter) {
   if not meter.can_spare(held.packet.size) { @note_strain() }
 }
 
+// Notes that a packet had to risk a resting link. It counts as dropped whether or not it arrives,
+// since the stream should fit the other links.
+pub fn Advisor.note_risk(edit self, held: Held) {
+  if not has_sound_link(@routes, held.lifetime()) { return }
+  @note_strain()
+  @burst_limit.note_expiry(Held { ..held, was_sent: false })
+}
+
 // Notes that a packet was dropped, or had to use a reserve.
 pub fn Advisor.note_strain(edit self) { @period.is_strained = true }
+
+// Notes that a link has been found to keep dropping packets.
+pub fn Advisor.note_rest(edit self, now: Moment) { @period.rested_at = now }
 
 // Notes that a packet has waited a third of its time, as it may behind any key frame.
 pub fn Advisor.note_long_wait(edit self) { @period.had_long_wait = true }
@@ -164,6 +176,10 @@ pub fn Advisor.review(
   if period.had_long_wait { @last_long_wait_at = now }
   if period.offered > 0.0 { @note_streaming(elapsed, now) }
   @output.end_period(period.offered, elapsed, now)
+  if period.rested_at is some(then) and has_sound_link(routes, period.longest_lifetime) {
+    @burst_limit.note_rest(routes, then)
+  }
+
   keeps_missing = @burst_limit.review(@output, routes, now)
 
   // The budget is for the stream's average, and the ceiling is for its key frames.
@@ -240,7 +256,7 @@ fn Period.budget(self, routes: [Route]) -> F64 {
   fewest = usable.map(route => @drawbacks(route)).min() else return 0.0
   var speed = 0.0
   for route in usable {
-    if @drawbacks(route) == fewest { speed += F64(route.estimate.speed) }
+    if @drawbacks(route) == fewest { speed += route.reliable_speed(routes, @longest_lifetime) }
   }
 
   useful_share = if @sent > 0.0 { @sent / @billed } else { 1.0 }

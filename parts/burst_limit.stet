@@ -37,8 +37,11 @@ pub type BurstLimit {
   miss: Miss? = none,
   counts_from: Moment,
   last_stall_at: Moment? = none,
+  last_rest_at: Moment? = none,
   strikes: List<Moment> = [],
   lesson: Lesson? = none,
+  // The last lesson that was forgotten because the links got better.
+  outgrown: Lesson? = none,
   // For each period, newest first, the most that a packet has used of the time that it could spend
   // in queues. That's from 0 to 1.
   time_used: List<F64> = [0.0],
@@ -62,6 +65,20 @@ fn BurstLimit.grown_burst(self, output: Output) -> F64 {
 
 // Notes that a link has gone silent.
 pub fn BurstLimit.note_stall(edit self, now: Moment) { @last_stall_at = now }
+
+// Notes that a link has begun to rest. It's to blame for the misses so far, and for any lesson from
+// when it was counted on. One from before that applies again.
+pub fn BurstLimit.note_rest(edit self, routes: [Route], now: Moment) {
+  @last_rest_at = now
+  @strikes.clear()
+  @lesson = if_still_apt(@lesson, routes) else if_still_apt(@outgrown, routes)
+}
+
+// Returns none if the lesson was learned with more room than these links have.
+fn if_still_apt(lesson: Lesson?, routes: [Route]) -> Lesson? {
+  miss = try lesson?.miss
+  if miss.burst.room > room_within(routes, miss.lifetime) * 1.05 { none } else { lesson }
+}
 
 pub fn BurstLimit.note_expiry(edit self, held: Held) {
   burst = held.burst else return
@@ -110,7 +127,8 @@ fn BurstLimit.note_miss(edit self, held: Held, burst: Burst) {
   @miss = Miss { burst, submitted_at: held.packet.submitted_at, lifetime: held.lifetime() }
 }
 
-// Ends a period. Returns whether essential packets keep missing, and so the limit has come down.
+// Ends a period. Returns whether essential packets keep missing, and so the limit has come down, or
+// have missed on a link that's no longer counted on.
 pub fn BurstLimit.review(edit self, output: Output, routes: [Route], now: Moment) -> Bool {
   @give_up_unconfirmed(now)
   @time_used.insert(0, if @miss is none { 0.0 } else { 1.0 })
@@ -119,6 +137,9 @@ pub fn BurstLimit.review(edit self, output: Output, routes: [Route], now: Moment
 
   miss = @miss.take() else return false
   @counts_from = now + settling_time
+
+  // The encoder has to come down to what the other links can carry, but this shows nothing of them.
+  if @last_rest_at is some(rest) and miss.submitted_at <= rest { return true }
   if not @add_strikes(miss, output) { return false }
 
   // What was ahead of the first packet to miss got through. But a small frame can miss in the wake
@@ -163,7 +184,7 @@ fn BurstLimit.ease(edit self, output: Output, routes: [Route], now: Moment) {
   lesson = @lesson else return
   bytes = @grown_burst(output)
   if room_within(routes, lesson.miss.lifetime) > lesson.miss.burst.room * 1.2 {
-    @lesson = none
+    @outgrown = @lesson.take()
   } else if now - lesson.learned_at > lesson.hold and bytes > lesson.bytes * 1.1 {
     @lesson = Lesson { ..lesson, bytes, eased_at: now }
   }

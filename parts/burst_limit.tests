@@ -115,3 +115,23 @@ test "time to spare eases a limit, but less and less often if that leads to miss
 
   expect waits == [8, 32, 128, 240, 240]
 }
+
+test "when a link begins to rest, the limit goes back to what it was without that link" {
+  var run = limited()
+  run.routes.push(route())
+  expect not run.key_frame(:arrives(480), 34_000) and run.bytes() == 85_000.0
+
+  // This lesson is the link's fault.
+  for _ in 0..4 { _ = run.key_frame(:dropped, 20_000) }
+  expect run.bytes() < 20_000.0
+  run.routes[1].standing = :resting
+  run.limit.note_rest(run.routes, at(run.ms))
+  expect run.bytes() == 34_000.0
+}
+
+test "a miss from before a rest brings the encoder down at once, but sets no limit" {
+  var run = start()
+  run.limit.note_rest(run.routes, at(200))
+  expect run.key_frame(:dropped) and run.bytes() == 42_500.0
+  expect not run.key_frame(:dropped)
+}

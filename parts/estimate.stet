@@ -117,6 +117,11 @@ pub fn Estimate.patience(self, backlog: Duration, bytes: Int) -> Duration {
   @time_to_arrive(backlog, bytes) + @base_trip / 2 + max(100ms, @jitter * 2)
 }
 
+// Returns how long a packet needs on a link that drops many, to be tried often enough.
+pub fn Estimate.time_for_tries(self, backlog: Duration, bytes: Int) -> Duration {
+  @patience(backlog, bytes) * 2 + @time_to_arrive(backlog, bytes)
+}
+
 // Learns from a packet that was acknowledged in time.
 pub fn Estimate.note_delivery(edit self, sample: Sample) {
   proved require sample.round_trip >= 0s

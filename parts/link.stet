@@ -1,5 +1,6 @@
 // Keeps track of what one connection is carrying, and what that shows about it.
 
+import ./drops { Drops }
 import ./estimate { Estimate, Sample, Speed }
 import ./meter { BilledSize, ByteCount, Meter, PacketSize }
 import ./packet { Packet }
@@ -34,6 +35,7 @@ pub type Link {
   pub readonly meter: Meter,
   pub readonly estimate: Estimate,
   pub readonly health: Health = :untested,
+  pub readonly drops: Drops = Drops.new(),
   stopwatch: Stopwatch = Stopwatch.new(),
   pub readonly probe_budget: ProbeBudget = ProbeBudget.new(),
   // Both of these have the oldest first.
@@ -48,6 +50,8 @@ pub type Link {
   pub readonly is_overrun: Bool = false,
   next_sequence: Size = 0,
   newest_acknowledged: Int = -1,
+  // The missing flights before this one have been counted as drops.
+  first_uncounted: Size = 0,
   bytes_delivered: ByteCount = 0,
   // All that the link has been given, by sequence number, with none for a probe. This takes no
   // memory.
@@ -68,6 +72,7 @@ pub type Link {
   // The claims on quiet links and on stalls are stated in terms of these two.
   claim every pub method except [transmit] { @last_sent_at == old @last_sent_at }
   claim every pub method except [acknowledge] { @newest_acknowledged == old @newest_acknowledged }
+  claim every pub method except [give_up_overdue] { @drops.caught_at == old @drops.caught_at }
   claim every pub method except [acknowledge, give_up_overdue] { @health == old @health }
   claim every pub method except [transmit, acknowledge, give_up_overdue] {
     @in_flight == old @in_flight
@@ -302,6 +307,7 @@ pub fn Link.acknowledge(edit self, sequence: Int, now: Moment, is_alone: Bool = 
     @estimate.note_speed(sample)
   }
 
+  if flight.packet is not none { @drops.note_delivery(flight.bytes, now) }
   @newest_acknowledged = max(@newest_acknowledged, sequence)
   flight.packet
 }
@@ -404,7 +410,21 @@ pub fn Link.give_up_overdue(edit self, now: Moment) -> List<Packet> {
     @is_overrun = @last_heard_at is some(heard_at) and now - heard_at < 100ms
   }
 
+  @count_drops(now)
   lost
+}
+
+// A packet that was given up in a stall may just be held up, so it isn't a drop until it has been
+// overtaken too.
+fn Link.count_drops(edit self, now: Moment) {
+  var start = @missing.size
+  while start > 0 and @missing[start - 1].sequence >= @first_uncounted { start -= 1 }
+  for index in start..@missing.size {
+    flight = @missing[index]
+    if not @is_overtaken(flight) or now <= flight.due { return }
+    if flight.packet is not none { @drops.note_drop(flight.bytes, now) }
+    @first_uncounted = flight.sequence + 1
+  }
 }
 
 // Notes that an essential packet was dropped for want of a link. A plan that can't pay for a large

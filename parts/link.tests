@@ -302,3 +302,21 @@ test "jitter doesn't make a link look too slow for the small packets that it's c
     link.speeds_under_jitter(each(15_000, 50_000), each(0ms, 40ms, 100ms, 150ms), 120, 6000)
   expect lowest >= 8000
 }
+
+test "packets that were given up in stalls only rest a link if later ones got past them" {
+  were_only_late = each(false, true)
+  var link = probed()
+  for ms in 0..9000 by 3000 {
+    sequences = List.filled_by(10, number => link.transmit(packet(number), at(ms)))
+    _ = link.give_up_overdue(at(ms + 1000))
+    probe = link.transmit(none, at(ms + 1000))
+    if were_only_late {
+      for sequence in sequences { _ = link.acknowledge(sequence, at(ms + 1100)) }
+    }
+
+    _ = link.acknowledge(probe, at(ms + 1100))
+    _ = link.give_up_overdue(at(ms + 2900))
+  }
+
+  expect link.health == :working and link.drops.is_resting(at(9000)) == not were_only_late
+}

@@ -1,13 +1,21 @@
 // Chooses the next packet to send, and the link for it.
 
+import ./drops { Standing }
 import ./estimate { Estimate }
 import ./link { Link }
-import ./meter { Meter }
+import ./meter { Meter, PacketSize }
 import ./packet { Packet }
 import ./queues { Held, Queues, Stage }
 
 // A working link, as it is at one moment.
-pub data Route { link: Size, meter: Meter, estimate: Estimate, backlog: Duration }
+pub data Route {
+  link: Size,
+  meter: Meter,
+  estimate: Estimate,
+  backlog: Duration,
+  standing: Standing = :sound,
+  delivery_rate: F64 = 0.0,
+}
 
 pub fn route_on(links: [Link], link: Size, now: Moment) -> Route {
   require link < links.size
@@ -17,6 +25,8 @@ pub fn route_on(links: [Link], link: Size, now: Moment) -> Route {
     meter: links[link].meter,
     estimate: links[link].estimate,
     backlog: links[link].backlog(now),
+    standing: links[link].drops.standing(now),
+    delivery_rate: links[link].drops.delivery_rate(now),
   }
 }
 
@@ -45,14 +55,52 @@ pub fn working_routes(links: [Link], now: Moment) -> List<Route> {
 // A large frame is taken to come in packets of about this size.
 pub const full_packet = 1200
 
+// Returns whether a link that drops hardly anything could deliver a full packet in this time.
+pub fn has_sound_link(routes: [Route], time: Duration) -> Bool {
+  routes.any(route => {
+    route.is_better_for(full_packet)
+      and route.estimate.time_to_arrive(0s, route.meter.cost(full_packet)) <= time
+  })
+}
+
+// Returns whether a packet of this size is better off here than on a link that's resting.
+fn Route.is_better_for(self, size: PacketSize) -> Bool {
+  @standing == :sound and @meter.can_spare(size)
+}
+
+// Returns whether the stream should be able to do without this link, for packets with this long.
+fn Route.is_doubted(self, routes: [Route], time: Duration) -> Bool {
+  @standing is :resting | :on_trial and has_sound_link(routes, time)
+}
+
+// A link that drops its excess looks fast, so it's only relied on for a little more than it has
+// been delivering, and only for the time that leaves enough to make up for a loss.
+fn Route.proven_speed(self) -> F64 { min(@estimate.shown_speed, @delivery_rate * 1.25) }
+
+fn Route.safe_time(self, time: Duration) -> Duration {
+  max(time - @estimate.time_for_tries(0s, @meter.cost(full_packet)), 0s)
+}
+
+// Returns the speed that the encoder can rely on, if its packets have this long.
+pub fn Route.reliable_speed(self, routes: [Route], time: Duration) -> F64 {
+  if not @is_doubted(routes, time) { return F64(@estimate.speed) }
+  if @safe_time(time) > 0s { @proven_speed() } else { 0.0 }
+}
+
+fn Route.useful_share(self) -> F64 { F64(full_packet) / F64(@meter.cost(full_packet)) }
+
 // Returns about how many bytes of packets idle links could deliver in this time.
 pub fn room_within(routes: [Route], time: Duration) -> F64 {
   var room = 0.0
   for route in routes {
     if not route.meter.can_afford(full_packet) { continue }
-    useful_share = F64(full_packet) / F64(route.meter.cost(full_packet))
-    sending_time = max(time - route.estimate.time_to_return(), 0s)
-    room += route.estimate.shown_speed * useful_share * sending_time.float_seconds()
+    (speed, sending_time) = if route.is_doubted(routes, time) {
+      (route.proven_speed(), route.safe_time(time))
+    } else {
+      (route.estimate.shown_speed, max(time - route.estimate.time_to_return(), 0s))
+    }
+
+    room += speed * route.useful_share() * sending_time.float_seconds()
   }
 
   room
@@ -87,8 +135,53 @@ fn needs_reserve(held: Held, routes: [Route], now: Moment) -> Bool {
   })
 }
 
-pub fn may_carry(route: Route, held: Held, routes: [Route], now: Moment) -> Bool {
+// Returns whether the link is resting, and there wouldn't be time to make up for losing a packet.
+pub fn Route.is_risky_for(self, packet: Packet, now: Moment) -> Bool {
+  @standing == :resting
+    and @estimate.time_for_tries(@backlog, @meter.cost(packet.size)) > packet.deadline - now
+}
+
+// What the essential packets that are waiting ask of a resting link. They're `too_many` if the
+// other links couldn't deliver them all in time.
+pub type Demand = nothing | some_waiting | too_many
+
+pub fn demand_on(routes: [Route], queues: Queues, now: Moment) -> Demand {
+  claim (result == :nothing)
+    == (queues.by_stage[Int(Stage.critical)].is_empty()
+      and queues.by_stage[Int(Stage.essential)].is_empty())
+
+  essential = queues.by_stage[Int(Stage.essential)]
+  if essential.is_empty() and queues.by_stage[Int(Stage.critical)].is_empty() { return :nothing }
+  if routes.all(route => route.standing != :resting) { return :some_waiting }
+  last = essential.last() else return :some_waiting
+
+  var excess = 0.0
+  for held in essential { excess += F64(held.packet.size) }
+  for route in routes {
+    if route.standing == :resting { continue }
+    time = last.packet.deadline - now - route.estimate.time_to_return() - route.backlog
+    excess -= F64(route.estimate.speed) * route.useful_share() * max(time, 0s).float_seconds()
+  }
+
+  if excess > 0.0 { :too_many } else { :some_waiting }
+}
+
+// Returns whether a resting link should leave this packet to a better one. If it's leaving
+// essential packets, it can't take an optional one.
+fn should_rest(route: Route, packet: Packet, routes: [Route], demand: Demand, now: Moment) -> Bool {
+  if route.standing != :resting { return false }
+  if packet.importance == :optional and demand != :nothing {
+    return routes.any(other => other.standing == :sound)
+  }
+
+  demand != :too_many
+    and route.is_risky_for(packet, now)
+    and routes.any(other => other.is_better_for(packet.size) and other.can_deliver(packet, now))
+}
+
+pub fn may_carry(route: Route, held: Held, routes: [Route], demand: Demand, now: Moment) -> Bool {
   if not route.has_room() or not route.can_deliver(held.packet, now) { return false }
+  if should_rest(route, held.packet, routes, demand, now) { return false }
   match held.stage() {
     :critical | :essential =>
       not route.meter.is_nearly_used_up() or needs_reserve(held, routes, now)
@@ -102,15 +195,15 @@ pub spec fn is_among(route: Route, routes: [Route]) -> Bool {
   any other in routes { identical(other, route) }
 }
 
-fn best_route(held: Held, routes: [Route], now: Moment) -> Route? {
+fn best_route(held: Held, routes: [Route], demand: Demand, now: Moment) -> Route? {
   claim match result {
-    some(route) => is_among(route, routes) and may_carry(route, held, routes, now)
-    none => every route in routes { not may_carry(route, held, routes, now) }
+    some(route) => is_among(route, routes) and may_carry(route, held, routes, demand, now)
+    none => every route in routes { not may_carry(route, held, routes, demand, now) }
   }
 
   var best: Route? = none
   for route in routes {
-    if not may_carry(route, held, routes, now) { continue }
+    if not may_carry(route, held, routes, demand, now) { continue }
     if best is some(other) and other.rank(held.packet) <= route.rank(held.packet) { continue }
     best = route
   }
@@ -128,7 +221,7 @@ pub fn choose(queues: Queues, routes: [Route], now: Moment) -> Choice? {
     queue = queues.by_stage[Int(choice.stage)]
     choice.index < queue.size
       and is_among(choice.route, routes)
-      and may_carry(choice.route, queue[choice.index], routes, now)
+      and may_carry(choice.route, queue[choice.index], routes, demand_on(routes, queues, now), now)
   }
 
   // **Priority.**
@@ -151,16 +244,18 @@ pub fn choose(queues: Queues, routes: [Route], now: Moment) -> Choice? {
   claim if result is none { can_carry_none(routes, queues, now) }
 
   if not routes.any(route => route.has_room()) { return none }
-  choose_in(:critical, queues, routes, now)
-    else choose_in(:essential, queues, routes, now)
-    else choose_in(:duplicate, queues, routes, now)
-    else choose_in(:optional, queues, routes, now)
+  demand = demand_on(routes, queues, now)
+  choose_in(:critical, queues, routes, demand, now)
+    else choose_in(:essential, queues, routes, demand, now)
+    else choose_in(:duplicate, queues, routes, demand, now)
+    else choose_in(:optional, queues, routes, demand, now)
 }
 
 pub spec fn can_carry_none(routes: [Route], queues: Queues, now: Moment) -> Bool {
+  demand = demand_on(routes, queues, now)
   every number: Size {
     if queues.by_number.get(number) is some(held) {
-      every route in routes { not may_carry(route, held, routes, now) }
+      every route in routes { not may_carry(route, held, routes, demand, now) }
     }
   }
 }
@@ -175,15 +270,23 @@ pub spec fn can_deliver_no_essential(route: Route, queues: Queues, now: Moment) 
   }
 }
 
-fn choose_in(stage: Stage, queues: Queues, routes: [Route], now: Moment) -> Choice? {
+fn choose_in(
+  stage: Stage,
+  queues: Queues,
+  routes: [Route],
+  demand: Demand,
+  now: Moment,
+) -> Choice? {
   claim if result is none {
     every held in queues.by_stage[Int(stage)].items() {
-      every route in routes { not may_carry(route, held, routes, now) }
+      every route in routes { not may_carry(route, held, routes, demand, now) }
     }
   }
 
   for index, held in queues.by_stage[Int(stage)] {
-    if best_route(held, routes, now) is some(route) { return Choice { stage, index, route } }
+    if best_route(held, routes, demand, now) is some(route) {
+      return Choice { stage, index, route }
+    }
   }
 
   none

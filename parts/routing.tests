@@ -72,3 +72,43 @@ test "an optional packet never uses a reserve" {
   expect chosen([held(0, :optional)], [route(0, 100ms, allowance: 6000)]) == (0, 0)
   expect chosen([held(0, :optional)], [route(0, 100ms, allowance: 5999)], 800) is none
 }
+
+// Three tries take this link 730 ms.
+fn resting(link: Size) -> Route { Route { ..route(link, 200ms), standing: :resting } }
+
+test "a resting link only gets a packet if there's time to make up for losing it" {
+  routes = [resting(0), route(1, 100ms, 50ms)]
+  expect chosen([held(0, :essential, 730)], routes) == (0, 0)
+  expect chosen([held(0, each(Importance.all), 729)], routes) is none
+}
+
+test "a resting link is used if no other is sound, in time and above its reserve" {
+  other = each(
+    Route { ..route(1, 100ms, 50ms), standing: each(Standing.flawed, :on_trial, :resting) },
+    route(1, 800ms),
+    route(1, 100ms, 50ms, allowance: 5999),
+  )
+
+  expect chosen([held(0, :essential, 400)], [resting(0), other]) == (0, 0)
+  expect chosen([held(0, :essential, 400)], [resting(0)]) == (0, 0)
+}
+
+test "a resting link helps with essential packets that are too many for the others" {
+  (count, choice) = each((30, none), (31, some((0, 0))))
+  packets = List.filled_by(count, number => held(number, :essential, 405))
+  expect chosen(packets, [resting(0), route(1, 100ms, 50ms)]) == choice
+}
+
+test "an optional packet doesn't get a resting link that an essential one was kept off" {
+  packets = [held(0, :essential, 400), held(1, :optional)]
+  routes = [resting(0), route(1, 100ms, 50ms)]
+  expect chosen(packets, routes) is none and chosen(packets[1..], routes) == (1, 0)
+}
+
+test "a resting link only adds room for what it has been delivering, if there's a sound one" {
+  sound = route(1, 100ms)
+  busy = Route { ..resting(0), delivery_rate: 8000.0 }
+  expect room_within([busy], 500ms).round() == 40_000.0
+  expect room_within([busy, sound], 500ms) == room_within([sound], 500ms)
+  expect (room_within([busy, sound], 1736ms) - room_within([sound], 1736ms)).round() == 10_000.0
+}

@@ -30,10 +30,13 @@ proof fn scheduler_agrees(bonder: Bonder, routes: [routing.Route], packet: Packe
       routing.route_on(bonder.links, link, bonder.now),
       held,
       routes,
+      routing.demand_on(routes, bonder.queues, bonder.now),
       bonder.now,
     )
 
   record_shows_waiting(bonder, packet)
+  if bonder.queues.by_stage[0].first() is some(held) { record_shows_waiting(bonder, held.packet) }
+  if bonder.queues.by_stage[1].first() is some(held) { record_shows_waiting(bonder, held.packet) }
   if bonder.queues.by_number.get(packet.number) is some(held)
       and held.carriers is :two(first, second) {
     prove bonder.links[first].copies_of(packet.number) > 0

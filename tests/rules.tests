@@ -48,6 +48,8 @@ data Account {
   transmissions: List<Transmission> = [],
   newest_answered: Int = -1,
   longest_trip: Duration = 0s,
+  // When an answer first skipped over something.
+  first_skip_at: Moment? = none,
 }
 
 const overhead = 30
@@ -137,6 +139,10 @@ fn Books.answer(edit self, link: Int, sequence: Int) {
   edit answered = account.transmissions.get(sequence) else return
   if answered.is_answered { return }
   answered.is_answered = true
+  if sequence > account.newest_answered + 1 {
+    account.first_skip_at = account.first_skip_at else @now
+  }
+
   account.newest_answered = max(account.newest_answered, sequence)
   account.longest_trip = max(account.longest_trip, @now - answered.sent_at)
 }
@@ -264,6 +270,12 @@ fn Books.check_advice(edit self, rate: Int, is_raise: Bool) {
   }
 }
 
+// A rest can't be seen from outside. It takes five seconds of drops, and another link that works.
+fn Books.may_be_resting(self, link: Int) -> Bool {
+  then = @accounts[link].first_skip_at else return false
+  @now - then >= 5s and [0, 1, 2].any(other => other != link and @status(other).health == :working)
+}
+
 fn Books.check_idle(self) {
   expect @entries.all(entry => {
     entry.is_released or (@now <= entry.deadline and not entry.is_acknowledged)
@@ -280,7 +292,7 @@ fn Books.check_idle(self) {
     }
 
     // No packet is left waiting that this link has the room, the data and plenty of time for.
-    if status.backlog >= 50ms { continue }
+    if status.backlog >= 50ms or @may_be_resting(link) { continue }
     for entry in waiting {
       is_late = (@now - entry.submitted_at) * 3 > entry.deadline - entry.submitted_at
       kept_back = if is_late and entry.importance != :optional { 0 } else { account.reserve }
@@ -341,4 +353,22 @@ test "the rules hold while links take turns to stall" (seed: u8) {
   }
 
   expect books.resends > 0 and books.late_duplicates > 0
+}
+
+// The first link drops every third packet, and is resting by the end.
+test "the rules hold while a link keeps dropping packets" (seed: u8) {
+  var rng = random.new(seed)
+  var books = open_books([(20_000, 0), (20_000, 0), (0, 0)])
+  for _ in 0..80 {
+    for _ in 0..rng.below(8) {
+      books.run([:submit(1200, Importance.all[rng.below(3)], 200 + rng.below(900))])
+    }
+
+    books.run([:act_fully, :wait(120), :answer_all(1), :top_up(0, 20_000), :top_up(1, 20_000)])
+    for sequence in books.accounts[0].newest_answered + 1..books.accounts[0].transmissions.size {
+      if sequence % 3 != 0 { books.answer(0, sequence) }
+    }
+  }
+
+  expect books.resends > 0
 }

@@ -3,7 +3,7 @@
 #include <stdio.h>
 #include "stream.h"
 
-enum { RUNS = 10, POLICED = -1, SHALLOW = -2, UNPLUGGED = -3 };
+enum { RUNS = 10, POLICED = -1, SHALLOW = -2, UNPLUGGED = -3, WEAK = -4 };
 
 // At this second, each link gets a fault or a percentage of random loss. At 0, it's sound.
 typedef struct { int64_t at; int faults[LINKS]; } Change;
@@ -14,6 +14,7 @@ typedef struct {
   int64_t latency;  // In milliseconds.
   bool is_all_essential;
   int64_t end;  // It's judged on the 120 s before this second, or before 180.
+  bool ignores_advice;
   double least_whole, least_on_time, least_rate;
 } Case;
 
@@ -32,6 +33,10 @@ static const Case cases[] = {
   {"every link loses 10%", {{20, {10, 10, 10}}}, 400, .least_on_time = 95, .least_rate = 150000},
   {"the first link loses 10%, and then the others go", {{20, {10}}, {55, {10, UNPLUGGED, UNPLUGGED}}}, 400,
    .least_on_time = 95, .least_rate = 100000},
+  {"the first link loses 10%, with time to make up for it and only a weak link beside it", {{20, {10, WEAK, UNPLUGGED}}}, 1000,
+   .least_whole = 57, .least_rate = 200000},
+  {"the first link loses 10%, and the encoder stays above what the others can carry", {{20, {10}}}, 400,
+   .ignores_advice = true, .least_on_time = 99},
   {"the first link loses 3%, and is kept in full use", {{20, {3}}}, 400, .least_on_time = 99, .least_rate = 290000},
 };
 
@@ -39,6 +44,7 @@ static void set_fault(Modem *modem, int fault) {
   modem->loss_percent = fault > 0 ? fault : 0;
   modem->burst = modem->policed_speed = fault == POLICED ? 16000 : 0;
   if (fault == SHALLOW) modem->speed = 40000, modem->most_datagrams = 2;
+  if (fault == WEAK) modem->speed = 8000;
   if (fault == UNPLUGGED) modem->speed = 0;
 }
 
@@ -49,6 +55,7 @@ static void add_run(const Case *test, int seed, Result *mean) {
   stream->read_interval = 5 * MS;
   stream->latency = test->latency * MS;
   stream->key_weight = 8;
+  if (test->ignores_advice) stream->min_rate = stream->rate;
   stream->has_sound = false;
   stream->has_optional_frames = !test->is_all_essential;
   for (int link = 0; link < LINKS; link++) stream->modems[link].jitter = stream->modems[link].loss_percent = 0;
