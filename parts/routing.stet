@@ -14,19 +14,22 @@ pub data Route {
   estimate: Estimate,
   backlog: Duration,
   standing: Standing = :sound,
+  // This is only worked out for a link that's resting or on trial, since it's slow.
   delivery_rate: F64 = 0.0,
 }
 
 pub fn route_on(links: [Link], link: Size, now: Moment) -> Route {
   require link < links.size
 
+  drops = links[link].drops
+  standing = drops.standing(now)
   Route {
     link,
     meter: links[link].meter,
     estimate: links[link].estimate,
     backlog: links[link].backlog(now),
-    standing: links[link].drops.standing(now),
-    delivery_rate: links[link].drops.delivery_rate(now),
+    standing,
+    delivery_rate: if standing is :resting | :on_trial { drops.delivery_rate(now) } else { 0.0 },
   }
 }
 
