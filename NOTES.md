@@ -1,8 +1,8 @@
 # Notes
 
 ## Open questions
-- **Should a lossy link rest even if the only sound one is far weaker?** Today it does, if the deadline is too short to make up for its losses. A link of 250,000 that loses 10%, beside a sound one of 16,000, gives 99% of key frames whole at a rate of 25,000, where using it in full gave 47% at 136,000. The alternative is to call a link better only if it has some share of the lossy one's speed, which would break rule 15 for streams that it could carry.
-- **Is a sound link better than a lossy one if it only has its reserve?** Today it isn't, so the lossy link stays in use and the reserve is spared. The alternative would keep key frames whole until the reserve ran out.
+- **Should pacing go below 8,000 for an encoder that can?** The ticket says that it never does, and also that a stream lasts if its plans can pay for its lowest rate. Those clash if that rate is under 8,000. Today 8,000 wins, so rule 18 takes the lowest rate to be at least that.
+- **Does a resting link's data count if every link with spare data is resting?** Today it does, since those links are then carrying the stream. The alternative would bring the encoder down to 8,000 wherever all the links lose a tenth, however much data they have.
 
 ## Rules that must always hold
 1. No link is given more bytes than its plan has left, counting tests, duplicates, resends and headers.
@@ -13,13 +13,16 @@
 6. A stalled link gets nothing but tests until it answers one, and what it was carrying moves to the others.
 7. Every packet is handed back exactly once, and is never asked for after that, so its buffer can be freed.
 8. An encoder that follows the advice on steady links ends up at a rate at which its essential packets arrive in time, if it has such a rate and its key frames are at most ten seconds apart.
-9. A steady stream whose packets all arrive with time to spare isn't slowed down.
+9. A steady stream whose packets all arrive with time to spare isn't slowed down, except as far as its data requires to last until the end.
 10. A steady link that's slower than its usual speed doesn't go on spoiling a stream that the other links could carry without it.
 11. A link that has recovered is used again.
 12. An encoder that follows the advice on weak links with jitter ends up at a rate at which its essential packets arrive in time, if it has such a rate. Jitter may still cost key frames: nine streams in ten keep 90% of them whole, or three in four if the jitter has a long tail.
 13. No deadline that is submitted ends the program.
 14. An encoder that was told to stop is told to start again once a working link can pay for its packets.
 15. A link that drops a tenth or more of what it's given doesn't go on spoiling a stream that the other links could carry without it, and is used again once it recovers.
+16. Optional packets and duplicates never spend data that's held back for later.
+17. An essential packet that has waited a third of its time is never kept back to save data for later.
+18. If the encoder follows the advice, and steady links can carry and pay for its lowest rate until the end, the stream is still on the air at the end.
 
 ## Other rules
 - A deadline is for arriving, on the sender's clock.
@@ -28,6 +31,7 @@
 - When a link is far slower than its usual speed, the stream settles within a minute, and does about as well as it would without that link. That means 70% of the rate, with 90% of key frames whole. The link still carries what it can deliver in time, and is in full use within 30 seconds of getting its speed back.
 - The same goes for a link that keeps dropping a tenth or more, except that it's in full use within 60 seconds of recovering. Trying it again may cost a key frame now and then.
 - A link is rested once it has kept dropping over 7% of its bytes for five seconds. One outage isn't enough. The rest ends 40 seconds after it was last caught, and the advice counts on it again five seconds later. For two minutes from being caught, a few drops close together are enough to catch it again. `link_status` calls it working throughout.
+- A lossy link rests even beside a far weaker one. A link with only its reserve isn't a better link, but one with only held-back data is.
 - A resting link still takes a packet if there's time for three tries, if no sound link could deliver it in time without using a reserve, or if more essential packets are waiting than the others can deliver. A sound link is one that has lately dropped under 3%. While there is one and an essential packet is waiting, a resting link takes no optional packet.
 - While a sound link is near enough for the deadlines, the advice only counts on a resting one for a quarter more than it has been delivering, and only if there's time for three tries. A packet that's first sent on it with less time counts as dropped, for the advice.
 - When a link begins to rest, one miss from before that is enough to bring the rate down, and the limit on key frames goes back to what it was without that link.
@@ -58,3 +62,10 @@
 - A plan that can't pay for a large probe without its reserve is brought up toward that same speed while it's idle and essential packets are being dropped. Its speed doubles at most once a second.
 - A link that has no other working beside it isn't slowed by timings, and is brought back toward its `usual_speed` while it's quiet.
 - If the caller's clock goes back, the latest time that it gave is used.
+- Pacing is on from when an end is set until the clock reaches it. The same end again only moves the clock, and one that isn't after the clock turns pacing off.
+- A plan's spare data is its allowance less its reserve, or zero. At a new end, or when its link is added, it holds back all but 1,000,000 bytes of that, and lets it go evenly until the end, rounding down. Spending doesn't change what's held back, so that can be more than the spare data.
+- While pacing is on, setting an allowance changes what's held back by as much as it changes the spare data, to between zero and the spare data. That's let go evenly from then on.
+- An optional packet or a duplicate also doesn't go if the working plans would then have less spare data, in total, than they hold back in total.
+- An essential packet uses held-back data once it has waited a third of its time, or if no plan with unheld spare data can deliver it in time, leaving out a resting link that would pass it up. It may dip in, and it takes held-back data before a reserve. Probes may use it too.
+- Within five seconds, the encoder is brought down to what the spare data can pay for until the end, counting overhead, duplicates and resends. It isn't led above that, and pacing never advises less than 8,000.
+- Data counts for the advice only as far as its link can carry it, and not while that rests or stays stalled. The rate climbs again within a minute of a top-up, an earlier end or a link's recovery.
