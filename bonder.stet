@@ -42,6 +42,8 @@ pub type Problem =
   | bad_size
   // The deadline is more than 2^59 microseconds from zero, which is about 18,000 years.
   | bad_deadline
+  // The stream's end is more than 2^59 microseconds from zero.
+  | bad_end
 
 // Send this packet on this link now. The receiver acknowledges it by the link and the sequence.
 pub data Send { packet: Size, link: Size, sequence: Size }
@@ -80,6 +82,9 @@ pub data LinkStatus {
   backlog: Duration,
   // The share of recent packets that were lost, from 0 to 1.
   loss: F64,
+  // How many bytes beyond the reserve are being kept for later in the stream. This can be more than
+  // the plan has, if essential packets have been using them.
+  held_back: ByteCount,
 }
 
 // One stream's links and packets.
@@ -91,6 +96,8 @@ pub type Bonder {
   delivered: Deque<Size> = Deque(),
   // The latest time that the caller has given, so that time never runs backward here.
   now: Moment,
+  // When the stream has to last until. Pacing is on while the clock is before this.
+  end: Moment? = none,
   // What `next` has returned so far. This takes no memory.
   history: ProofOnly<History> = proof_only(History {}),
 }
@@ -118,6 +125,10 @@ pub type Bonder {
   // **Probes.** With an overhead of 80, they cost a link at most 30,000 bytes in any minute.
   claim every link in @links {
     every start: Moment { cost_in_minute(link.probe_budget.sent, start) <= 30_000 }
+  }
+  // **Pacing.** Every plan's hold has begun, and runs to the stream's end.
+  claim every link in @links {
+    link.meter.hold?.end == @end and (link.meter.hold?.since else @now) <= @now
   }
   // **Advice.** The advisor allows for all that has happened.
   claim if @history.advised_at is some(then) { then <= @advisor.reviewed_at() }
@@ -152,6 +163,7 @@ export fn Bonder.add_link(edit self, plan: Plan) -> Size fails Problem {
       and @links[result].meter.allowance == plan.allowance
       and @links[result].meter.reserve == plan.reserve
       and @links[result].meter.overhead == plan.overhead
+      and has_new_hold(@links[result].meter, @end, @now)
   }
 
   claim has_same_health(@links[..old @links.size], old @links)
@@ -165,19 +177,27 @@ export fn Bonder.add_link(edit self, plan: Plan) -> Size fails Problem {
   reserve = ByteCount.of(plan.reserve) else fail :negative_allowance
   overhead = Overhead.of(plan.overhead) else fail :bad_overhead
   speed = Speed.of(plan.usual_speed) else fail :bad_speed
-  @links.push(Link.new(Meter.new(allowance, reserve, overhead), speed))
+  var meter = Meter.new(allowance, reserve, overhead)
+  meter.set_end(@end, @now)
+  @links.push(Link.new(meter, speed))
   @links.size - 1
 }
 
-// Replaces what a plan has left, as after a top-up.
+// Replaces what a plan has left, as after a top-up. While pacing is on, what the plan holds back
+// changes by as much as its spare data does, to between zero and all of that.
 export fn Bonder.set_allowance(edit self, link: Int, allowance: Int) fails Problem {
   claim fails == not (0 <= link < @links.size and allowance >= 0)
   claim @links.size == old @links.size
   claim every index, after in @links {
     before = (old @links)[index].meter
-    after.meter.has_terms_of(before)
-      and after.meter.allowance
-        == if succeeds and index == link { allowance } else { before.allowance }
+    if succeeds and index == link {
+      after.meter.allowance == allowance
+        and after.meter.reserve == before.reserve
+        and after.meter.overhead == before.overhead
+        and has_adjusted_hold(after.meter, before, @now)
+    } else {
+      after.meter == before
+    }
   }
 
   claim has_same_health(@links, old @links) and has_same_copies(@links, old @links, @queues)
@@ -186,7 +206,34 @@ export fn Bonder.set_allowance(edit self, link: Int, allowance: Int) fails Probl
   claim @delivered == old @delivered and @now == old @now and identical(@advisor, old @advisor)
 
   if not 0 <= link < @links.size { fail :unknown_link }
-  @links[link].set_allowance(ByteCount.of(allowance) else fail :negative_allowance)
+  @links[link].set_allowance(ByteCount.of(allowance) else fail :negative_allowance, @now)
+}
+
+// Says when the stream has to last until, in microseconds on the same clock as `now`. Each plan
+// then holds back all but 1,000,000 bytes of what it has beyond its reserve, and lets that go
+// evenly. The same end again only moves the clock, and one that isn't after the clock turns pacing
+// off.
+export fn Bonder.set_end(edit self, end: Int, now: Moment) fails Problem {
+  claim succeeds == (-(1 << 59) <= end <= 1 << 59)
+  claim if fails { identical(self, old self) }
+  claim if succeeds {
+    @now == max(old @now, now) and @end == Moment.checked_from_micros(end)
+  }
+
+  claim if @end == old @end { identical(@links, old @links) }
+  claim @links.size == old @links.size
+  claim every index, link in @links {
+    link.differs_only_in_hold((old @links)[index])
+      and (@end == old @end or has_new_hold(link.meter, @end, @now))
+  }
+
+  claim identical(self, Bonder { ..old self, links: @links, now: @now, end: @end })
+
+  time = Moment.checked_from_micros(end) else fail :bad_end
+  @now = max(@now, now)
+  if @end == time { return }
+  @end = time
+  for edit link in @links { link.set_end(time, @now) }
 }
 
 // Queues a packet that has to reach the receiver by `deadline`, and returns its number. Packets
@@ -397,6 +444,7 @@ export fn Bonder.link_status(self, link: Int) -> LinkStatus? {
     some(status) => 0 <= link < @links.size
       and status.health == @links[link].health
       and status.allowance == @links[link].meter.allowance
+      and status.held_back == held_back(@links[link].meter, @now)
     none => not 0 <= link < @links.size
   }
 
@@ -409,6 +457,7 @@ export fn Bonder.link_status(self, link: Int) -> LinkStatus? {
     round_trip: found.estimate.round_trip,
     backlog: found.backlog(@now),
     loss: found.estimate.loss,
+    held_back: found.meter.held_back(@now),
   }
 }
 

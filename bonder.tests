@@ -224,3 +224,56 @@ test "the encoder is told to go down to 0 once every link is stalled or out of d
   expect bonder.actions(799) == [release(1, :dropped), probe(0, 3)]
   expect bonder.actions(800) == [:lower_rate(0)]
 }
+
+fn plan(allowance: Int, reserve: Int) -> Plan {
+  Plan { allowance, reserve, overhead: 80, usual_speed: 125_000 }
+}
+
+// Sets the end, with both times in seconds, and returns what each link then holds back.
+fn Bonder.held_with_end(edit self, end: Int, now: Int) -> List<Int> {
+  @set_end(at(end * 1000).micros(), at(now * 1000))
+  @held()
+}
+
+fn Bonder.held(self) -> List<Int> {
+  List.filled_by(@links.size, link => @link_status(link)?.held_back else panic("it was added"))
+}
+
+test "a plan lets its data go evenly, through new allowances, links and ends" {
+  var bonder = Bonder.new(at(0))
+  _ = bonder.add_link(plan(12_000_000, 1_000_000))
+  expect bonder.held() == [0] and bonder.held_with_end(100, 0) == [10_000_000]
+  expect bonder.held_with_end(100, 25) == [7_500_000]
+  bonder.set_allowance(0, 15_000_000)
+  expect bonder.held() == [10_500_000] and bonder.held_with_end(100, 50) == [7_000_000]
+  bonder.set_allowance(0, 9_000_000)
+  expect bonder.held() == [1_000_000] and bonder.held_with_end(100, 75) == [500_000]
+  _ = bonder.add_link(plan(5_000_001, 0))
+  expect bonder.held() == [500_000, 4_000_001]
+  expect bonder.held_with_end(100, 90) == [200_000, 1_600_000]
+  too_far = each(Int.min_value(), -(1 << 59) - 1, (1 << 59) + 1, Int.max_value())
+  expect bonder.set_end(too_far, at(95_000)) fails :bad_end
+  expect bonder.held() == [200_000, 1_600_000]
+  expect bonder.held_with_end(190, 90) == [7_000_000, 4_000_001]
+  expect bonder.held_with_end(90, 90) == [0, 0]
+}
+
+test "the largest allowance is held back exactly, until the most distant end" {
+  var bonder = Bonder.new(at(0))
+  _ = bonder.add_link(plan(Int.max_value(), 0))
+  bonder.set_end(1 << 59, at(0))
+  bonder.set_end(1 << 59, Moment.checked_from_micros(1 << 58) else panic("in range"))
+  expect bonder.held() == [4_611_686_018_426_887_903]
+}
+
+test "once the end has been reached, neither a top-up nor a new link holds anything back" {
+  var bonder = Bonder.new(at(0))
+  _ = bonder.add_link(plan(12_000_000, 0))
+  expect bonder.held_with_end(100, 0) == [11_000_000]
+  _ = bonder.next(at(100_000))
+  bonder.set_allowance(0, 20_000_000)
+  _ = bonder.add_link(plan(12_000_000, 0))
+
+  // An end is compared with the latest time, even if the caller's clock has gone back.
+  expect bonder.held() == [0, 0] and bonder.held_with_end(each(99, 100), 50) == [0, 0]
+}

@@ -42,6 +42,31 @@ spec fn has_same_meters(links: [Link], before: [Link]) -> Bool {
     and every link in 0..links.size { links[link].meter == before[link].meter }
 }
 
+spec fn spare_data(meter: Meter) -> Int { max(meter.allowance - meter.reserve, 0) }
+
+// Returns the hold's amount times the share of its time that's left, rounded down.
+spec fn held_back(meter: Meter, now: Moment) -> Int {
+  hold = meter.hold else return 0
+  if hold.end <= now { return 0 }
+  if now <= hold.since { return hold.amount }
+  hold.amount * (hold.end - now).micros() / (hold.end - hold.since).micros()
+}
+
+// Says that a plan has just begun to hold back all but 1,000,000 bytes of its spare data.
+spec fn has_new_hold(meter: Meter, end: Moment?, now: Moment) -> Bool {
+  hold = meter.hold else return end is none
+  hold.amount == max(spare_data(meter) - 1_000_000, 0) and hold.since == now and hold.end == end
+}
+
+// Says that what's held back has just changed by as much as the spare data, within its limits.
+spec fn has_adjusted_hold(meter: Meter, before: Meter, now: Moment) -> Bool {
+  hold = meter.hold else return before.hold is none
+  changed = held_back(before, now) + spare_data(meter) - spare_data(before)
+  hold.amount == min(max(changed, 0), spare_data(meter))
+    and hold.since == now
+    and hold.end == before.hold?.end
+}
+
 // Returns what the carrier bills a link for an action.
 spec fn bill(action: Action, link: Int, overhead: Int, submitted: [Packet]) -> Int {
   match action {

@@ -66,7 +66,7 @@ pub type Link {
   claim if @probe_budget.last_probe_at is some(probed_at) {
     @last_sent_at is some(sent_at) and probed_at <= sent_at
   }
-  claim every pub method except [set_allowance, transmit] { @meter == old @meter }
+  claim every pub method except [set_allowance, set_end, transmit] { @meter == old @meter }
   claim every pub method except [transmit] { @given == old @given }
   claim every pub method except [transmit] { @probe_budget.sent == old @probe_budget.sent }
   // The claims on quiet links and on stalls are stated in terms of these two.
@@ -100,6 +100,13 @@ pub spec fn Link.has_kept_flights_of(self, before: Link, now: Moment) -> Bool {
 
 pub spec fn Link.differs_only_in_estimate(self, before: Link) -> Bool {
   identical(self, Link { ..before, estimate: @estimate, restored_at: @restored_at })
+}
+
+pub spec fn Link.differs_only_in_hold(self, before: Link) -> Bool {
+  identical(self, Link { ..before, meter: @meter })
+    and @meter.allowance == before.meter.allowance
+    and @meter.reserve == before.meter.reserve
+    and @meter.overhead == before.meter.overhead
 }
 
 pub spec fn Link.has_been_quiet_for(self, time: Duration, now: Moment) -> Bool {
@@ -149,7 +156,11 @@ pub fn Link.new(meter: Meter, usual_speed: Speed) -> Link {
   Link { meter, estimate: Estimate.new(usual_speed) }
 }
 
-pub fn Link.set_allowance(edit self, allowance: ByteCount) { @meter.set_allowance(allowance) }
+pub fn Link.set_allowance(edit self, allowance: ByteCount, now: Moment) {
+  @meter.set_allowance(allowance, now)
+}
+
+pub fn Link.set_end(edit self, end: Moment?, now: Moment) { @meter.set_end(end, now) }
 
 // A flight is overtaken once a later one is acknowledged. It's then in no queue, and probably lost.
 fn Link.is_overtaken(self, flight: Flight) -> Bool { flight.sequence < @newest_acknowledged }

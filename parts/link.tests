@@ -96,9 +96,9 @@ test "a lost packet is forgotten after ten seconds" {
 test "a quiet link is probed each second, and less often once its plan is nearly used up" {
   var link = probed()
   expect not link.wants_probe(at(899)) and link.wants_probe(at(900))
-  link.set_allowance(56)
+  link.set_allowance(56, at(0))
   expect not link.wants_probe(at(4899)) and link.wants_probe(at(4900))
-  link.set_allowance(55)
+  link.set_allowance(55, at(0))
   expect not link.wants_probe(at(60_000))
 }
 
@@ -219,7 +219,7 @@ test "large probes correct a guess that's too low, and leave one that's right" {
 
 test "a link gets no large probes if it isn't slow, or if they would use its reserve" {
   var link = probed(), nearly_used_up = throttled()
-  nearly_used_up.set_allowance(each(1000, 1000 + 1239))
+  nearly_used_up.set_allowance(each(1000, 1000 + 1239), at(0))
   expect link.probe_between(1000, 60_000, 100_000) == []
   expect nearly_used_up.probe_between(5000, 60_000, 10_000) == []
 }
@@ -233,7 +233,7 @@ test "a slow link that's kept busy with small packets still gets a large probe" 
 test "a drop only raises the speed of an idle link that can't pay for a large probe, once a second" {
   var roomy = throttled(), idle = throttled()
   slow = roomy.estimate.speed
-  idle.set_allowance(1000)
+  idle.set_allowance(1000, at(0))
   var busy = copy idle
   _ = busy.transmit(packet(4), at(1000))
   for ms in [1000, 1999, 2000] {
@@ -297,7 +297,7 @@ test "jitter doesn't make a busy link look much faster or slower than it is" {
 
 test "jitter doesn't make a link look too slow for the small packets that it's carrying" {
   var link = throttled()
-  link.set_allowance(1_000_000_000)
+  link.set_allowance(1_000_000_000, at(0))
   (lowest, _) =
     link.speeds_under_jitter(each(15_000, 50_000), each(0ms, 40ms, 100ms, 150ms), 120, 6000)
   expect lowest >= 8000

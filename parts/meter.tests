@@ -18,3 +18,18 @@ test "a reserve may be larger than the allowance" {
   meter = Meter.new(100, Int.max_value(), 0)
   expect meter.is_nearly_used_up() and not meter.can_spare(1) and meter.can_afford(100)
 }
+
+test "a new allowance holds back no less than nothing, and no more than the spare data" {
+  now = Moment.epoch()
+  var meter = Meter.new(1_003_000, 1000, 0)
+  meter.set_end(now + 1s, now)
+  meter.set_allowance(900_000, now)
+  expect meter.held_back(now) == 0
+
+  meter.set_allowance(0, now)
+  meter.set_allowance(5000, now)
+  meter.charge(3000)
+  expect meter.held_back(now) == 4000
+  meter.set_allowance(2500, now)
+  expect meter.held_back(now) == 1500
+}

@@ -12,7 +12,7 @@ cp -R ./*.stet parts proofs "$copy"
 cd "$copy"
 
 cat > claims.txt <<'END'
-  claim every pub method except [add_link, set_allowance, next] { has_same_meters(@links, old @links) }
+  claim every pub method except [add_link, set_allowance, set_end, next] { has_same_meters(@links, old @links) }
   claim every pub method except [add_link, next] { has_same_probes(@links, old @links) }
   claim every pub method except [submit, next] { @queues.submitted == old @queues.submitted }
   claim every pub method except [next] { @history == old @history }
@@ -37,6 +37,6 @@ expect_refusal() {
   fi
 }
 
-expect_refusal 'if @links.size > 0 { @links[0].set_allowance(5) }'
+expect_refusal 'if @links.size > 0 { @links[0].set_allowance(5, @now) }'
 expect_refusal '_ = @submit(1, :optional, 0, @now) catch _ { 0 }'
 echo "No call changes a plan or a packet without saying so."
