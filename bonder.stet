@@ -407,6 +407,9 @@ export fn Bonder.next(edit self, now: Moment) -> Action {
   // A plan that's nearly used up only gets a packet that can't wait for another plan.
   claim if result is :send(send) { @has_spared_reserve(send) }
 
+  // **Pacing.** Optional packets and duplicates never spend data that's held back.
+  claim if result is :send(send) and @is_extra(send) { @has_all_held_back(send) }
+
   // **Advice.** It comes at most twice a second.
   claim if result is :lower_rate(rate) | :raise_rate(rate) {
     rate >= 0 and is_at_least_ago((old @history).advised_at, 500ms, @now)
@@ -538,6 +541,7 @@ fn Bonder.next_send(edit self) -> Send? {
       and is_recorded(:send(send), @links, old @links, @queues.submitted)
       and is_fair_copy(send, @links, @queues.submitted[send.packet])
       and @has_spared_reserve(send)
+      and (not @is_extra(send) or @has_all_held_back(send))
       and has_same_probes(@links, old @links)
       and @history == (old @history).after(:send(send), @links, @now)
     none => identical(self, old self)

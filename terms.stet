@@ -52,6 +52,12 @@ spec fn held_back(meter: Meter, now: Moment) -> Int {
   hold.amount * (hold.end - now).micros() / (hold.end - hold.since).micros()
 }
 
+spec fn unheld(meter: Meter, now: Moment) -> Int { spare_data(meter) - held_back(meter, now) }
+
+spec fn total_unheld(links: [Link], now: Moment) -> Int {
+  links.sum(link => if link.health == :working { unheld(link.meter, now) } else { 0 })
+}
+
 // Says that a plan has just begun to hold back all but 1,000,000 bytes of its spare data.
 spec fn has_new_hold(meter: Meter, end: Moment?, now: Moment) -> Bool {
   hold = meter.hold else return end is none
@@ -236,6 +242,20 @@ spec fn Bonder.has_spared_reserve(self, send: Send) -> Bool {
     or @has_only_reserves_for(packet)
 }
 
+// Says that a packet which has just been sent is optional, or is also on another link.
+spec fn Bonder.is_extra(self, send: Send) -> Bool {
+  @queues.submitted.get(send.packet)?.importance == :optional
+    or any index, other in @links { index != send.link and other.copies_of(send.packet) > 0 }
+}
+
+// Says that the plan which has just paid for a packet still has all that it holds back, and that so
+// do the working plans between them.
+spec fn Bonder.has_all_held_back(self, send: Send) -> Bool {
+  link = @links.get(send.link) else return false
+  link.meter.allowance - link.meter.reserve >= held_back(link.meter, @now)
+    and total_unheld(@links, @now) >= 0
+}
+
 // Says that a link was caught dropping packets in the last 40 seconds, and may leave this one to a
 // link that drops hardly any. An optional packet may also have to wait for the essential ones.
 spec fn Bonder.may_rest(self, packet: Packet, link: Link) -> Bool {
@@ -259,7 +279,8 @@ spec fn Bonder.has_waiting_essential(self) -> Bool {
 // Says that a link has room for a packet and could deliver it, and that no rule holds it back.
 spec fn Bonder.can_go(self, packet: Packet, link: Link) -> Bool {
   beyond_reserve = link.meter.allowance - link.meter.reserve
-  is_spare = packet.size + link.meter.overhead <= beyond_reserve
+  cost = packet.size + link.meter.overhead
+  is_spare = cost <= unheld(link.meter, @now) and cost <= total_unheld(@links, @now)
   if link.backlog(@now) >= link.estimate.backlog_limit() { return false }
   if not could_deliver(link, packet, @now) or @may_rest(packet, link) { return false }
   if not @is_waiting(packet) {

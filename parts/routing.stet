@@ -3,7 +3,7 @@
 import ./drops { Standing }
 import ./estimate { Estimate }
 import ./link { Link }
-import ./meter { Meter, PacketSize }
+import ./meter { ByteCount, Meter, PacketSize }
 import ./packet { Packet }
 import ./queues { Held, Queues, Stage }
 
@@ -16,6 +16,7 @@ pub data Route {
   standing: Standing = :sound,
   // This is only worked out for a link that's resting or on trial, since it's slow.
   delivery_rate: F64 = 0.0,
+  held_back: ByteCount = 0,
 }
 
 pub fn route_on(links: [Link], link: Size, now: Moment) -> Route {
@@ -30,6 +31,7 @@ pub fn route_on(links: [Link], link: Size, now: Moment) -> Route {
     backlog: links[link].backlog(now),
     standing,
     delivery_rate: if standing is :resting | :on_trial { drops.delivery_rate(now) } else { 0.0 },
+    held_back: links[link].meter.held_back(now),
   }
 }
 
@@ -130,6 +132,16 @@ fn Route.rank(self, packet: Packet) -> (Bool, F64) {
   (@meter.is_nearly_used_up(), @delay(packet).float_seconds() + risk)
 }
 
+// Returns the spare data that isn't held back, which is below zero if the plan has run ahead.
+pub fn Route.unheld(self) -> Int { @meter.spare() - @held_back }
+
+// Returns whether a packet that the stream can do without may be paid for here. It has to fit the
+// total too, or one plan's data could go on extras while essential packets drained the others.
+fn Route.can_pay_for_extra(self, size: PacketSize, routes: [Route]) -> Bool {
+  cost = @meter.cost(size)
+  cost <= @unheld() and cost <= routes.sum(route => i128(route.unheld()))
+}
+
 // A reserve is for an essential packet that no other plan can deliver, or that's running late
 // from waiting for one.
 fn needs_reserve(held: Held, routes: [Route], now: Moment) -> Bool {
@@ -188,8 +200,9 @@ pub fn may_carry(route: Route, held: Held, routes: [Route], demand: Demand, now:
   match held.stage() {
     :critical | :essential =>
       not route.meter.is_nearly_used_up() or needs_reserve(held, routes, now)
-    :duplicate => route.meter.can_spare(held.packet.size) and held.carriers != :one(route.link)
-    :optional => route.meter.can_spare(held.packet.size)
+    :duplicate =>
+      route.can_pay_for_extra(held.packet.size, routes) and held.carriers != :one(route.link)
+    :optional => route.can_pay_for_extra(held.packet.size, routes)
     :sent => false
   }
 }

@@ -112,3 +112,16 @@ test "a resting link only adds room for what it has been delivering, if there's 
   expect room_within([busy, sound], 500ms) == room_within([sound], 500ms)
   expect (room_within([busy, sound], 1736ms) - room_within([sound], 1736ms)).round() == 10_000.0
 }
+
+// This has 94,000 bytes of spare data.
+fn holding(link: Size, round_trip: Duration, held_back: Size, backlog: Duration = 0s) -> Route {
+  Route { ..route(link, round_trip, backlog), held_back }
+}
+
+test "an optional packet or a duplicate doesn't use held-back data, on its plan or in total" {
+  extra = each(held(0, :optional), Held { ..held(0, :critical), carriers: :one(2) })
+  expect chosen([extra], [holding(0, 100ms, 93_000), route(1, 200ms)], 700) == (0, 0)
+  expect chosen([extra], [holding(0, 100ms, 93_001), route(1, 200ms)], 700) == (0, 1)
+  expect chosen([extra], [holding(0, 100ms, 187_000), route(1, 200ms)], 700) == (0, 1)
+  expect chosen([extra], [holding(0, 100ms, 187_001), route(1, 200ms)], 700) is none
+}

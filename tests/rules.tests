@@ -9,6 +9,7 @@ type Length = Int where 1 <= it <= 1500
 type Lifetime = Int where -20 <= it <= 1200
 type Pause = Int where 0 <= it <= 400
 type Amount = Int where 0 <= it <= 20_000
+type TimeLeft = Int where -20 <= it <= 6000
 
 type Step =
   | submit(Length, Importance, Lifetime)
@@ -17,6 +18,8 @@ type Step =
   | answer_all(LinkNumber)
   | answer(LinkNumber, u8)
   | top_up(LinkNumber, Amount)
+  | end_in(TimeLeft)
+  | same_end
   | act
   | act_fully
 
@@ -50,15 +53,23 @@ data Account {
   longest_trip: Duration = 0s,
   // When an answer first skipped over something.
   first_skip_at: Moment? = none,
+  // What was held back at the last change, and when that was.
+  held: Int = 0,
+  held_at: Moment = Moment.epoch(),
 }
+
+fn Account.spare(self) -> Int { max(@left - @reserve, 0) }
 
 const overhead = 30
 
 type Books {
   bonder: Bonder,
   now: Moment,
+  // The latest time that the bonder has been given.
+  told_at: Moment = Moment.epoch(),
   accounts: List<Account>,
   entries: List<Entry>,
+  end: Moment = Moment.epoch(),
   advised_at: Moment? = none,
   // When a packet was last dropped, or used a reserve.
   strained_at: Moment? = none,
@@ -92,23 +103,57 @@ fn Books.run(edit self, steps: [Step]) {
         for sequence in 0..@accounts[link].transmissions.size { @answer(link, sequence) }
       }
       :answer(link, sequence) => @answer(link, sequence)
-      :top_up(link, allowance) => {
-        @bonder.set_allowance(link, allowance)
-        @accounts[link].left = allowance
-      }
+      :top_up(link, allowance) => @set_allowance(link, allowance)
+      :end_in(ms) => @set_end(@now + 1ms * ms)
+      :same_end => @set_end(@end)
       :act => _ = @act()
       :act_fully => {
         while @act() != :idle {}
       }
     }
 
-    for link, account in @accounts { expect @bonder.link_status(link)?.allowance == account.left }
+    for link, account in @accounts {
+      expect @status(link).allowance == account.left
+      expect @status(link).held_back == @held_back(link)
+    }
+  }
+}
+
+fn Books.held_back(self, link: Int) -> Int {
+  account = @accounts[link]
+  if @end <= @told_at { return 0 }
+  account.held * (@end - @told_at).ms() / (@end - account.held_at).ms()
+}
+
+fn Books.unheld(self, link: Int) -> Int { @accounts[link].spare() - @held_back(link) }
+
+fn Books.total_unheld(self) -> Int {
+  [0, 1, 2].sum(link => if @status(link).health == :working { @unheld(link) } else { 0 })
+}
+
+fn Books.set_allowance(edit self, link: Int, allowance: Int) {
+  @bonder.set_allowance(link, allowance)
+  (held, spare) = (@held_back(link), @accounts[link].spare())
+  edit account = @accounts[link]
+  account.left = allowance
+  account.held = (held + account.spare() - spare).clamp(0, account.spare())
+  account.held_at = @told_at
+}
+
+fn Books.set_end(edit self, end: Moment) {
+  @bonder.set_end(end.micros(), @now)
+  @told_at = @now
+  if end == @end { return }
+  @end = end
+  for edit account in @accounts {
+    (account.held, account.held_at) = (max(account.spare() - 1_000_000, 0), @now)
   }
 }
 
 fn Books.submit(edit self, size: Length, importance: Importance, lifetime: Duration) {
   deadline = @now + lifetime
   expect @bonder.submit(size, importance, deadline.micros(), @now) == @entries.size
+  @told_at = @now
   @entries.push(Entry { size, importance, submitted_at: @now, deadline })
 }
 
@@ -119,6 +164,7 @@ fn Books.status(self, link: Int) -> LinkStatus {
 fn Books.answer(edit self, link: Int, sequence: Int) {
   health = @status(link).health
   @bonder.acknowledge(link, sequence, @now)
+  @told_at = @now
   for edit entry in @entries {
     if entry.sends.any(send => send.link == link and send.sequence == sequence) {
       entry.is_acknowledged = true
@@ -150,6 +196,7 @@ fn Books.answer(edit self, link: Int, sequence: Int) {
 fn Books.act(edit self) -> Action {
   before = List.filled_by(3, link => @status(link))
   action = @bonder.next(@now)
+  @told_at = @now
   for link, status in before { @check_health(link, status) }
   match action {
     :send(send) => @check_send(send)
@@ -217,18 +264,19 @@ fn Books.check_send(edit self, send: Send) {
   @charge(send.link, send.sequence, entry.size, false)
   uses_reserve = @accounts[send.link].left < @accounts[send.link].reserve
   if uses_reserve { @strained_at = @now }
+  uses_held_back = @unheld(send.link) < 0 or @total_unheld() < 0
 
   carried = entry.sends.filter(earlier => @is_surely_carried(earlier))
   if carried.first() is some(first) {
     expect entry.importance == :critical and carried.size == 1 and first.link != send.link
-    expect not uses_reserve
+    expect not uses_reserve and not uses_held_back
     if @accounts[first.link].transmissions[first.sequence].sent_at < @now { @late_duplicates += 1 }
   } else if not entry.sends.is_empty() {
     @resends += 1
   }
 
   if entry.importance == :optional {
-    expect not uses_reserve
+    expect not uses_reserve and not uses_held_back
 
     // An essential packet that's no larger and no more urgent could have had this room.
     expect not @entries.any(other => {
@@ -295,8 +343,12 @@ fn Books.check_idle(self) {
     if status.backlog >= 50ms or @may_be_resting(link) { continue }
     for entry in waiting {
       is_late = (@now - entry.submitted_at) * 3 > entry.deadline - entry.submitted_at
-      kept_back = if is_late and entry.importance != :optional { 0 } else { account.reserve }
-      expect entry.size + overhead > account.left - kept_back
+      usable = match entry.importance {
+        :optional => min(@unheld(link), @total_unheld())
+        :essential | :critical => if is_late { account.left } else { @unheld(link) }
+      }
+
+      expect entry.size + overhead > usable
         or @worst_times(link, entry.size).0 > entry.deadline - @now
     }
   }
@@ -330,6 +382,21 @@ test "the rules hold in a long, busy stream" (seed: u8) {
     if rng.below(2) == 0 { books.run([:act_fully]) }
     if rng.below(2) == 0 { books.run([:answer_all(rng.below(3))]) }
     if rng.below(30) == 0 { books.run([:top_up(rng.below(3), 20_000)]) }
+  }
+
+  expect books.entries.count(entry => entry.is_acknowledged) >= 20
+}
+
+// The plans start out empty, so that all they're given is held back, and is let go too slowly.
+test "the rules hold while plans hold data back" (seed: u8) {
+  var rng = random.new(seed)
+  var books = open_books([(100, 100), (3000, 3000), (100, 100)])
+  books.run([:end_in(4000)])
+  for step in 0..200 {
+    if step % 20 == 0 { books.run([:top_up(rng.below(3), rng.below(20_001))]) }
+    books.run([:submit(1 + rng.below(600), Importance.all[rng.below(3)], rng.below(1200))])
+    books.run([:wait(rng.below(40)), :act_fully, :wait(10), :answer_all(rng.below(3))])
+    if rng.below(100) == 0 { books.run([:end_in(rng.below(6000))]) }
   }
 
   expect books.entries.count(entry => entry.is_acknowledged) >= 20
