@@ -410,6 +410,10 @@ export fn Bonder.next(edit self, now: Moment) -> Action {
   // **Pacing.** Optional packets and duplicates never spend data that's held back.
   claim if result is :send(send) and @is_extra(send) { @has_all_held_back(send) }
 
+  // Other packets only do if they can't wait for another plan. The claim on progress says that they
+  // then go.
+  claim if result is :send(send) { @has_spared_held_back(send) }
+
   // **Advice.** It comes at most twice a second.
   claim if result is :lower_rate(rate) | :raise_rate(rate) {
     rate >= 0 and is_at_least_ago((old @history).advised_at, 500ms, @now)
@@ -541,6 +545,7 @@ fn Bonder.next_send(edit self) -> Send? {
       and is_recorded(:send(send), @links, old @links, @queues.submitted)
       and is_fair_copy(send, @links, @queues.submitted[send.packet])
       and @has_spared_reserve(send)
+      and @has_spared_held_back(send)
       and (not @is_extra(send) or @has_all_held_back(send))
       and has_same_probes(@links, old @links)
       and @history == (old @history).after(:send(send), @links, @now)

@@ -277,3 +277,33 @@ test "once the end has been reached, neither a top-up nor a new link holds anyth
   // An end is compared with the latest time, even if the caller's clock has gone back.
   expect bonder.held() == [0, 0] and bonder.held_with_end(each(99, 100), 50) == [0, 0]
 }
+
+test "an essential packet takes held-back data, and an optional one waits until the total allows" {
+  var bonder = Bonder.new(at(0))
+  for _ in 0..2 { _ = bonder.add_link(plan(1_000_000, 1_000_000)) }
+  bonder.set_end(at(1_000_000_000).micros(), at(0))
+  expect bonder.actions(0) == [probe(0, 0), probe(1, 0)]
+  bonder.acknowledge(0, 0, at(20))
+  bonder.acknowledge(1, 0, at(60))
+  bonder.set_allowance(1, 2_000_000)
+  expect bonder.held() == [0, 1_000_000]
+
+  for importance in [Importance.essential, :optional] {
+    _ = bonder.submit(1200, importance, at(900).micros(), at(60))
+  }
+
+  expect bonder.actions(60) == [send(0, 1, 1)]
+  for ms in 65..130 by 5 { expect bonder.actions(ms) == [] }
+  bonder.acknowledge(1, 1, at(130))
+  allowance = each(2000, 3000)
+  _ = bonder.add_link(plan(allowance, 0))
+  expect bonder.actions(130) == [release(0, :delivered), probe(2, 0)]
+  for ms in 135..190 by 5 { expect bonder.actions(ms) == [] }
+  bonder.acknowledge(2, 0, at(190))
+  if allowance == 3000 {
+    expect bonder.actions(190) == [send(1, 2, 1)]
+  } else {
+    for ms in 190..=900 by 5 { expect bonder.actions(ms) == [] }
+    expect bonder.actions(905) == [release(1, :dropped)]
+  }
+}

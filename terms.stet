@@ -225,10 +225,14 @@ spec fn Bonder.lacks_duplicate(self, packet: Packet) -> Bool {
     }
 }
 
+spec fn Bonder.has_waited_a_third(self, packet: Packet) -> Bool {
+  (@now - packet.submitted_at) * 3 > packet.deadline - packet.submitted_at
+}
+
 // Says that a packet has waited a third of its time, or that no plan above its reserve could
 // deliver it.
 spec fn Bonder.has_only_reserves_for(self, packet: Packet) -> Bool {
-  (@now - packet.submitted_at) * 3 > packet.deadline - packet.submitted_at or every link in @links {
+  @has_waited_a_third(packet) or every link in @links {
     link.meter.allowance <= link.meter.reserve or not could_deliver(link, packet, @now)
   }
 }
@@ -240,6 +244,29 @@ spec fn Bonder.has_spared_reserve(self, send: Send) -> Bool {
   link = @links.get(send.link) else return false
   link.meter.allowance + packet.size + link.meter.overhead > link.meter.reserve
     or @has_only_reserves_for(packet)
+}
+
+// Says that a packet has waited a third of its time, or that no plan with unheld data could deliver
+// it.
+spec fn Bonder.has_only_held_back_for(self, packet: Packet) -> Bool {
+  @has_waited_a_third(packet) or every link in @links {
+    unheld(link.meter, @now) <= 0 or not could_deliver(link, packet, @now)
+  }
+}
+
+// Says that the plan which has just paid for a packet had unheld data until then, or that the
+// packet couldn't wait for one that has. It needn't wait for a link that was lately caught
+// dropping.
+spec fn Bonder.has_spared_held_back(self, send: Send) -> Bool {
+  packet = @queues.submitted.get(send.packet) else return false
+  meter = @links.get(send.link)?.meter else return false
+  meter.allowance + packet.size + meter.overhead - meter.reserve > held_back(meter, @now)
+    or @has_waited_a_third(packet)
+    or every link in @links {
+      unheld(link.meter, @now) <= 0
+        or not could_deliver(link, packet, @now)
+        or not is_at_least_ago(link.drops.caught_at, 40s, @now)
+    }
 }
 
 // Says that a packet which has just been sent is optional, or is also on another link.
@@ -278,7 +305,6 @@ spec fn Bonder.has_waiting_essential(self) -> Bool {
 
 // Says that a link has room for a packet and could deliver it, and that no rule holds it back.
 spec fn Bonder.can_go(self, packet: Packet, link: Link) -> Bool {
-  beyond_reserve = link.meter.allowance - link.meter.reserve
   cost = packet.size + link.meter.overhead
   is_spare = cost <= unheld(link.meter, @now) and cost <= total_unheld(@links, @now)
   if link.backlog(@now) >= link.estimate.backlog_limit() { return false }
@@ -287,8 +313,9 @@ spec fn Bonder.can_go(self, packet: Packet, link: Link) -> Bool {
     return is_spare and @lacks_duplicate(packet) and link.copies_of(packet.number) == 0
   }
 
-  is_spare
-    or (packet.importance != :optional and (beyond_reserve > 0 or @has_only_reserves_for(packet)))
+  if packet.importance == :optional { return is_spare }
+  if link.meter.allowance <= link.meter.reserve { return @has_only_reserves_for(packet) }
+  unheld(link.meter, @now) > 0 or @has_only_held_back_for(packet)
 }
 
 spec fn Bonder.has_nothing_to_send(self) -> Bool {

@@ -126,14 +126,21 @@ pub fn Route.can_deliver(self, packet: Packet, now: Moment) -> Bool {
     and @delay(packet) <= packet.deadline - now
 }
 
-// Lower is better. A loss costs about two round trips, to notice it and send the packet again.
-fn Route.rank(self, packet: Packet) -> (Bool, F64) {
-  risk = @estimate.loss * 2.0 * @estimate.round_trip.float_seconds()
-  (@meter.is_nearly_used_up(), @delay(packet).float_seconds() + risk)
-}
-
 // Returns the spare data that isn't held back, which is below zero if the plan has run ahead.
 pub fn Route.unheld(self) -> Int { @meter.spare() - @held_back }
+
+// Where a plan's next byte comes from, with the best first. A packet may dip into the next one.
+type Source = unheld | held_back | reserve
+
+fn Route.source(self) -> Source {
+  if @meter.is_nearly_used_up() { :reserve } else if @unheld() > 0 { :unheld } else { :held_back }
+}
+
+// Lower is better. A loss costs about two round trips, to notice it and send the packet again.
+fn Route.rank(self, packet: Packet) -> (Int, F64) {
+  risk = @estimate.loss * 2.0 * @estimate.round_trip.float_seconds()
+  (Int(@source()), @delay(packet).float_seconds() + risk)
+}
 
 // Returns whether a packet that the stream can do without may be paid for here. It has to fit the
 // total too, or one plan's data could go on extras while essential packets drained the others.
@@ -194,12 +201,25 @@ fn should_rest(route: Route, packet: Packet, routes: [Route], demand: Demand, no
     and routes.any(other => other.is_better_for(packet.size) and other.can_deliver(packet, now))
 }
 
+// Held-back data is used as a reserve is, but a link that's leaving the packet to others is no
+// reason to wait.
+fn needs_held_back(held: Held, routes: [Route], demand: Demand, now: Moment) -> Bool {
+  held.is_running_late(now) or not routes.any(route => {
+    route.source() == :unheld
+      and route.can_deliver(held.packet, now)
+      and not should_rest(route, held.packet, routes, demand, now)
+  })
+}
+
 pub fn may_carry(route: Route, held: Held, routes: [Route], demand: Demand, now: Moment) -> Bool {
   if not route.has_room() or not route.can_deliver(held.packet, now) { return false }
   if should_rest(route, held.packet, routes, demand, now) { return false }
   match held.stage() {
-    :critical | :essential =>
-      not route.meter.is_nearly_used_up() or needs_reserve(held, routes, now)
+    :critical | :essential => match route.source() {
+      :unheld => true
+      :held_back => needs_held_back(held, routes, demand, now)
+      :reserve => needs_reserve(held, routes, now)
+    }
     :duplicate =>
       route.can_pay_for_extra(held.packet.size, routes) and held.carriers != :one(route.link)
     :optional => route.can_pay_for_extra(held.packet.size, routes)

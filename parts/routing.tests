@@ -125,3 +125,25 @@ test "an optional packet or a duplicate doesn't use held-back data, on its plan 
   expect chosen([extra], [holding(0, 100ms, 187_000), route(1, 200ms)], 700) == (0, 1)
   expect chosen([extra], [holding(0, 100ms, 187_001), route(1, 200ms)], 700) is none
 }
+
+test "an essential packet waits a while for another plan before it uses held-back data" {
+  packet = held(0, each(Importance.essential, :critical))
+  routes = [holding(0, 100ms, 94_000), route(1, 100ms, 50ms)]
+  expect chosen([packet], routes, 300) is none and chosen([packet], routes, 301) == (0, 0)
+  expect chosen([held(0, :essential, 100)], routes) == (0, 0)
+  expect chosen([packet], [holding(0, 100ms, 93_999), routes[1]]) == (0, 0)
+}
+
+test "an essential packet takes unheld data, then held-back data, and a reserve last" {
+  routes = [route(0, 20ms, allowance: 5000), holding(1, 100ms, 94_000), route(2, 300ms)]
+  now = each(0, 301)
+  expect chosen([held(0, :essential)], routes, now) == (0, 2)
+  expect chosen([held(0, :essential)], routes[..2], now) == (0, 1)
+}
+
+test "an essential packet doesn't wait for a resting link that would pass it up" {
+  full = Route { ..resting(0), backlog: 100ms }
+  sound = holding(1, 100ms, 94_000)
+  expect chosen([held(0, :essential, 400)], [each(resting(0), full), sound]) == (0, 1)
+  expect chosen([held(0, :essential, 1100)], [full, sound]) is none
+}
