@@ -11,6 +11,7 @@ import ./parts/advisor { Advice, Advisor }
 import ./parts/estimate { Speed }
 import ./parts/link { Health, Link }
 import ./parts/meter { ByteCount, Meter, Overhead, PacketSize }
+import ./parts/pacer { Supply }
 import ./parts/packet { Importance, Packet }
 import ./parts/probe_budget { SentProbe, cost_in_minute }
 import ./parts/queues { Queues, is_as_submitted }
@@ -605,7 +606,14 @@ fn Bonder.next_advice(edit self) -> Advice? {
 
   if @queues.is_falling_behind(@now) { @advisor.note_long_wait() }
   overrun_speed = @links.sum(link => if link.is_overrun { F64(link.estimate.speed) } else { 0.0 })
-  advice = try @advisor.review(routing.working_routes(@links, @now), @now, overrun_speed)
+  advice = try @advisor.review(routing.working_routes(@links, @now), @now, overrun_speed, @supply())
   @history = proof_only(@history.after_advice(advice is :lower(_), @now))
   advice
+}
+
+// Returns none unless pacing is on.
+fn Bonder.supply(self) -> Supply? {
+  end = try @end
+  if end <= @now { return none }
+  Supply { time_left: end - @now, spare: @links.sum(link => F64(link.meter.spare())) }
 }

@@ -4,6 +4,7 @@
 import ./burst_limit { BurstLimit }
 import ./meter { Meter, PacketSize }
 import ./output { Output, period_length }
+import ./pacer { Pacer, Supply }
 import ./packet { Importance }
 import ./queues { Burst, Held }
 import ./routing { Route, full_packet, has_sound_link, room_within }
@@ -51,6 +52,8 @@ pub type Advisor {
   pub readonly was_lowered: Bool = false,
   streamed_since_lowered: Duration = 0s,
   last_long_wait_at: Moment? = none,
+  last_strain_at: Moment? = none,
+  pacer: Pacer = Pacer.new(),
   output: Output,
   pub burst_limit: BurstLimit,
   // The working links, as they were at the last call of `review`.
@@ -105,6 +108,7 @@ pub fn Advisor.note_send(edit self, held: Held, meter: Meter) {
     @period.billed += F64(meter.cost(held.packet.size))
   }
 
+  @pacer.note_send(held, meter)
   if not meter.can_spare(held.packet.size) { @note_strain() }
 }
 
@@ -132,6 +136,7 @@ pub fn Advisor.review(
   routes: [Route],
   now: Moment,
   overrun_speed: F64 = 0.0,
+  supply: Supply? = none,
 ) -> Advice? {
   claim @reviewed_at() >= (old self).reviewed_at()
   claim if result is some(:lower(rate) | :raise(rate)) {
@@ -174,6 +179,7 @@ pub fn Advisor.review(
   is_overloaded = @is_overloaded(elapsed, overrun_speed)
   period = replace(edit @period, Period { start: now })
   if period.had_long_wait { @last_long_wait_at = now }
+  if period.is_strained { @last_strain_at = now }
   if period.offered > 0.0 { @note_streaming(elapsed, now) }
   @output.end_period(period.offered, elapsed, now)
   if period.rested_at is some(then) and has_sound_link(routes, period.longest_lifetime) {
@@ -185,14 +191,28 @@ pub fn Advisor.review(
   // The budget is for the stream's average, and the ceiling is for its key frames.
   budget = period.budget(routes)
   ceiling = @output.rate_for_bursts_of(@burst_limit.bytes(@output, routes, period.longest_lifetime))
+  is_short = @last_strain_at is some(then) and now - then <= @output.time_between_keys()
+  paced = @pacer.review(supply, period.best_routes(routes), @output, is_short, elapsed, now)
+  lowered: Int? = if keeps_missing {
+    whole(min(budget, ceiling))
+  } else if is_overloaded {
+    whole(budget)
+  } else if period.offered > 0.0 {
+    paced
+  } else {
+    none
+  }
+
+  if lowered is some(rate) {
+    (@calm, @offered_in_calm, @was_lowered, @streamed_since_lowered) = (0s, 0.0, true, 0s)
+    return :lower(@pacer.lower_to(rate, now))
+  }
 
   // An encoder that has stopped by itself is left alone.
   has_stopped = not (@last_offer_at is some(then) and now - then < calm_before_raising)
-  if keeps_missing or is_overloaded or period.is_strained or (has_stopped and not @was_lowered) {
+  if period.is_strained or (has_stopped and not @was_lowered) {
     (@calm, @offered_in_calm) = (0s, 0.0)
-    if keeps_missing or is_overloaded { (@was_lowered, @streamed_since_lowered) = (true, 0s) }
-    if keeps_missing { return :lower(whole(min(budget, ceiling))) }
-    return if is_overloaded { :lower(whole(budget)) } else { none }
+    return none
   }
 
   @calm += elapsed
@@ -217,7 +237,11 @@ pub fn Advisor.review(
   is_loaded = @last_long_wait_at is some(then) and now - then <= @output.time_between_keys()
   wanted = if is_loaded { budget } else { max(budget, offered * 1.1) }
   raised = min(min(wanted, offered * 1.5), ceiling)
-  if raised > offered { :raise(whole(raised)) } else { none }
+  if raised > offered {
+    :raise(try @pacer.raise_to(whole(raised), @output, is_loaded, now))
+  } else {
+    none
+  }
 }
 
 fn Advisor.note_streaming(edit self, elapsed: Duration, now: Moment) {
@@ -252,15 +276,19 @@ fn total_speed(routes: [Route]) -> F64 { routes.sum(route => F64(route.estimate.
 fn Period.budget(self, routes: [Route]) -> F64 {
   claim result == 0.0 or any route in routes { route.meter.can_afford(@largest_size) }
 
-  usable = routes.filter(route => route.meter.can_afford(@largest_size))
-  fewest = usable.map(route => @drawbacks(route)).min() else return 0.0
-  var speed = 0.0
-  for route in usable {
-    if @drawbacks(route) == fewest { speed += route.reliable_speed(routes, @longest_lifetime) }
-  }
-
+  best = @best_routes(routes)
+  if best.is_empty() { return 0.0 }
+  speed = best.sum(route => route.reliable_speed(routes, @longest_lifetime))
   useful_share = if @sent > 0.0 { @sent / @billed } else { 1.0 }
   speed * useful_share * target_load
+}
+
+fn Period.best_routes(self, routes: [Route]) -> List<Route> {
+  claim result.is_empty() or any route in routes { route.meter.can_afford(@largest_size) }
+
+  usable = routes.filter(route => route.meter.can_afford(@largest_size))
+  fewest = usable.map(route => @drawbacks(route)).min() else return []
+  usable.filter(route => @drawbacks(route) == fewest)
 }
 
 // A link that's too slow for the deadlines or nearly used up only counts if there's none better.

@@ -1,5 +1,6 @@
 import ./estimate { Estimate }
 import ./packet { Packet }
+import ./drops
 
 fn at(ms: Int) -> Moment { Moment.epoch() + 1ms * ms }
 
@@ -132,4 +133,78 @@ test "an encoder that has gone on for a while on reserves, and then stops by its
   }
 
   expect advisor.advice_between(6500, 20_000, [route(5000)]) == []
+}
+
+// This carries 100 kB/s, and its plan can pay for this many kB/s for 1,000 seconds.
+fn paying(rate: Size) -> Route { route(5000 + rate * 1_000_000) }
+
+// Streams this many kB/s from one time to another, with the end always 1,000 seconds away. Each
+// packet of 1,000 bytes is billed for 1,250. `stalled` is what the other plans could pay for.
+fn Advisor.paced(
+  edit self,
+  rate: Size,
+  routes: [Route],
+  from: Int,
+  to: Int,
+  stalled: Size = 0,
+) -> List<Advice> {
+  spare = routes.sum(route => F64(route.meter.spare())) + F64(stalled) * 1e6
+  supply = Supply { time_left: 1000s, spare }
+  var rates = List<Advice>()
+  for ms in from..=to by 500 {
+    @offer(rate)
+    packet = Packet {
+      number: 0,
+      size: 1000,
+      importance: :essential,
+      submitted_at: at(ms),
+      deadline: at(ms + 1000),
+    }
+
+    for _ in 0..rate / 2 { @note_send(Held { packet }, Meter.new(99_000, 0, 250)) }
+    if @review(routes, at(ms), supply: supply) is some(advice) { rates.push(advice) }
+  }
+
+  rates
+}
+
+test "a stream that the data can't pay for is lowered at once, and only once, but not below 8,000" {
+  (pays, lowered) = each((50, 38_285), (5, 8000), (0, 8000))
+  var advisor = Advisor.new(at(0))
+  expect advisor.paced(60, [paying(pays)], 500, 500) == [:lower(lowered)]
+  expect advisor.paced(min(pays * 3 / 4, 8), [paying(pays)], 1000, 2000) == []
+}
+
+test "a stream is led up to what the data can pay for, and isn't slowed until it passes that" {
+  var advisor = Advisor.new(at(0))
+  expect advisor.paced(30, [paying(51)], 500, 2000) == [:raise(39_050)]
+  advisor = Advisor.new(at(0))
+  expect advisor.paced(40, [paying(51)], 500, 20_000) == []
+}
+
+test "data doesn't count beyond its link's speed, or if that rests or stays stalled" {
+  (routes, stalled, lowered) = each(
+    ([paying(50), paying(9000)][..], 0, 106_285),
+    (
+      [paying(50), Route { ..paying(9000), standing: each(drops.Standing.resting, :on_trial) }][..],
+      0,
+      38_285,
+    ),
+    ([paying(50)][..], 9000, 38_285),
+  )
+
+  var advisor = Advisor.new(at(0))
+  expect advisor.paced(140, routes, 500, 2500, stalled) == []
+  expect advisor.paced(140, routes, 3000, 3000, stalled) == [:lower(lowered)]
+}
+
+test "plenty of data leaves the advice as it is with no end, even if the only link is resting" {
+  var advisor = Advisor.new(at(0))
+  only = Route { ..paying(9000), standing: each(drops.Standing.sound, :resting) }
+  expect advisor.paced(200, [only], 500, 4000) == List.filled(2, Advice.raise(220_000))
+}
+
+test "pacing says nothing while no link works" {
+  var advisor = Advisor.new(at(0))
+  expect advisor.paced(60, [], 500, 6000, stalled: 5) == []
 }

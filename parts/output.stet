@@ -117,6 +117,15 @@ pub fn Output.average_rate(self) -> F64 {
   average
 }
 
+// Returns a rate that a steady encoder has at least. It's known sooner than the average is, and
+// comes close to it after a gap between key frames.
+pub fn Output.least_rate(self) -> F64 {
+  readings = @readings.first_items(@key_gap + 1)
+  burst = readings.map(reading => reading.largest_burst).max() else return 0.0
+  max(readings.sum(reading => reading.bytes) - burst, 0.0)
+    / readings.sum(reading => reading.seconds)
+}
+
 pub fn Output.largest_recent_burst(self) -> F64 {
   @recent().map(reading => reading.largest_burst).max() else 0.0
 }

@@ -39,6 +39,18 @@ void stream_guess_speeds(Stream *stream, const int64_t usual_speeds[LINKS]) {
   open_bonder(stream, usual_speeds);
 }
 
+void stream_use_plans(Stream *stream, const bonder_Plan plans[LINKS]) {
+  bonder_drop_Bonder(&stream->bonder);
+  bonder_Bonder_new(stream->now, &stream->bonder);
+  for (int link = 0; link < LINKS; link++) {
+    if (bonder_Bonder_add_link(&stream->bonder, &plans[link]).kind != bonder_IntOrProblem_ok) abort();
+  }
+}
+
+void stream_set_end(Stream *stream, int64_t end) {
+  if (bonder_Bonder_set_end(&stream->bonder, end, stream->now).kind != bonder_NothingOrProblem_ok) abort();
+}
+
 void stream_close(Stream *stream) {
   bonder_drop_Bonder(&stream->bonder);
   free(stream);
@@ -69,6 +81,7 @@ static void encode(Stream *stream) {
   }
 
   if (stream->has_sound && stream->now % (20 * MS) == 0) submit(stream, SOUND_PACKET, bonder_Importance_critical, false);
+  if (stream->now % (20 * MS) == 0) submit(stream, stream->extra_sound, bonder_Importance_critical, false);
   if (stream->now % (40 * MS) != 0) return;
 
   int64_t frame = stream->now / (40 * MS) % stream->group;
@@ -110,8 +123,9 @@ static void transmit(Stream *stream) {
       case bonder_Action_idle:
         return;
       case bonder_Action_send: {
-        const Packet *packet = find_packet(stream, action.send.packet);
+        Packet *packet = find_packet(stream, action.send.packet);
         assert(packet->is_held && stream->now <= packet->deadline);
+        stream->duplicated += ++packet->copies == 2 && packet->importance == bonder_Importance_critical;
         modem_send(&stream->modems[action.send.link],
                    (Datagram){.sequence = action.send.sequence, .packet = action.send.packet, .bytes = packet->size + OVERHEAD});
         break;
@@ -147,6 +161,7 @@ static void judge(Stream *stream) {
     if (!packet->ends_frame) continue;
     stream->key_frames.due += packet->is_key;
     stream->key_frames.on_time += packet->is_key && !stream->is_frame_broken;
+    if (packet->is_key) stream->was_last_key_whole = !stream->is_frame_broken;
     stream->is_frame_broken = false;
   }
 }

@@ -11,6 +11,7 @@ typedef struct {
   int64_t size, deadline;
   bonder_Importance importance;
   bool is_held, has_arrived;
+  int copies;  // How often it has been sent.
   bool is_key, ends_frame;
 } Packet;
 
@@ -29,12 +30,15 @@ typedef struct {
   int64_t group;       // The number of frames from one key frame to the next.
   int64_t key_weight;  // A key frame is this many times the size of another frame.
   bool has_sound, has_optional_frames;
+  int64_t extra_sound;  // Unless this is 0, there's this much sound every 20 ms, on top of the rate.
 
   Packet packets[MAX_HELD];  // By number, going round.
   int64_t submitted, judged;
   Tally tallies[IMPORTANCES], key_frames;
+  bool was_last_key_whole;
   bool is_frame_broken;  // The frame that's being judged has lost a packet.
   int64_t bytes_submitted;
+  int64_t duplicated;     // How many critical packets have been sent more than once.
   int64_t lowest_advice;  // The lowest rate that the encoder has been told to go down to.
   int useless_advice;     // How often it has been told to go down to a rate that's no lower.
   int64_t longest_trip;   // The longest that a packet has taken to arrive since it was submitted.
@@ -48,6 +52,12 @@ Stream *stream_open(int64_t rate, uint64_t seed);
 
 // Starts a new stream's bonder again, with these in place of the usual speeds of 125,000.
 void stream_guess_speeds(Stream *stream, const int64_t usual_speeds[LINKS]);
+
+// The same, with these plans in place of the usual ones.
+void stream_use_plans(Stream *stream, const bonder_Plan plans[LINKS]);
+
+// Says when the stream has to last until, so that its plans aren't used up before then.
+void stream_set_end(Stream *stream, int64_t end);
 
 void stream_run(Stream *stream, int64_t duration);
 void stream_close(Stream *stream);
