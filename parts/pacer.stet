@@ -18,8 +18,10 @@ const extra_time = 3s
 const target_load = 0.85
 const highest_load = 0.95
 
-// A link may come back from a stall, or turn out to be faster. It gets this long to do so.
+// A link may come back from a stall, or turn out to be faster. It gets this long to do so, unless
+// waiting has cost this share of the data that's left.
 const patience = 3s
+const most_overspent = 0.02
 
 // A smaller step up than this isn't worth disturbing the picture for.
 const smallest_step = 1.04
@@ -128,7 +130,8 @@ pub fn Pacer.review(
   // If no link could use up its plan, only their speeds limit the rate, as they do with no end.
   counted = counted_routes(routes)
   even_share = 1.0 / time_left.float_seconds()
-  if counted.all(route => F64(route.meter.spare()) * even_share >= F64(route.estimate.speed)) {
+  share = target_share / (time_left + extra_time).float_seconds()
+  if counted.all(route => F64(route.meter.spare()) * share >= F64(route.estimate.speed)) {
     return none
   }
 
@@ -137,21 +140,22 @@ pub fn Pacer.review(
     @excess = max(output.average_rate() - @advised_rate, 0.0)
   }
 
-  share = target_share / (time_left + extra_time).float_seconds()
   target = @advice_costing(spending(counted, share, target_load))
   @pace = Pace { target, highest: @advice_costing(spending(counted, share, highest_load)) }
 
   rate = min(@measured_rate(output), advice else F64.infinity())
-  load = if is_strained { highest_load } else { 1.0 }
-  if rate <= @rate_costing(spending(counted, even_share, load))
-      or rate + @sound().sent <= F64(lowest_rate) {
+  load = if is_strained { target_load } else { 1.0 }
+  limit = @rate_costing(spending(counted, even_share, load))
+  if rate <= limit or rate + @sound().sent <= F64(lowest_rate) {
     @time_over = max(time_over - elapsed, 0s)
     return none
   }
 
-  // There's nothing to wait for if even all the plans together couldn't pay.
   @time_over = min(time_over + elapsed, patience)
-  if @time_over == patience { return target }
+  overspent = (rate - limit) * @time_over.float_seconds()
+  if @time_over == patience or overspent * even_share > limit * most_overspent { return target }
+
+  // There's nothing to wait for if even all the plans together couldn't pay.
   if rate > @rate_costing(spare * even_share) { @advice_costing(spare * share) } else { none }
 }
 
