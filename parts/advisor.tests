@@ -147,6 +147,7 @@ fn Advisor.paced(
   from: Int,
   to: Int,
   stalled: Size = 0,
+  importance: Importance = :essential,
 ) -> List<Advice> {
   spare = routes.sum(route => F64(route.meter.spare())) + F64(stalled) * 1e6
   supply = Supply { time_left: 1000s, spare }
@@ -156,7 +157,7 @@ fn Advisor.paced(
     packet = Packet {
       number: 0,
       size: 1000,
-      importance: :essential,
+      importance,
       submitted_at: at(ms),
       deadline: at(ms + 1000),
     }
@@ -207,4 +208,20 @@ test "plenty of data leaves the advice as it is with no end, even if the only li
 test "pacing says nothing while no link works" {
   var advisor = Advisor.new(at(0))
   expect advisor.paced(60, [], 500, 6000, stalled: 5) == []
+}
+
+test "critical packets are taken for sound on top of the rate, until the encoder shows otherwise" {
+  var advisor = Advisor.new(at(0))
+  routes = [paying(80)]
+  expect advisor.paced(90, routes, 500, 500, importance: :critical) == [:lower(29_256)]
+
+  var rate: Size = 29
+  for ms in 1000..=40_000 by 500 {
+    for advice in advisor.paced(rate, routes, ms, ms, importance: :critical) {
+      :raise(raised) = advice else panic("it's never told to go down again")
+      rate = Size.of(raised / 1000) else panic("in range")
+    }
+  }
+
+  expect rate == 61
 }

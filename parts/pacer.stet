@@ -37,6 +37,10 @@ type Tally { sent: F64 = 0.0, billed: F64 = 0.0 }
 
 fn Tally.times(self, share: F64) -> Tally { Tally { sent: @sent * share, billed: @billed * share } }
 
+fn Tally.useful_share(self) -> F64? {
+  if @sent < 1.0 { none } else { @sent / @billed }
+}
+
 // The rate to bring the encoder down to, and the most that it may be led up to.
 type Pace { target: PacedRate, highest: PacedRate }
 
@@ -46,8 +50,8 @@ pub type Pacer {
   critical: Tally = Tally {},
   seconds: F64 = 0.0,
   // How far the encoder's output is above the rate that it's given, as it is if the sound is extra.
-  // Until that has been seen, it's taken to be as much as good sound needs.
-  excess: F64 = 16_000.0,
+  // Until that has been seen, it's taken to be as much as the best sound needs, at 256 kbit/s.
+  excess: F64 = 32_000.0,
   advised_rate: F64 = 0.0,
   advised_at: Moment? = none,
   // How long the stream has been costing too much, less how long it hasn't.
@@ -66,6 +70,10 @@ pub fn Pacer.note_send(edit self, held: Held, meter: Meter) {
   (@critical.sent, @critical.billed) = (@critical.sent + sent, @critical.billed + billed)
 }
 
+fn Pacer.fade(edit self, kept: F64) {
+  (@all, @critical, @seconds) = (@all.times(kept), @critical.times(kept), @seconds * kept)
+}
+
 // Returns what's sent and billed each second for sound that's on top of the encoder's rate.
 fn Pacer.sound(self) -> Tally {
   if @critical.sent < 1.0 { return Tally {} }
@@ -75,9 +83,12 @@ fn Pacer.sound(self) -> Tally {
 // Returns the encoder's rate at which the plans would be billed this many bytes a second.
 fn Pacer.rate_costing(self, billed: F64) -> F64 {
   sound = @sound()
-  sent = @all.sent - sound.sent * @seconds
-  useful_share = if sent < 1.0 { 1.0 } else { sent / (@all.billed - sound.billed * @seconds) }
-  (billed - sound.billed) * useful_share
+  rest = Tally {
+    sent: @all.sent - sound.sent * @seconds,
+    billed: @all.billed - sound.billed * @seconds,
+  }
+
+  (billed - sound.billed) * (rest.useful_share() else @all.useful_share() else 1.0)
 }
 
 fn Pacer.advice_costing(self, billed: F64) -> PacedRate {
@@ -119,9 +130,8 @@ pub fn Pacer.review(
 ) -> PacedRate? {
   claim if supply is none or routes.is_empty() { result is none }
 
-  kept = (-elapsed.float_seconds() / fade_seconds).exp()
-  (@all, @critical) = (@all.times(kept), @critical.times(kept))
-  @seconds = (@seconds + elapsed.float_seconds()) * kept
+  @seconds += elapsed.float_seconds()
+  @fade((-elapsed.float_seconds() / fade_seconds).exp())
   @pace = none
   time_over = replace(edit @time_over, 0s)
   Supply { time_left, spare } = try supply
@@ -163,6 +173,8 @@ pub fn Pacer.review(
 pub fn Pacer.lower_to(edit self, rate: Int, now: Moment) -> Int {
   claim min(rate, lowest_rate) <= result <= rate
 
+  // Each byte costs more at a lower rate, since packets are smaller and duplicates find room.
+  if @pace is not none { @fade(0.25) }
   lowered = min(rate, @pace?.target else rate)
   (@advised_rate, @advised_at) = (F64(lowered), now)
   lowered

@@ -174,6 +174,13 @@ static void changes(void) {
   CHECK(lasts(stream) && lowest_minute(0, 900) >= 55000 && stays_between(305, 360, 55000, 72000));
   report(stream);
 
+  stream = start_usual("an earlier end");
+  run_until(stream, 120);
+  stream_set_end(stream, 420 * SECOND);
+  finish(stream, 420);
+  CHECK(lasts(stream) && lowest_minute(180, 420) >= 200000);
+  report(stream);
+
   stream = start_usual("a top-up");
   run_until(stream, 300);
   bonder_Bonder_set_allowance(&stream->bonder, 0, stream_link(stream, 0).allowance + 200 * MB);
@@ -193,6 +200,58 @@ static void changes(void) {
   report(stream);
 }
 
+static void passing_trouble(void) {
+  for (int link = 0; link < LINKS; link++) {
+    Stream *stream = start_usual("a stall of two seconds, and then an outage");
+    int64_t speed = stream->modems[link].speed;
+    run_until(stream, 60);
+    stream->modems[link].speed = 0;
+    run_until(stream, 62);
+    stream->modems[link].speed = speed;
+    run_until(stream, 120);
+    CHECK(stays_between(5, 120, rates[5], rates[5] + 1));
+
+    stream->modems[link].loss_percent = 100;
+    run_until(stream, 240);
+    stream->modems[link].loss_percent = 0;
+    finish(stream, 600);
+    CHECK(lasts(stream) && stays_between(125, 240, 80000, 95000) && stays_between(300, 540, 135000, 170000));
+    report(stream);
+  }
+
+  Stream *stream = start_usual("a link that rests, and then recovers");
+  stream->latency = 400 * MS;
+  run_until(stream, 120);
+  stream->modems[0].loss_percent = 30;
+  run_until(stream, 240);
+  stream->modems[0].loss_percent = 0;
+  finish(stream, 600);
+  CHECK(stream->was_last_key_whole && mean_rate(135, 240) <= 100000 && stays_between(300, 540, 135000, 170000));
+  report(stream);
+}
+
+static void other_costs(void) {
+  // The sound and its duplicates cost 68,000 a second, which leaves about 75,000 for the picture.
+  Stream *stream = start_usual("loud sound");
+  stream->extra_sound = 600;
+  finish(stream, 600);
+  CHECK(lasts(stream) && stays_between(5, 60, 65000, 75000));
+  report(stream);
+
+  // Resends leave about 122,000. The rate dips in the first minute, until every link is resting.
+  stream = start_usual("every link loses 12%");
+  for (int link = 0; link < LINKS; link++) stream->modems[link].loss_percent = 12;
+  finish(stream, 600);
+  CHECK(stream->key_frames.on_time >= 290 && lowest_minute(60, 600) >= 105000 && mean_rate(5, 300) <= 122000);
+  report(stream);
+
+  stream = start_usual("only just enough data");
+  stream->rate = stream->max_rate = 136000;
+  finish(stream, 600);
+  CHECK(lasts(stream) && stays_between(0, 600, 136000, 136000));
+  report(stream);
+}
+
 static void too_little_data(void) {
   Stream *stream = start("too little data", 1.5, 1.5, 1.5, 1);
   stream->rate = stream->max_rate = 40000;
@@ -208,6 +267,8 @@ int main(void) {
   deaf_encoder();
   failing_link();
   changes();
+  passing_trouble();
+  other_costs();
   too_little_data();
   return failures != 0;
 }
