@@ -14,7 +14,7 @@ import ./parts/meter { ByteCount, Meter, Overhead, PacketSize }
 import ./parts/pacer { Supply }
 import ./parts/packet { Importance, Packet }
 import ./parts/probe_budget { SentProbe, cost_in_minute }
-import ./parts/queues { Queues, is_as_submitted }
+import ./parts/queues { Held, Queues, is_as_submitted }
 import ./parts/routing
 
 // A link's data plan.
@@ -409,11 +409,13 @@ export fn Bonder.next(edit self, now: Moment) -> Action {
   claim if result is :send(send) { @has_spared_reserve(send) }
 
   // **Pacing.** Optional packets and duplicates never spend data that's held back.
-  claim if result is :send(send) and @is_extra(send) { @has_all_held_back(send) }
+  claim if result is :send(send) and @is_extra(send) { has_all_held_back(@links, send.link, @now) }
 
   // Other packets only do if they can't wait for another plan. The claim on progress says that they
   // then go.
-  claim if result is :send(send) { @has_spared_held_back(send) }
+  claim if result is :send(send) {
+    has_spared_held_back(@links, send.link, @queues.submitted[send.packet], @now)
+  }
 
   // **Advice.** It comes at most twice a second.
   claim if result is :lower_rate(rate) | :raise_rate(rate) {
@@ -546,8 +548,8 @@ fn Bonder.next_send(edit self) -> Send? {
       and is_recorded(:send(send), @links, old @links, @queues.submitted)
       and is_fair_copy(send, @links, @queues.submitted[send.packet])
       and @has_spared_reserve(send)
-      and @has_spared_held_back(send)
-      and (not @is_extra(send) or @has_all_held_back(send))
+      and has_spared_held_back(@links, send.link, @queues.submitted[send.packet], @now)
+      and (not @is_extra(send) or has_all_held_back(@links, send.link, @now))
       and has_same_probes(@links, old @links)
       and @history == (old @history).after(:send(send), @links, @now)
     none => identical(self, old self)
@@ -564,9 +566,12 @@ fn Bonder.next_send(edit self) -> Send? {
     return none
   }
 
+  spec before = @links
+  spec demand = routing.demand_on(routes, @queues, @now)
   link = choice.route.link
   var held = @queues.remove_at(choice.stage, choice.index)
   sequence = @links[link].transmit(held.packet, @now)
+  proof holds_were_kept(@links, before, routes, choice.route, held, demand, @now)
   @advisor.note_send(held, choice.route.meter)
   if not held.was_sent and choice.route.is_risky_for(held.packet, @now) { @advisor.note_risk(held) }
   held.note_sent(link)

@@ -225,14 +225,14 @@ spec fn Bonder.lacks_duplicate(self, packet: Packet) -> Bool {
     }
 }
 
-spec fn Bonder.has_waited_a_third(self, packet: Packet) -> Bool {
-  (@now - packet.submitted_at) * 3 > packet.deadline - packet.submitted_at
+spec fn has_waited_a_third(packet: Packet, now: Moment) -> Bool {
+  (now - packet.submitted_at) * 3 > packet.deadline - packet.submitted_at
 }
 
 // Says that a packet has waited a third of its time, or that no plan above its reserve could
 // deliver it.
 spec fn Bonder.has_only_reserves_for(self, packet: Packet) -> Bool {
-  @has_waited_a_third(packet) or every link in @links {
+  has_waited_a_third(packet, @now) or every link in @links {
     link.meter.allowance <= link.meter.reserve or not could_deliver(link, packet, @now)
   }
 }
@@ -249,7 +249,7 @@ spec fn Bonder.has_spared_reserve(self, send: Send) -> Bool {
 // Says that a packet has waited a third of its time, or that no plan with unheld data could deliver
 // it.
 spec fn Bonder.has_only_held_back_for(self, packet: Packet) -> Bool {
-  @has_waited_a_third(packet) or every link in @links {
+  has_waited_a_third(packet, @now) or every link in @links {
     unheld(link.meter, @now) <= 0 or not could_deliver(link, packet, @now)
   }
 }
@@ -257,15 +257,14 @@ spec fn Bonder.has_only_held_back_for(self, packet: Packet) -> Bool {
 // Says that the plan which has just paid for a packet had unheld data until then, or that the
 // packet couldn't wait for one that has. It needn't wait for a link that was lately caught
 // dropping.
-spec fn Bonder.has_spared_held_back(self, send: Send) -> Bool {
-  packet = @queues.submitted.get(send.packet) else return false
-  meter = @links.get(send.link)?.meter else return false
-  meter.allowance + packet.size + meter.overhead - meter.reserve > held_back(meter, @now)
-    or @has_waited_a_third(packet)
-    or every link in @links {
-      unheld(link.meter, @now) <= 0
-        or not could_deliver(link, packet, @now)
-        or not is_at_least_ago(link.drops.caught_at, 40s, @now)
+spec fn has_spared_held_back(links: [Link], chosen: Size, packet: Packet, now: Moment) -> Bool {
+  meter = links.get(chosen)?.meter else return false
+  meter.allowance + packet.size + meter.overhead - meter.reserve > held_back(meter, now)
+    or has_waited_a_third(packet, now)
+    or every link in links {
+      unheld(link.meter, now) <= 0
+        or not could_deliver(link, packet, now)
+        or not is_at_least_ago(link.drops.caught_at, 40s, now)
     }
 }
 
@@ -277,10 +276,9 @@ spec fn Bonder.is_extra(self, send: Send) -> Bool {
 
 // Says that the plan which has just paid for a packet still has all that it holds back, and that so
 // do the working plans between them.
-spec fn Bonder.has_all_held_back(self, send: Send) -> Bool {
-  link = @links.get(send.link) else return false
-  link.meter.allowance - link.meter.reserve >= held_back(link.meter, @now)
-    and total_unheld(@links, @now) >= 0
+spec fn has_all_held_back(links: [Link], chosen: Size, now: Moment) -> Bool {
+  meter = links.get(chosen)?.meter else return false
+  meter.allowance - meter.reserve >= held_back(meter, now) and total_unheld(links, now) >= 0
 }
 
 // Says that a link was caught dropping packets in the last 40 seconds, and may leave this one to a

@@ -44,6 +44,15 @@ pub spec fn are_working_routes(routes: [Route], links: [Link], now: Moment) -> B
     and every index, link in links {
       if link.health == :working { is_among(route_on(links, index, now), routes) }
     }
+    and unheld_on(routes) == unheld_on_working(links, now)
+}
+
+pub spec fn unheld_on(routes: [Route]) -> Int { routes.sum(route => route.unheld()) }
+
+pub spec fn unheld_on_working(links: [Link], now: Moment) -> Int {
+  links.sum(link => {
+    if link.health == :working { link.meter.spare() - link.meter.held_back(now) } else { 0 }
+  })
 }
 
 pub fn working_routes(links: [Link], now: Moment) -> List<Route> {
@@ -51,6 +60,8 @@ pub fn working_routes(links: [Link], now: Moment) -> List<Route> {
 
   var routes = List<Route>()
   for link in 0..links.size {
+    invariant unheld_on(routes) == unheld_on_working(links[..link], now)
+
     if links[link].health == :working { routes.push(route_on(links, link, now)) }
   }
 
@@ -145,6 +156,8 @@ fn Route.rank(self, packet: Packet) -> (Int, F64) {
 // Returns whether a packet that the stream can do without may be paid for here. It has to fit the
 // total too, or one plan's data could go on extras while essential packets drained the others.
 fn Route.can_pay_for_extra(self, size: PacketSize, routes: [Route]) -> Bool {
+  claim result == (@meter.cost(size) <= min(@unheld(), unheld_on(routes)))
+
   cost = @meter.cost(size)
   cost <= @unheld() and cost <= routes.sum(route => i128(route.unheld()))
 }
@@ -275,6 +288,13 @@ pub fn choose(queues: Queues, routes: [Route], now: Moment) -> Choice? {
         and first != choice.route.link
         and held.packet.importance == :critical
         and meter.allowance - held.packet.size - meter.overhead >= meter.reserve)
+  }
+
+  // **Pacing.** An optional packet or a duplicate leaves all that's held back.
+  claim if result is some(choice) {
+    held = queues.by_stage[Int(choice.stage)][choice.index]
+    (held.carriers == :nobody and held.packet.importance != :optional)
+      or choice.route.meter.cost(held.packet.size) <= min(choice.route.unheld(), unheld_on(routes))
   }
 
   claim if result is none { can_carry_none(routes, queues, now) }

@@ -35,6 +35,7 @@ proof fn scheduler_agrees(bonder: Bonder, routes: [routing.Route], packet: Packe
     )
 
   record_shows_waiting(bonder, packet)
+  totals_agree(bonder.links, bonder.now)
   if bonder.queues.by_stage[0].first() is some(held) { record_shows_waiting(bonder, held.packet) }
   if bonder.queues.by_stage[1].first() is some(held) { record_shows_waiting(bonder, held.packet) }
   if bonder.queues.by_number.get(packet.number) is some(held)
@@ -76,5 +77,55 @@ proof fn essentials_went_first(bonder: Bonder, route: routing.Route, sent: Packe
     }
   } by {
     record_shows_waiting(bonder, packet)
+  }
+}
+
+// The scheduler's total of unheld data is the one that the claims use.
+proof fn totals_agree(links: [Link], now: Moment) {
+  claim routing.unheld_on_working(links, now) == total_unheld(links, now)
+}
+
+// What a working link is billed for comes off the total.
+proof fn total_falls(links: [Link], before: [Link], link: Size, cost: Int, now: Moment) {
+  require links.size == before.size and link < links.size
+  require has_same_health(links, before) and before[link].health == :working
+  require every index in 0..links.size {
+    unheld(links[index].meter, now)
+      == unheld(before[index].meter, now) - if index == link { cost } else { 0 }
+  }
+
+  claim total_unheld(links, now) == total_unheld(before, now) - cost
+}
+
+// `links` are as `before`, except that the route's link has been given the packet.
+proof fn holds_were_kept(
+  links: [Link],
+  before: [Link],
+  routes: [routing.Route],
+  route: routing.Route,
+  held: Held,
+  demand: routing.Demand,
+  now: Moment,
+) {
+  require routing.are_working_routes(routes, before, now) and routing.is_among(route, routes)
+  require routing.may_carry(route, held, routes, demand, now)
+  require has_same_health(links, before) and route.link < links.size
+  require every index in 0..links.size {
+    index == route.link or identical(links[index], before[index])
+  }
+
+  require links[route.link].meter.has_terms_of(route.meter)
+  require links[route.link].meter.allowance
+    == route.meter.allowance - held.packet.size - route.meter.overhead
+  claim has_spared_held_back(links, route.link, held.packet, now)
+  claim if held.carriers != :nobody or held.packet.importance == :optional {
+    has_all_held_back(links, route.link, now)
+  }
+
+  prove route.held_back == held_back(links[route.link].meter, now)
+
+  if held.carriers != :nobody or held.packet.importance == :optional {
+    totals_agree(before, now)
+    total_falls(links, before, route.link, held.packet.size + route.meter.overhead, now)
   }
 }

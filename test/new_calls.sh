@@ -1,6 +1,6 @@
 #!/bin/sh
-# Proves that no call, including one that's added later, changes a plan, a submitted packet or what
-# `next` has returned, unless it's listed here. It runs in the package's folder.
+# Proves that no call, including one that's added later, changes a plan, the end, a submitted packet
+# or what `next` has returned, unless it's listed here. It runs in the package's folder.
 #
 # These claims belong below the type Bonder. But the C header would list them as not proved, even
 # when they are, so they're added to a copy.
@@ -15,6 +15,7 @@ cat > claims.txt <<'END'
   claim every pub method except [add_link, set_allowance, set_end, next] { has_same_meters(@links, old @links) }
   claim every pub method except [add_link, next] { has_same_probes(@links, old @links) }
   claim every pub method except [submit, next] { @queues.submitted == old @queues.submitted }
+  claim every pub method except [set_end] { @end == old @end }
   claim every pub method except [next] { @history == old @history }
 END
 
