@@ -1,8 +1,14 @@
 // Streams a walk through town over three simulated modems, and prints a line every two seconds.
+// It then streams a ten-minute event on plans that are too small for it, with and without an end.
 #include <stdio.h>
 #include "stream.h"
 
 static long kilobits(int64_t bytes) { return (long)(bytes * 8 / 1000); }
+
+static void print_scores(Stream *stream) {
+  printf(" %5.0f %9.0f %8.0f\n", stream_take_score(stream, bonder_Importance_critical),
+         stream_take_score(stream, bonder_Importance_essential), stream_take_score(stream, bonder_Importance_optional));
+}
 
 static const char *change_conditions(Stream *stream, int second) {
   Modem *modems = stream->modems;
@@ -27,7 +33,7 @@ static const char *change_conditions(Stream *stream, int second) {
   }
 }
 
-int main(void) {
+static void walk_through_town(void) {
   Stream *stream = stream_open(300000, 1);
   int64_t billed[LINKS] = {0};
 
@@ -46,9 +52,39 @@ int main(void) {
       billed[link] = stream->modems[link].billed;
     }
 
-    printf(" %5.0f %9.0f %8.0f\n", stream_take_score(stream, bonder_Importance_critical),
-           stream_take_score(stream, bonder_Importance_essential), stream_take_score(stream, bonder_Importance_optional));
+    print_scores(stream);
   }
 
   stream_close(stream);
+}
+
+static void cover_event(bool has_end) {
+  Stream *stream = stream_open(300000, 1);
+  bonder_Plan plan = {.allowance = 32000000, .reserve = 2000000, .overhead = OVERHEAD, .usual_speed = 125000};
+  stream_use_plans(stream, (bonder_Plan[LINKS]){plan, plan, plan});
+
+  // This is all that pacing needs. Call it again if the event runs over.
+  if (has_end) bonder_Bonder_set_end(&stream->bonder, stream->now + 600 * SECOND, stream->now);
+
+  printf("\nTen minutes on three plans of 32 MB, %s\n", has_end ? "with the end set" : "with no end set");
+  puts("               MB left (held back)                       % on time");
+  puts("time encoder   A             B             C             sound essential optional");
+  for (int minute = 1; minute <= 10; minute++) {
+    stream_run(stream, 60 * SECOND);
+    printf("%3dm %7ld  ", minute, kilobits(stream->rate));
+    for (int link = 0; link < LINKS; link++) {
+      bonder_LinkStatus status = stream_link(stream, link);
+      printf("%5.1f (%4.1f)  ", status.allowance / 1e6, status.held_back / 1e6);
+    }
+
+    print_scores(stream);
+  }
+
+  stream_close(stream);
+}
+
+int main(void) {
+  walk_through_town();
+  cover_event(false);
+  cover_event(true);
 }
