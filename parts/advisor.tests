@@ -225,3 +225,8 @@ test "critical packets are taken for sound on top of the rate, until the encoder
 
   expect rate == 61
 }
+
+test "a stream isn't led up on the last bytes of spare data, which can't pay for a packet" {
+  var advisor = Advisor.new(at(0))
+  expect advisor.paced(60, [Route { ..route(), meter: Meter.new(999, 0, 0) }], 500, 6000) == []
+}

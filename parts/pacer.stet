@@ -135,7 +135,10 @@ pub fn Pacer.review(
   @pace = none
   time_over = replace(edit @time_over, 0s)
   Supply { time_left, spare } = try supply
-  if routes.is_empty() { return none }
+  if routes.is_empty() {
+    @pace = Pace { target: lowest_rate, highest: lowest_rate }
+    return none
+  }
 
   // If no link could use up its plan, only their speeds limit the rate, as they do with no end.
   counted = counted_routes(routes)
