@@ -191,8 +191,8 @@ pub fn Advisor.review(
   // The budget is for the stream's average, and the ceiling is for its key frames.
   budget = period.budget(routes)
   ceiling = @output.rate_for_bursts_of(@burst_limit.bytes(@output, routes, period.longest_lifetime))
-  is_short = @last_strain_at is some(then) and now - then <= @output.time_between_keys()
-  paced = @pacer.review(supply, period.best_routes(routes), @output, is_short, elapsed, now)
+  was_strained = @last_strain_at is some(then) and now - then <= @output.time_between_keys()
+  paced = @pacer.review(supply, period.best_routes(routes), @output, was_strained, elapsed, now)
   lowered: Int? = if keeps_missing {
     whole(min(budget, ceiling))
   } else if is_overloaded {

@@ -230,3 +230,8 @@ test "a stream isn't led up on the last bytes of spare data, which can't pay for
   var advisor = Advisor.new(at(0))
   expect advisor.paced(60, [Route { ..route(), meter: Meter.new(999, 0, 0) }], 500, 6000) == []
 }
+
+test "an encoder isn't told 8,000 over and over, though its sound alone costs too much" {
+  var advisor = Advisor.new(at(0))
+  expect advisor.paced(16, [paying(5)], 500, 8000, importance: :critical) == [:lower(8000)]
+}

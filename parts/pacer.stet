@@ -159,7 +159,8 @@ pub fn Pacer.review(
   rate = min(@measured_rate(output), advice else F64.infinity())
   load = if is_strained { target_load } else { 1.0 }
   limit = @rate_costing(spending(counted, even_share, load))
-  if rate <= limit or rate + @sound().sent <= F64(lowest_rate) {
+  is_at_lowest = min(rate + @sound().sent, advice else F64.infinity()) <= F64(lowest_rate)
+  if rate <= limit or is_at_lowest {
     @time_over = max(time_over - elapsed, 0s)
     return none
   }
