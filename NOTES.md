@@ -51,7 +51,7 @@
 - The times of 4, 8 and 13 seconds below are for key frames up to four seconds apart. With a longer gap, up to ten seconds, they're one gap, two gaps, and three gaps and a second. The gap is the longest between two key frames in the last 21 seconds, and the advice settles within two minutes.
 - It's also told to go down when essential packets miss their deadlines twice in 13 seconds, or four times if links went silent under them. The new rate makes key frames 15% to 32% smaller, or more if the links' estimates call for that.
 - A miss doesn't count if a lower rate wouldn't have helped: if no link was working and near enough, if a late packet had hardly anything ahead of it, or if a lost one had less than half of what the links can deliver within its deadline ahead of it.
-- After two seconds with no packet dropped and no reserve used, the encoder is told that it may go up by 10% to 50%. A packet that only dips into a reserve counts as using it, and some working link has to have data beyond its reserve. So an encoder that's running is never told to go up while the stream is living on reserves. It gets less, or nothing, if its key frames wouldn't fit, or if packets have waited a third of their time in the last four seconds and it would pass 85% of what the links can carry.
+- After two seconds with no packet dropped and no reserve used, the encoder is told that it may go up by 10% to 50%. A packet that only dips into a reserve counts as using it, and some working link has to have data beyond its reserve. So an encoder that's running is never told to go up while the stream is living on reserves. It gets less, or nothing, if its key frames wouldn't fit, if its data wouldn't last, or if packets have waited a third of their time in the last four seconds and it would pass 85% of what the links can carry.
 - An encoder that has submitted nothing for two seconds, after it was told to go down, is told every two seconds that it may start again at 8,000 bytes a second. That needs a working link that has data beyond its reserve, or can pay for a packet of 1,200 bytes. One that stopped by itself gets no advice, and that's assumed if it went on for two calm seconds, or any five, after it was last told to go down.
 - Key frames that missed go on limiting the rate until the links can deliver a fifth more than they could then. Otherwise the limit is only eased once key frames have arrived with time to spare for eight seconds. A single miss in the next 13 seconds brings the rate down again. Each time that an eased limit comes down, the next try waits four times as long, up to four minutes.
 - A queue only lowers a link's speed if the link had half a round trip of bytes to carry. Until it has delivered more than its speed, that's judged at no more than 125,000 bytes a second.
@@ -69,3 +69,7 @@
 - An essential packet uses held-back data once it has waited a third of its time, or if no plan with unheld spare data can deliver it in time, leaving out a resting link that would pass it up. It may dip in, and it takes held-back data before a reserve. Probes may use it too.
 - Within five seconds, the encoder is brought down to what the spare data can pay for until the end, counting overhead, duplicates and resends. It isn't led above that, and pacing never advises less than 8,000.
 - Data counts for the advice only as far as its link can carry it, and not while that rests or stays stalled. The rate climbs again within a minute of a top-up, an earlier end or a link's recovery.
+- The encoder is only brought down for its data once it costs more than that can pay for. It then goes to 96% of what the data pays for over the time left and three seconds, with no link counted for more than 85% of its speed. It's led up to the same, or to 95% of the speeds if packets aren't waiting, and only if that's 4% higher.
+- If all the plans together could pay, but some are on links that are stalled, resting or too slow, the encoder is brought down after three seconds, or once waiting has cost 2% of the data. A link's speed is as estimated then, so a large plan on a link that's faster than its guess may slow the stream for a while.
+- A link that's on trial after a rest doesn't count for pacing yet. One that's too slow for the deadlines only counts if there's nothing better. With only reserves left, pacing advises 8,000.
+- Pacing takes up to 32,000 bytes a second of critical packets to be sound on top of the encoder's rate, until the encoder's output has shown how much is, eight seconds or more after its last advice.

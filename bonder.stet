@@ -65,8 +65,9 @@ pub type Action =
   | send(Send)
   | probe(Probe)
   | release(Release)
-  // The links can't keep up, on average or with its key frames. Set the encoder to at most this
-  // many bytes per second, or as near as it goes. It's 0 if every link is stalled or out of data.
+  // The links can't keep up, on average or with its key frames, or the data won't last until the
+  // end. Set the encoder to at most this many bytes per second, or as near as it goes. It's 0 if
+  // every link is stalled or out of data.
   | lower_rate(Int)
   // The links are keeping up. If the encoder is below this many bytes per second, it may go up to
   // it. If it has stopped, it can start again at this rate, or as near as it goes.
