@@ -1,8 +1,7 @@
 # Notes
 
 ## Open questions
-- **Should pacing go below 8,000 for an encoder that can?** The ticket says that it never does, and also that a stream lasts if its plans can pay for its lowest rate. Those clash if that rate is under 8,000. Today 8,000 wins, so rule 18 takes the lowest rate to be at least that.
-- **Does a resting link's data count if every link with spare data is resting?** Today it does, since those links are then carrying the stream. The alternative would bring the encoder down to 8,000 wherever all the links lose a tenth, however much data they have.
+- **Should a report add to an allowance that was set after the send?** Today it doesn't. `set_allowance` says what the plan has left, and the carrier never billed that datagram, so adding its cost would break rule 1. A caller that works out a top-up from `link_status` should report first, or it loses those bytes.
 
 ## Rules that must always hold
 1. No link is given more bytes than its plan has left, counting tests, duplicates, resends and headers.
@@ -22,7 +21,9 @@
 15. A link that drops a tenth or more of what it's given doesn't go on spoiling a stream that the other links could carry without it, and is used again once it recovers.
 16. Optional packets and duplicates never spend data that's held back for later.
 17. An essential packet that has waited a third of its time is never kept back to save data for later.
-18. If the encoder follows the advice, and steady links can carry and pay for its lowest rate until the end, the stream is still on the air at the end.
+18. If the encoder follows the advice, and steady links can carry and pay for its lowest rate until the end, the stream is still on the air at the end. That rate is taken to be at least 8,000.
+19. A packet that's reported as unsent is sent again before the library is idle, if it can go.
+20. A report changes no other link's health or allowance.
 
 ## Other rules
 - A deadline is for arriving, on the sender's clock.
@@ -43,7 +44,10 @@
 - A critical packet goes without its duplicate if no second link has room and data to spare before it's acknowledged.
 - An essential packet uses a reserve only if no other plan can deliver it in time, or if it has waited a third of its time and they still have no room. The packet that takes a plan down to its reserve may dip into it, and small probes may use it too.
 - A packet is taken as lost once its acknowledgment is at least 100 ms later than predicted. It's then sent again, whatever its importance, if there's still time. If nothing sent after it on that link has been acknowledged, the link is stalled.
-- A late acknowledgment counts for ten seconds after the packet was sent.
+- A late acknowledgment counts for ten seconds after the packet was sent, and so does a report that a datagram never left. The first report or acknowledgment of a datagram stands. A later one only moves the clock, as does one with an unknown link or sequence.
+- A report gives the plan back what the datagram cost, with its overhead, unless the allowance has been set since the send. What the plan holds back doesn't change.
+- A report stalls its link at once, unless something sent on it later has been acknowledged. Either way the link no longer carries that copy, so the packet or its duplicate goes again without waiting to be overdue. Probes are timed and limited as though the datagram had left.
+- A reported datagram isn't a loss, so it doesn't count toward resting its link. A packet that reaches its deadline with every copy reported is released as `dropped`.
 - The answer to a probe that was sent before a stall ends it too, unless something later has been acknowledged.
 - A small probe is 16 bytes, plus overhead. A quiet link gets one each second, or every five if its plan is nearly used up. For the first five seconds of a stall it gets four a second.
 - A large probe is 1,200 bytes. A working link gets one about every five seconds while it's below 60,000 bytes a second, even if that's its usual speed, unless its packets are being timed anyway. It's every second while the last timing doesn't fit the link's speed, if the limit on probes allows.
@@ -68,7 +72,7 @@
 - An optional packet or a duplicate also doesn't go if the working plans would then have less spare data, in total, than they hold back in total.
 - An essential packet uses held-back data once it has waited a third of its time, or if no plan with unheld spare data can deliver it in time, leaving out a resting link that would pass it up. It may dip in, and it takes held-back data before a reserve. Probes may use it too.
 - Within five seconds, the encoder is brought down to what the spare data can pay for until the end, counting overhead, duplicates and resends. It isn't led above that, and pacing never advises less than 8,000.
-- Data counts for the advice only as far as its link can carry it, and not while that rests or stays stalled. The rate climbs again within a minute of a top-up, an earlier end or a link's recovery.
+- Data counts for the advice only as far as its link can carry it, and not while that rests or stays stalled. But a resting link's data counts if every link with spare data is resting. The rate climbs again within a minute of a top-up, an earlier end or a link's recovery.
 - The encoder is only brought down for its data once it costs more than that can pay for. It then goes to 96% of what the data pays for over the time left and three seconds, with no link counted for more than 85% of its speed. It's led up to the same, or to 95% of the speeds if packets aren't waiting, and only if that's 4% higher.
 - If all the plans together could pay, but some are on links that are stalled, resting or too slow, the encoder is brought down after three seconds, or once waiting has cost 2% of the data. A link's speed is as estimated then, so a large plan on a link that's faster than its guess may slow the stream for a while.
 - A link that's on trial after a rest doesn't count for pacing yet. One that's too slow for the deadlines only counts if there's nothing better. With only reserves left, pacing advises 8,000.
