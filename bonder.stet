@@ -514,23 +514,7 @@ fn Bonder.requeue_lost(edit self) {
 
     was_working = @links[link].health == :working
     was_resting = @links[link].drops.is_resting(@now)
-    lost = @links[link].give_up_overdue(@now)
-    for done, packet in lost {
-      invariant every number: Size {
-        if @queues.by_number.get(number) is some(held) {
-          to_do = lost[done..].count(each => each.number == number)
-          held.carriers.are_among(@links.size) and every index, each in @links {
-            each.copies_of(number) + (if index == link { to_do } else { 0 })
-              == held.carriers.copies_on(index)
-          }
-        }
-      }
-
-      var held = @queues.remove(packet) else continue
-      held.note_lost(link)
-      @queues.put(held)
-    }
-
+    @queues.note_lost(@links[link].give_up_overdue(@now), link)
     if @links[link].drops.is_resting(@now) {
       if not was_resting { @advisor.note_rest(@now) }
     } else if was_working and @links[link].health == :stalled and not @links[link].is_overrun {

@@ -190,6 +190,17 @@ pub fn Queues.remove(edit self, packet: Packet) -> Held? {
   none
 }
 
+// Notes that a link is no longer carrying these packets, so that those still held may go again.
+pub fn Queues.note_lost(edit self, lost: [Packet], link: Size) {
+  proved require every packet in lost { is_as_submitted(packet, @submitted) }
+
+  for packet in lost {
+    var held = @remove(packet) else continue
+    held.note_lost(link)
+    @put(held)
+  }
+}
+
 // Removes one packet whose deadline has passed, if there is one.
 pub fn Queues.remove_expired(edit self, now: Moment) -> Held? {
   claim if result is some(held) {
