@@ -309,6 +309,19 @@ export fn Bonder.acknowledge(edit self, link: Int, sequence: Int, now: Moment) {
   }
 }
 
+// Reports that a packet or a probe never left, as when its socket refuses it. Its link stalls,
+// unless something later has been acknowledged there, and `next` sends the packet again if it can.
+// Only the first report or acknowledgment of a datagram counts, for ten seconds after the send.
+// Unknown numbers are ignored.
+export fn Bonder.report_unsent(edit self, link: Int, sequence: Int, now: Moment) {
+  @now = max(@now, now)
+  if not 0 <= link < @links.size { return }
+  was_working = @links[link].health == :working
+  unsent = @links[link].report_unsent(sequence, @now) else return
+  @queues.note_lost(unsent.lost, link)
+  if was_working and @links[link].has_cut_out(@now) { @advisor.burst_limit.note_stall(@now) }
+}
+
 // Returns the next thing to do. Call it until it returns `idle`, every 5 ms or so and after each
 // batch of packets. Report the acknowledgments that have come in first, or links will look stalled.
 export fn Bonder.next(edit self, now: Moment) -> Action {
@@ -515,11 +528,8 @@ fn Bonder.requeue_lost(edit self) {
     was_working = @links[link].health == :working
     was_resting = @links[link].drops.is_resting(@now)
     @queues.note_lost(@links[link].give_up_overdue(@now), link)
-    if @links[link].drops.is_resting(@now) {
-      if not was_resting { @advisor.note_rest(@now) }
-    } else if was_working and @links[link].health == :stalled and not @links[link].is_overrun {
-      @advisor.burst_limit.note_stall(@now)
-    }
+    if not was_resting and @links[link].drops.is_resting(@now) { @advisor.note_rest(@now) }
+    if was_working and @links[link].has_cut_out(@now) { @advisor.burst_limit.note_stall(@now) }
   }
 }
 

@@ -307,3 +307,132 @@ test "an essential packet takes held-back data, and an optional one waits until 
     expect bonder.actions(905) == [release(1, :dropped)]
   }
 }
+
+// The links answer their first probes at 20, 60 and 80 ms, and it's then 100 ms.
+fn on_air(links: Size = 2, allowance: Int = 1_000_000) -> Bonder {
+  var bonder = Bonder.new(at(0))
+  for _ in 0..links { _ = bonder.add_link(plan(allowance, 0)) }
+  expect bonder.actions(0).size == links
+  for link in 0..links { bonder.acknowledge(link, 0, at([20, 60, 80][link])) }
+  expect bonder.actions(100) == []
+  bonder
+}
+
+fn Bonder.add_full(edit self, deadline: Int = 200) {
+  _ = @submit(1200, :essential, at(deadline).micros(), @now)
+}
+
+// The same, just after a packet has been sent on link 0 as sequence 1.
+fn sending(deadline: Int = 200) -> Bonder {
+  var bonder = on_air()
+  bonder.add_full(deadline)
+  expect bonder.actions(100) == [send(0, 0, 1)]
+  bonder
+}
+
+// Asks what to do every 5 ms until a time, and returns each action with when it came.
+fn Bonder.actions_until(edit self, last: Int) -> List<(Int, Action)> {
+  var timed = List<(Int, Action)>()
+  for ms in @now.ms()..=last by 5 { timed.extend(@actions(ms).map(action => (ms, action))) }
+  timed
+}
+
+fn Bonder.healths(self) -> List<Health> {
+  List.filled_by(@links.size, link => @link_status(link)?.health else panic("it was added"))
+}
+
+test "a packet that never left goes on another link, and its own is stalled until a probe" {
+  var bonder = sending()
+  bonder.report_unsent(0, 1, at(100))
+  expect bonder.healths() == [:stalled, :working]
+  expect bonder.actions_until(165) == [(100, send(0, 1, 1))]
+  bonder.acknowledge(1, 1, at(170))
+  expect bonder.actions_until(365) == [(170, release(0, :delivered)), (350, probe(0, 2))]
+  bonder.acknowledge(0, 2, at(370))
+  expect bonder.healths() == [:working, :working]
+}
+
+test "a report moves all that its link was carrying" {
+  var bonder = sending(1000)
+  bonder.add_full(1000)
+  expect bonder.actions(100) == [send(1, 0, 2)]
+  bonder.report_unsent(0, 2, at(100))
+  expect bonder.healths() == [:stalled, :working]
+  expect bonder.actions(100) == [send(0, 1, 1), send(1, 1, 2)]
+
+  // The first packet did leave, so its acknowledgment still counts.
+  bonder.acknowledge(0, 1, at(130))
+  expect bonder.actions(130) == [release(0, :delivered)]
+}
+
+test "a report doesn't stall a link that has delivered something later" {
+  var bonder = sending(1000)
+  bonder.add_full(1000)
+  expect bonder.actions_until(135) == [(100, send(1, 0, 2))]
+  bonder.acknowledge(0, 2, at(140))
+  bonder.report_unsent(0, 1, at(140))
+  expect bonder.healths() == [:working, :working]
+  expect bonder.actions(140) == [release(1, :delivered), send(0, 0, 3)]
+}
+
+test "a critical packet gets a new duplicate when one copy is reported, if there's a third link" {
+  links = each(2, 3)
+  var bonder = on_air(links)
+  _ = bonder.submit(160, :critical, at(200).micros(), at(100))
+  expect bonder.actions(100) == [send(0, 0, 1), send(0, 1, 1)]
+  bonder.report_unsent(0, 1, at(100))
+  expect bonder.actions(100) == if links == 3 { [send(0, 2, 1)][..] } else { [] }
+  expect bonder.actions_until(205) == [(205, release(0, :unconfirmed))]
+}
+
+test "a late report of an old copy leaves the link carrying a newer one" {
+  var bonder = sending(1000)
+  bonder.add_full(1000)
+  expect bonder.actions(100) == [send(1, 0, 2)]
+  bonder.acknowledge(0, 2, at(140))
+  expect bonder.actions_until(240) == [(140, release(1, :delivered)), (235, send(0, 0, 3))]
+  bonder.report_unsent(0, 1, at(240))
+  expect bonder.healths() == [:working, :working] and bonder.actions(240) == []
+}
+
+// Returns whether nothing but the time tells a bonder from how it was, now or for two seconds.
+fn Bonder.has_only_moved_clock(self, before: Bonder, ms: Int) -> Bool {
+  var actual = copy self, wanted = Bonder { ..before, now: at(ms) }
+  @now == at(ms)
+    and [0, 1].all(link => @link_status(link) == wanted.link_status(link))
+    and actual.actions_until(ms + 2000) == wanted.actions_until(ms + 2000)
+}
+
+test "an acknowledgment or another report only moves the clock once a datagram is reported" {
+  var bonder = sending()
+  bonder.report_unsent(0, 1, at(100))
+  expect bonder.actions(100) == [send(0, 1, 1)]
+  before = bonder
+  bonder.report_unsent(0, 1, at(105))
+  bonder.acknowledge(0, 1, at(110))
+  expect bonder.has_only_moved_clock(before, 110) and bonder.actions(110) == []
+}
+
+test "a report only moves the clock once its datagram is acknowledged" {
+  var bonder = sending()
+  bonder.acknowledge(0, 1, at(130))
+  before = bonder
+  bonder.report_unsent(0, 1, at(135))
+  expect bonder.has_only_moved_clock(before, 135)
+  expect bonder.actions_until(300) == [(135, release(0, :delivered))]
+}
+
+test "a report of an unknown link or sequence only moves the clock" {
+  var bonder = sending()
+  before = bonder
+  for link in [-1, 2, Int.max_value()] { bonder.report_unsent(link, 1, at(105)) }
+  for sequence in [-1, 99, Int.max_value()] { bonder.report_unsent(0, sequence, at(110)) }
+  expect bonder.has_only_moved_clock(before, 110)
+}
+
+test "a report counts for ten seconds, even if nothing has been asked since the send" {
+  (ms, health) = each((10_100, Health.stalled), (10_101, Health.working))
+  var bonder = sending()
+  bonder.report_unsent(0, 1, at(ms))
+  expect bonder.healths() == [health, :working]
+}

@@ -7,7 +7,8 @@ import ./packet { Packet }
 import ./probe_budget { ProbeBudget, SentProbe, large_probe, small_probe }
 import ./stopwatch { Stopwatch, Timing, tick }
 
-// How long a flight that was taken as lost is remembered, in case it was only late.
+// How long a flight that was taken as lost is remembered, in case it was only late. A report that
+// a flight never left counts for as long.
 const memory = 10s
 
 // A link that's untested or stalled is only given probes, and is working once it answers one.
@@ -73,8 +74,10 @@ pub type Link {
   claim every pub method except [transmit] { @last_sent_at == old @last_sent_at }
   claim every pub method except [acknowledge] { @newest_acknowledged == old @newest_acknowledged }
   claim every pub method except [give_up_overdue] { @drops.caught_at == old @drops.caught_at }
-  claim every pub method except [acknowledge, give_up_overdue] { @health == old @health }
-  claim every pub method except [transmit, acknowledge, give_up_overdue] {
+  claim every pub method except [acknowledge, give_up_overdue, report_unsent] {
+    @health == old @health
+  }
+  claim every pub method except [transmit, acknowledge, give_up_overdue, report_unsent] {
     @in_flight == old @in_flight
   }
 
@@ -368,6 +371,14 @@ fn Link.note_probe(edit self, probe: Flight, round_trip: Duration, gap: Duration
   if is_alone and probe.health == :working { @estimate.restore_speed() }
 }
 
+fn find_flight(flights: Deque<Flight>, sequence: Int) -> Flight? {
+  for flight in flights {
+    if flight.sequence == sequence { return flight }
+  }
+
+  none
+}
+
 fn remove_flight(edit flights: Deque<Flight>, sequence: Int) -> Flight? {
   claim match result {
     some(flight) => flight.sequence == sequence and any index, each in (old flights).items() {
@@ -425,6 +436,40 @@ pub fn Link.give_up_overdue(edit self, now: Moment) -> List<Packet> {
   lost
 }
 
+// What a report has undone.
+pub data Unsent {
+  // The packets that the link was carrying until then, and no longer is.
+  lost: List<Packet>,
+}
+
+// Forgets a flight that never left, and stalls the link unless something later has got through.
+// Returns none, and changes nothing, if the flight isn't awaited or is too old.
+pub fn Link.report_unsent(edit self, sequence: Int, now: Moment) -> Unsent? {
+  carried = find_flight(@in_flight, sequence)
+  flight = try (carried else find_flight(@missing, sequence))
+  if now - flight.sent_at > memory { return none }
+
+  var lost = List<Packet>()
+  if carried is none {
+    // This copy has been given up already, and the link may be carrying a newer one.
+    _ = remove_flight(edit @missing, sequence)
+  } else {
+    _ = remove_flight(edit @in_flight, sequence)
+    if flight.packet is some(packet) { lost.push(packet) }
+  }
+
+  if not @is_overtaken(flight) {
+    while @in_flight.pop_front() is some(oldest) {
+      if oldest.packet is some(packet) { lost.push(packet) }
+      @missing.push_back(oldest)
+    }
+
+    (@health, @stalled_at, @is_overrun) = (:stalled, @stalled_at else now, false)
+  }
+
+  Unsent { lost }
+}
+
 // A packet that was given up in a stall may just be held up, so it isn't a drop until it has been
 // overtaken too.
 fn Link.count_drops(edit self, now: Moment) {
@@ -436,6 +481,11 @@ fn Link.count_drops(edit self, now: Moment) {
     if flight.packet is not none { @drops.note_drop(flight.bytes, now) }
     @first_uncounted = flight.sequence + 1
   }
+}
+
+// Returns whether the link is stalled, and that isn't from being overrun or from dropping packets.
+pub fn Link.has_cut_out(self, now: Moment) -> Bool {
+  @health == :stalled and not @is_overrun and not @drops.is_resting(now)
 }
 
 // Notes that an essential packet was dropped for want of a link. A plan that can't pay for a large

@@ -320,3 +320,25 @@ test "packets that were given up in stalls only rest a link if later ones got pa
 
   expect link.health == :working and link.drops.is_resting(at(9000)) == not were_only_late
 }
+
+test "a flight that never left isn't a loss, however many there are" {
+  var link = probed()
+  for ms in 0..20_000 by 200 {
+    sequences = List.filled_by(2, number => link.transmit(packet(number), at(ms)))
+    _ = link.acknowledge(sequences[1], at(ms + 110))
+    expect link.report_unsent(sequences[0], at(ms + 110))?.lost == [packet(0)]
+    expect link.give_up_overdue(at(ms + 200)) == []
+  }
+
+  expect link.estimate.loss == 0.0 and link.drops.standing(at(20_000)) == :sound
+}
+
+test "a link that refuses a probe is no longer just overrun, and its stall doesn't start again" {
+  var link = carrying(5)
+  _ = link.acknowledge(1, at(210))
+  _ = link.give_up_overdue(at(250))
+  expect link.is_overrun
+  _ = link.report_unsent(link.transmit(none, at(5100)), at(5100))
+  expect link.has_cut_out(at(5100))
+  expect not link.wants_probe(at(6099)) and link.wants_probe(at(6100))
+}
