@@ -309,10 +309,11 @@ export fn Bonder.acknowledge(edit self, link: Int, sequence: Int, now: Moment) {
   }
 }
 
-// Reports that a packet or a probe never left, as when its socket refuses it. Its link stalls,
-// unless something later has been acknowledged there, and `next` sends the packet again if it can.
-// Only the first report or acknowledgment of a datagram counts, for ten seconds after the send.
-// Unknown numbers are ignored.
+// Reports that a packet or a probe never left, as when its socket refuses it. The plan gets back
+// what that cost, unless its allowance has been set since. The link stalls, unless something later
+// has been acknowledged on it, and `next` sends the packet again if it can. Only the first report
+// or acknowledgment of a datagram counts, for ten seconds after the send. Unknown numbers are
+// ignored.
 export fn Bonder.report_unsent(edit self, link: Int, sequence: Int, now: Moment) {
   @now = max(@now, now)
   if not 0 <= link < @links.size { return }

@@ -341,15 +341,20 @@ fn Bonder.healths(self) -> List<Health> {
   List.filled_by(@links.size, link => @link_status(link)?.health else panic("it was added"))
 }
 
+fn Bonder.allowances(self) -> List<Int> {
+  List.filled_by(@links.size, link => @link_status(link)?.allowance else panic("it was added"))
+}
+
 test "a packet that never left goes on another link, and its own is stalled until a probe" {
   var bonder = sending()
+  expect bonder.allowances() == [998_624, 999_904]
   bonder.report_unsent(0, 1, at(100))
-  expect bonder.healths() == [:stalled, :working]
+  expect bonder.healths() == [:stalled, :working] and bonder.allowances() == [999_904, 999_904]
   expect bonder.actions_until(165) == [(100, send(0, 1, 1))]
   bonder.acknowledge(1, 1, at(170))
   expect bonder.actions_until(365) == [(170, release(0, :delivered)), (350, probe(0, 2))]
   bonder.acknowledge(0, 2, at(370))
-  expect bonder.healths() == [:working, :working]
+  expect bonder.healths() == [:working, :working] and bonder.allowances() == [999_808, 998_624]
 }
 
 test "a report moves all that its link was carrying" {
@@ -357,7 +362,7 @@ test "a report moves all that its link was carrying" {
   bonder.add_full(1000)
   expect bonder.actions(100) == [send(1, 0, 2)]
   bonder.report_unsent(0, 2, at(100))
-  expect bonder.healths() == [:stalled, :working]
+  expect bonder.healths() == [:stalled, :working] and bonder.allowances() == [998_624, 999_904]
   expect bonder.actions(100) == [send(0, 1, 1), send(1, 1, 2)]
 
   // The first packet did leave, so its acknowledgment still counts.
@@ -371,7 +376,7 @@ test "a report doesn't stall a link that has delivered something later" {
   expect bonder.actions_until(135) == [(100, send(1, 0, 2))]
   bonder.acknowledge(0, 2, at(140))
   bonder.report_unsent(0, 1, at(140))
-  expect bonder.healths() == [:working, :working]
+  expect bonder.healths() == [:working, :working] and bonder.allowances() == [998_624, 999_904]
   expect bonder.actions(140) == [release(1, :delivered), send(0, 0, 3)]
 }
 
@@ -382,6 +387,7 @@ test "a critical packet gets a new duplicate when one copy is reported, if there
   expect bonder.actions(100) == [send(0, 0, 1), send(0, 1, 1)]
   bonder.report_unsent(0, 1, at(100))
   expect bonder.actions(100) == if links == 3 { [send(0, 2, 1)][..] } else { [] }
+  expect bonder.allowances() == [999_904, 999_664, 999_664][..links]
   expect bonder.actions_until(205) == [(205, release(0, :unconfirmed))]
 }
 
@@ -393,6 +399,7 @@ test "a late report of an old copy leaves the link carrying a newer one" {
   expect bonder.actions_until(240) == [(140, release(1, :delivered)), (235, send(0, 0, 3))]
   bonder.report_unsent(0, 1, at(240))
   expect bonder.healths() == [:working, :working] and bonder.actions(240) == []
+  expect bonder.allowances() == [999_904 - 2 * 1280, 999_904]
 }
 
 // Returns whether nothing but the time tells a bonder from how it was, now or for two seconds.
@@ -431,8 +438,57 @@ test "a report of an unknown link or sequence only moves the clock" {
 }
 
 test "a report counts for ten seconds, even if nothing has been asked since the send" {
-  (ms, health) = each((10_100, Health.stalled), (10_101, Health.working))
+  (ms, health, left) = each((10_100, Health.stalled, 999_904), (10_101, Health.working, 998_624))
   var bonder = sending()
   bonder.report_unsent(0, 1, at(ms))
-  expect bonder.healths() == [health, :working]
+  expect bonder.healths() == [health, :working] and bonder.allowances() == [left, 999_904]
+}
+
+test "a probe that never left costs nothing, and the next is timed as though it had" {
+  var bonder = Bonder.new(at(0))
+  _ = bonder.add_link(plan(96, 0))
+  expect bonder.actions(0) == [probe(0, 0)] and bonder.allowances() == [0]
+  bonder.report_unsent(0, 0, at(0))
+  expect bonder.healths() == [:stalled] and bonder.allowances() == [96]
+  expect bonder.actions_until(250) == [(250, probe(0, 1))]
+}
+
+test "a report doesn't change what a plan holds back" {
+  var bonder = Bonder.new(at(0))
+  for _ in 0..2 { _ = bonder.add_link(plan(3_000_000, 0)) }
+  bonder.set_end(at(100_000).micros(), at(0))
+  expect bonder.actions(0) == [probe(0, 0), probe(1, 0)]
+  bonder.acknowledge(0, 0, at(20))
+  bonder.acknowledge(1, 0, at(60))
+  bonder.add_full()
+  expect bonder.actions(100) == [send(0, 0, 1)]
+  expect bonder.allowances()[0] == 2_998_624 and bonder.held()[0] == 1_998_000
+  bonder.report_unsent(0, 1, at(100))
+  expect bonder.allowances()[0] == 2_999_904 and bonder.held()[0] == 1_998_000
+}
+
+test "a report adds nothing to an allowance that was set after the send, but still stalls" {
+  allowance = each(0, 5000, Int.max_value())
+  var bonder = sending()
+  bonder.set_allowance(0, allowance)
+  bonder.report_unsent(0, 1, at(100))
+  expect bonder.healths() == [:stalled, :working] and bonder.allowances() == [allowance, 999_904]
+  expect bonder.actions(100) == [send(0, 1, 1)]
+}
+
+test "a report gives back what was sent after the allowance was set, up to the largest" {
+  var bonder = on_air()
+  bonder.set_allowance(0, Int.max_value())
+  bonder.add_full()
+  expect bonder.actions(100) == [send(0, 0, 1)]
+  bonder.report_unsent(0, 1, at(100))
+  expect bonder.allowances() == [Int.max_value(), 999_904]
+}
+
+test "a packet that's reported after its release is still given back" {
+  var bonder = sending()
+  expect bonder.actions_until(205) == [(205, release(0, :unconfirmed))]
+  bonder.report_unsent(0, 1, at(205))
+  expect bonder.healths() == [:stalled, :working] and bonder.allowances() == [999_904, 999_904]
+  expect bonder.actions(205) == []
 }

@@ -53,6 +53,8 @@ pub type Link {
   newest_acknowledged: Int = -1,
   // The missing flights before this one have been counted as drops.
   first_uncounted: Size = 0,
+  // The flights before this one were charged to an allowance that has since been replaced.
+  first_refundable: Size = 0,
   bytes_delivered: ByteCount = 0,
   // All that the link has been given, by sequence number, with none for a probe. This takes no
   // memory.
@@ -67,7 +69,9 @@ pub type Link {
   claim if @probe_budget.last_probe_at is some(probed_at) {
     @last_sent_at is some(sent_at) and probed_at <= sent_at
   }
-  claim every pub method except [set_allowance, set_end, transmit] { @meter == old @meter }
+  claim every pub method except [set_allowance, set_end, transmit, report_unsent] {
+    @meter == old @meter
+  }
   claim every pub method except [transmit] { @given == old @given }
   claim every pub method except [transmit] { @probe_budget.sent == old @probe_budget.sent }
   // The claims on quiet links and on stalls are stated in terms of these two.
@@ -161,6 +165,7 @@ pub fn Link.new(meter: Meter, usual_speed: Speed) -> Link {
 
 pub fn Link.set_allowance(edit self, allowance: ByteCount, now: Moment) {
   @meter.set_allowance(allowance, now)
+  @first_refundable = @next_sequence
 }
 
 pub fn Link.set_end(edit self, end: Moment?, now: Moment) { @meter.set_end(end, now) }
@@ -442,8 +447,8 @@ pub data Unsent {
   lost: List<Packet>,
 }
 
-// Forgets a flight that never left, and stalls the link unless something later has got through.
-// Returns none, and changes nothing, if the flight isn't awaited or is too old.
+// Forgets a flight that never left, gives back its cost, and stalls the link unless something later
+// has got through. Returns none, and changes nothing, if the flight isn't awaited or is too old.
 pub fn Link.report_unsent(edit self, sequence: Int, now: Moment) -> Unsent? {
   carried = find_flight(@in_flight, sequence)
   flight = try (carried else find_flight(@missing, sequence))
@@ -458,6 +463,7 @@ pub fn Link.report_unsent(edit self, sequence: Int, now: Moment) -> Unsent? {
     if flight.packet is some(packet) { lost.push(packet) }
   }
 
+  if sequence >= @first_refundable { @meter.refund(flight.bytes) }
   if not @is_overtaken(flight) {
     while @in_flight.pop_front() is some(oldest) {
       if oldest.packet is some(packet) { lost.push(packet) }

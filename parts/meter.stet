@@ -63,6 +63,13 @@ pub fn Meter.charge(edit self, size: PacketSize) {
   @allowance -= @cost(size)
 }
 
+// Gives back what was charged for something that never left.
+pub fn Meter.refund(edit self, cost: BilledSize) {
+  proved require cost <= Int.max_value() - @allowance
+
+  @allowance += cost
+}
+
 // What isn't held back stays the same, as far as it can, and any debt to the hold is forgiven.
 pub fn Meter.set_allowance(edit self, allowance: ByteCount, now: Moment) {
   unheld = max(@spare() - @held_back(now), 0)

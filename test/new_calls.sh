@@ -12,7 +12,7 @@ cp -R ./*.stet parts proofs "$copy"
 cd "$copy"
 
 cat > claims.txt <<'END'
-  claim every pub method except [add_link, set_allowance, set_end, next] { has_same_meters(@links, old @links) }
+  claim every pub method except [add_link, set_allowance, set_end, report_unsent, next] { has_same_meters(@links, old @links) }
   claim every pub method except [add_link, next] { has_same_probes(@links, old @links) }
   claim every pub method except [submit, next] { @queues.submitted == old @queues.submitted }
   claim every pub method except [set_end] { @end == old @end }
