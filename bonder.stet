@@ -54,7 +54,7 @@ pub data Send { packet: Size, link: Size, sequence: Size }
 pub data Probe { link: Size, sequence: Size, size: PacketSize }
 
 // A packet is `unconfirmed` if it was sent but not acknowledged by its deadline, so it may still
-// have arrived. It's `dropped` if it was never sent.
+// have arrived. It's `dropped` if it was never sent, or every copy was reported as unsent.
 pub type Outcome = delivered | unconfirmed | dropped
 
 // This packet will never be asked for again, so its buffer can be freed.
@@ -320,6 +320,7 @@ export fn Bonder.report_unsent(edit self, link: Int, sequence: Int, now: Moment)
   was_working = @links[link].health == :working
   unsent = @links[link].report_unsent(sequence, @now) else return
   @queues.note_lost(unsent.lost, link)
+  if unsent.packet is some(packet) { @queues.note_unsent(packet) }
   if was_working and @links[link].has_cut_out(@now) { @advisor.burst_limit.note_stall(@now) }
 }
 
@@ -493,13 +494,13 @@ fn Bonder.next_release(edit self) -> Release? {
   }
 
   held = try @queues.remove_expired(@now)
-  @history = proof_only(@history.after_release(held.packet.number, not held.was_sent, @now))
-  if not held.was_sent { @advisor.note_strain() }
-  if not held.was_sent and held.packet.importance != :optional { note_drop(edit @links, @now) }
+  @history = proof_only(@history.after_release(held.packet.number, not held.was_sent(), @now))
+  if not held.was_sent() { @advisor.note_strain() }
+  if not held.was_sent() and held.packet.importance != :optional { note_drop(edit @links, @now) }
   @advisor.burst_limit.note_expiry(held)
   Release {
     packet: held.packet.number,
-    outcome: if held.was_sent { :unconfirmed } else { :dropped },
+    outcome: if held.was_sent() { :unconfirmed } else { :dropped },
   }
 }
 
@@ -569,7 +570,10 @@ fn Bonder.next_send(edit self) -> Send? {
   sequence = @links[link].transmit(held.packet, @now)
   proof holds_were_kept(@links, before, routes, choice.route, held, demand, @now)
   @advisor.note_send(held, choice.route.meter)
-  if not held.was_sent and choice.route.is_risky_for(held.packet, @now) { @advisor.note_risk(held) }
+  if not held.was_sent() and choice.route.is_risky_for(held.packet, @now) {
+    @advisor.note_risk(held)
+  }
+
   held.note_sent(link)
   @queues.put(held)
   @history = proof_only(@history.after_send(@links[link].meter, @now))

@@ -492,3 +492,28 @@ test "a packet that's reported after its release is still given back" {
   expect bonder.healths() == [:stalled, :working] and bonder.allowances() == [999_904, 999_904]
   expect bonder.actions(205) == []
 }
+
+test "a packet is dropped if every copy was reported, and unconfirmed if one may have left" {
+  is_reported = each(true, false)
+  var bonder = sending()
+  bonder.report_unsent(0, 1, at(100))
+  expect bonder.actions(100) == [send(0, 1, 1)]
+  if is_reported {
+    bonder.report_unsent(1, 1, at(100))
+    expect bonder.healths() == [:stalled, :stalled] and bonder.allowances() == [999_904, 999_904]
+  }
+
+  outcome: Outcome = if is_reported { :dropped } else { :unconfirmed }
+  expect bonder.actions_until(300) == [(205, release(0, outcome))]
+}
+
+test "a copy that was given up in a stall may have left, until it's reported too" {
+  is_reported = each(true, false)
+  var bonder = on_air(1)
+  for _ in 0..2 { bonder.add_full() }
+  expect bonder.actions(100) == [send(0, 0, 1), send(1, 0, 2)]
+  bonder.report_unsent(0, 1, at(100))
+  if is_reported { bonder.report_unsent(0, 2, at(100)) }
+  outcome: Outcome = if is_reported { :dropped } else { :unconfirmed }
+  expect bonder.actions(205) == [release(0, :dropped), release(1, outcome)]
+}

@@ -103,8 +103,8 @@ pub fn Advisor.add_to_burst(
 
 // Resends are left out, since a link's speed already allows for what it loses.
 pub fn Advisor.note_send(edit self, held: Held, meter: Meter) {
-  if not held.was_sent { @period.sent += F64(held.packet.size) }
-  if not held.was_sent or held.stage() == :duplicate {
+  if not held.was_sent() { @period.sent += F64(held.packet.size) }
+  if not held.was_sent() or held.stage() == :duplicate {
     @period.billed += F64(meter.cost(held.packet.size))
   }
 
@@ -117,7 +117,7 @@ pub fn Advisor.note_send(edit self, held: Held, meter: Meter) {
 pub fn Advisor.note_risk(edit self, held: Held) {
   if not has_sound_link(@routes, held.lifetime()) { return }
   @note_strain()
-  @burst_limit.note_expiry(Held { ..held, was_sent: false })
+  @burst_limit.note_expiry(Held { ..held, copies_sent: 0 })
 }
 
 // Notes that a packet was dropped, or had to use a reserve.

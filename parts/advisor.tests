@@ -52,7 +52,7 @@ test "overhead and duplicates come out of the rate, and resends don't" {
   }
 
   first = Held { packet }
-  resend = Held { ..first, was_sent: true }
+  resend = Held { ..first, copies_sent: 1 }
   for held in [first, Held { ..resend, carriers: :one(0) }, resend] {
     advisor.note_send(held, Meter.new(99_000, 0, 1000))
   }

@@ -82,7 +82,7 @@ fn if_still_apt(lesson: Lesson?, routes: [Route]) -> Lesson? {
 
 pub fn BurstLimit.note_expiry(edit self, held: Held) {
   burst = held.burst else return
-  if held.was_sent { @unconfirmed[held.packet.number] = held } else { @note_miss(held, burst) }
+  if held.was_sent() { @unconfirmed[held.packet.number] = held } else { @note_miss(held, burst) }
 }
 
 // `delay` is how long the link takes each way with no backlog.

@@ -34,11 +34,11 @@ fn Run.key_frame(edit self, fate: Fate, size: Int = 40_000) -> Bool {
   held = Held { packet, burst }
   match fate {
     :arrives(ms) => {
-      @limit.note_expiry(Held { ..held, was_sent: true })
+      @limit.note_expiry(Held { ..held, copies_sent: 1 })
       @limit.note_late_acknowledgment(packet.number, 50ms, at(@ms + ms + 50))
     }
     :dropped => @limit.note_expiry(held)
-    :lost => @limit.note_expiry(Held { ..held, was_sent: true })
+    :lost => @limit.note_expiry(Held { ..held, copies_sent: 1 })
     :dropped_in_stall => {
       @limit.note_stall(at(@ms + 200))
       @limit.note_expiry(held)

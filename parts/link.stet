@@ -443,6 +443,8 @@ pub fn Link.give_up_overdue(edit self, now: Moment) -> List<Packet> {
 
 // What a report has undone.
 pub data Unsent {
+  // What never left. This is none for a probe.
+  packet: Packet?,
   // The packets that the link was carrying until then, and no longer is.
   lost: List<Packet>,
 }
@@ -473,7 +475,7 @@ pub fn Link.report_unsent(edit self, sequence: Int, now: Moment) -> Unsent? {
     (@health, @stalled_at, @is_overrun) = (:stalled, @stalled_at else now, false)
   }
 
-  Unsent { lost }
+  Unsent { packet: flight.packet, lost }
 }
 
 // A packet that was given up in a stall may just be held up, so it isn't a drop until it has been

@@ -63,7 +63,7 @@ pub type Pacer {
 pub fn Pacer.new() -> Pacer { Pacer {} }
 
 pub fn Pacer.note_send(edit self, held: Held, meter: Meter) {
-  sent = if held.was_sent { 0.0 } else { F64(held.packet.size) }
+  sent = if held.was_sent() { 0.0 } else { F64(held.packet.size) }
   billed = F64(meter.cost(held.packet.size))
   (@all.sent, @all.billed) = (@all.sent + sent, @all.billed + billed)
   if held.packet.importance != :critical { return }

@@ -32,7 +32,8 @@ pub data Held {
   // This is none for an optional packet.
   burst: Burst? = none,
   carriers: Carriers = :nobody,
-  was_sent: Bool = false,
+  // This leaves out the copies that were reported never to have left.
+  copies_sent: Int = 0,
   was_lost: Bool = false,
 }
 
@@ -50,6 +51,8 @@ pub fn Held.stage(self) -> Stage {
   }
 }
 
+pub fn Held.was_sent(self) -> Bool { @copies_sent > 0 }
+
 pub fn Held.lifetime(self) -> Duration { @packet.deadline - @packet.submitted_at }
 
 // Returns whether the packet has used up more than a third of its time.
@@ -59,7 +62,7 @@ pub fn Held.is_running_late(self, now: Moment) -> Bool {
 
 pub fn Held.note_sent(edit self, link: Size) {
   @carriers = if @carriers is :one(first) { :two(first, link) } else { :one(link) }
-  @was_sent = true
+  @copies_sent += 1
 }
 
 pub fn Held.note_lost(edit self, link: Size) {
@@ -143,7 +146,7 @@ pub fn Queues.admit(
   claim result == (old @submitted).size
   claim @submitted
     == old @submitted + [Packet { number: result, size, importance, submitted_at: now, deadline }]
-  claim @by_number.get(result) is some(held) and held.carriers == :nobody and not held.was_sent
+  claim @by_number.get(result) is some(held) and held.carriers == :nobody and not held.was_sent()
   claim @differs_only_at(old self, result)
 
   packet = Packet { number: @next_number, size, importance, submitted_at: now, deadline }
@@ -201,6 +204,15 @@ pub fn Queues.note_lost(edit self, lost: [Packet], link: Size) {
   }
 }
 
+// Notes that one of a packet's copies never left.
+pub fn Queues.note_unsent(edit self, packet: Packet) {
+  proved require is_as_submitted(packet, @submitted)
+
+  var held = @remove(packet) else return
+  held.copies_sent -= 1
+  @put(held)
+}
+
 // Removes one packet whose deadline has passed, if there is one.
 pub fn Queues.remove_expired(edit self, now: Moment) -> Held? {
   claim if result is some(held) {
@@ -228,7 +240,7 @@ pub fn Queues.remove_expired(edit self, now: Moment) -> Held? {
 // Returns whether a packet at the front of a queue is running late for want of a link.
 pub fn Queues.is_falling_behind(self, now: Moment) -> Bool {
   @by_stage.any(
-    queue => queue.first() is some(held) and not held.was_sent and held.is_running_late(now)
+    queue => queue.first() is some(held) and not held.was_sent() and held.is_running_late(now)
   )
 }
 

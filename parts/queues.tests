@@ -23,7 +23,7 @@ test "a packet that's lost waits again, unless another link has it by then" {
   video.note_lost(0)
   expect video.stage() == :sent
   video.note_lost(1)
-  expect video.stage() == :essential and video.was_sent
+  expect video.stage() == :essential and video.was_sent()
 }
 
 test "a packet is found once, whatever its stage" (packets: List<(Importance, u8, Bool)>) {
@@ -52,4 +52,13 @@ test "exactly the packets that are past their deadline expire" (
   }
 
   expect expired == packets.count(packet => packet.1 < now)
+}
+
+test "a packet counts as sent until each of its copies has been reported" {
+  var queues = Queues.new(), sound = held(0, :critical, 10)
+  for link in 0..2 { sound.note_sent(link) }
+  queues.put(sound)
+  reports = each(1, 2)
+  for _ in 0..reports { queues.note_unsent(sound.packet) }
+  expect queues.remove(sound.packet)?.was_sent() == (reports == 1)
 }
