@@ -17,6 +17,8 @@ type Step =
   | wait(Pause)
   | answer_all(LinkNumber)
   | answer(LinkNumber, u8)
+  | report(LinkNumber, u8)
+  | report_newest(LinkNumber)
   | top_up(LinkNumber, Amount)
   | end_in(TimeLeft)
   | same_end
@@ -36,12 +38,15 @@ data Entry {
 data Transmission {
   is_probe: Bool,
   sent_at: Moment,
+  // What it cost, or 0 once the allowance has been replaced.
+  refund: Int,
   // However the link's estimates stand, the library should have stopped waiting after this.
   overdue_at: Moment,
   // If the link had stalled already, it can give this up without any change in its health.
   was_stalled: Bool,
   is_answered: Bool = false,
-  // Its link has stalled since it was sent.
+  is_reported: Bool = false,
+  // It has been reported, or its link has stalled since it was sent.
   is_given_up: Bool = false,
 }
 
@@ -103,6 +108,8 @@ fn Books.run(edit self, steps: [Step]) {
         for sequence in 0..@accounts[link].transmissions.size { @answer(link, sequence) }
       }
       :answer(link, sequence) => @answer(link, sequence)
+      :report(link, sequence) => @report(link, sequence)
+      :report_newest(link) => @report(link, @accounts[link].transmissions.size - 1)
       :top_up(link, allowance) => @set_allowance(link, allowance)
       :end_in(ms) => @set_end(@now + 1ms * ms)
       :same_end => @set_end(@end)
@@ -136,6 +143,7 @@ fn Books.set_allowance(edit self, link: Int, allowance: Int) {
   (held, spare) = (@held_back(link), @accounts[link].spare())
   edit account = @accounts[link]
   account.left = allowance
+  for edit sent in account.transmissions { sent.refund = 0 }
   account.held = (held + account.spare() - spare).clamp(0, account.spare())
   account.held_at = @told_at
 }
@@ -165,6 +173,11 @@ fn Books.answer(edit self, link: Int, sequence: Int) {
   health = @status(link).health
   @bonder.acknowledge(link, sequence, @now)
   @told_at = @now
+  if @accounts[link].transmissions.get(sequence)?.is_reported == true {
+    expect @status(link).health == health
+    return
+  }
+
   for edit entry in @entries {
     if entry.sends.any(send => send.link == link and send.sequence == sequence) {
       entry.is_acknowledged = true
@@ -191,6 +204,32 @@ fn Books.answer(edit self, link: Int, sequence: Int) {
 
   account.newest_answered = max(account.newest_answered, sequence)
   account.longest_trip = max(account.longest_trip, @now - answered.sent_at)
+}
+
+// `run` checks what this does to the allowances.
+fn Books.report(edit self, link: Int, sequence: Int) {
+  var healths = List.filled_by(3, index => @status(index).health)
+  @bonder.report_unsent(link, sequence, @now)
+  @told_at = @now
+
+  edit account = @accounts[link]
+  if edit account.transmissions.get(sequence) is some(sent)
+      and not sent.is_answered
+      and not sent.is_reported
+      and @now - sent.sent_at <= 10s {
+    (sent.is_reported, sent.is_given_up) = (true, true)
+    account.left += sent.refund
+    if sequence > account.newest_answered {
+      healths[link] = :stalled
+      for edit other in account.transmissions { other.is_given_up = true }
+    }
+  }
+
+  expect List.filled_by(3, index => @status(index).health) == healths
+}
+
+fn Books.was_reported(self, send: Send) -> Bool {
+  @accounts[send.link].transmissions[send.sequence].is_reported
 }
 
 fn Books.act(edit self) -> Action {
@@ -235,7 +274,14 @@ fn Books.charge(edit self, link: Int, sequence: Int, size: Int, is_probe: Bool) 
   expect sequence == account.transmissions.size
   overdue_at =
     max(@now + delay + trip * 2 + 100ms, account.transmissions.last()?.overdue_at else @now)
-  account.transmissions.push(Transmission { is_probe, sent_at: @now, overdue_at, was_stalled })
+  account.transmissions.push(Transmission {
+    is_probe,
+    sent_at: @now,
+    refund: size + overhead,
+    overdue_at,
+    was_stalled,
+  })
+
   account.left -= size + overhead
   expect account.left >= 0
 }
@@ -292,10 +338,11 @@ fn Books.check_send(edit self, send: Send) {
 
 fn Books.check_release(edit self, release: Release) {
   if release.outcome == :dropped { @strained_at = @now }
+  never_left = @entries[release.packet].sends.all(send => @was_reported(send))
   edit entry = @entries[release.packet]
   expect not entry.is_released
   entry.is_released = true
-  expect (release.outcome == :dropped) == entry.sends.is_empty()
+  expect (release.outcome == :dropped) == never_left
   expect (release.outcome == :delivered) == entry.is_acknowledged
   expect release.outcome == :delivered or entry.deadline < @now
 }
@@ -438,4 +485,30 @@ test "the rules hold while a link keeps dropping packets" (seed: u8) {
   }
 
   expect books.resends > 0
+}
+
+// Reports come at once, late, twice and after answers, and some links answer out of order.
+test "the rules hold while datagrams are reported as unsent" (seed: u8) {
+  var rng = random.new(seed)
+  var books = open_books([(20_000, 0), (20_000, 3000), (9000, 6000)])
+  if seed % 2 == 0 { books.run([:end_in(6000)]) }
+  for _ in 0..150 {
+    for _ in 0..rng.below(4) {
+      books.run([:submit(1 + rng.below(900), Importance.all[rng.below(3)], rng.below(900))])
+    }
+
+    books.run([:act_fully, :wait(rng.below(60))])
+    link = rng.below(3)
+    newest = books.accounts[link].transmissions.size - 1
+    if rng.below(2) == 0 { books.answer(link, newest - rng.below(3)) }
+    if rng.below(4) == 0 { books.run([:top_up(rng.below(3), rng.below(20_001))]) }
+    for _ in 0..rng.below(3) {
+      books.report(link, newest - rng.below(6))
+      books.run([if rng.below(2) == 0 { :act_fully } else { :act }])
+    }
+
+    books.run([:answer_all(rng.below(3))])
+  }
+
+  expect books.entries.any(entry => entry.sends.size > 1 and books.was_reported(entry.sends[0]))
 }
