@@ -3,7 +3,7 @@
 set -eu
 
 stet build --lib c bonder.stet -o dist/c
-for program in demo tests advice throttling poor_coverage jitter outages guesses deadlines; do
+for program in demo tests advice throttling poor_coverage jitter outages guesses deadlines refusals; do
   cc -O2 -Wall -Wextra -Werror -Idist/c hosts/c/$program.c hosts/c/stream.c hosts/c/modem.c \
     dist/c/libbonder.a -lm -o dist/$program
 done
@@ -11,7 +11,7 @@ done
 # They run side by side, to keep this under a minute.
 processes=
 for command in demo tests "advice steady" "advice jittery" "advice changing" "throttling slow" \
-  poor_coverage jitter outages guesses deadlines; do
+  poor_coverage jitter outages guesses deadlines refusals; do
   dist/$command &
   processes="$processes $!"
 done

@@ -28,6 +28,12 @@ static const char *change_conditions(Stream *stream, int second) {
     case 56:
       bonder_Bonder_set_allowance(&stream->bonder, 0, 5200000);
       return "A's plan is about to reach its reserve";
+    case 68:
+      modems[1].refusal_percent = 100;
+      return "B loses its connection, and what it refuses is reported";
+    case 74:
+      modems[1].refusal_percent = 0;
+      return "B is back";
     default:
       return NULL;
   }
@@ -39,7 +45,7 @@ static void walk_through_town(void) {
 
   puts("               kbit/s sent (estimated speed)                   % on time");
   puts("time encoder   A               B               C               sound essential optional");
-  for (int second = 0; second < 68; second += 2) {
+  for (int second = 0; second < 80; second += 2) {
     const char *event = change_conditions(stream, second);
     if (event) printf("-- %s\n", event);
     stream_run(stream, 2 * SECOND);

@@ -15,16 +15,18 @@ static int64_t draw_jitter(Modem *modem) {
 
 static Datagram *slot(Modem *modem, int64_t position) { return &modem->ring[position % RING_SIZE]; }
 
-void modem_send(Modem *modem, Datagram datagram) {
+bool modem_send(Modem *modem, Datagram datagram) {
+  if (modem->refusal_percent && random_below(modem, 100) < modem->refusal_percent) return false;
   modem->billed += datagram.bytes;
   bool is_full = modem->queued_bytes + datagram.bytes > modem->buffer ||
                  (modem->most_datagrams && modem->queued - modem->launched >= modem->most_datagrams) ||
                  modem->queued - modem->acknowledged == RING_SIZE;
   bool is_policed = modem->burst && modem->burst_used + datagram.bytes > modem->burst;
-  if (is_full || is_policed || random_below(modem, 100) < modem->loss_percent) return;
+  if (is_full || is_policed || random_below(modem, 100) < modem->loss_percent) return true;
   if (modem->burst) modem->burst_used += datagram.bytes;
   *slot(modem, modem->queued++) = datagram;
   modem->queued_bytes += datagram.bytes;
+  return true;
 }
 
 void modem_tick(Modem *modem, int64_t now) {

@@ -23,10 +23,11 @@ typedef struct {
   int64_t buffer;         // It drops what doesn't fit in this many bytes.
   int most_datagrams;     // Unless this is 0, it also holds no more than this many, with the one being sent.
   int loss_percent;
+  int refusal_percent;    // At 100 it has lost its connection, but still delivers what it has.
   // A carrier may pass this many bytes at full speed, and then drop what's beyond `policed_speed`.
   int64_t burst, policed_speed;
 
-  int64_t billed;  // Everything that it was given, whether or not that arrived.
+  int64_t billed;  // Everything that it accepted, whether or not that arrived.
 
   // Each datagram goes through the ring in order. It's queued, then in the air, and then it has
   // arrived and its acknowledgment is on the way back.
@@ -37,7 +38,8 @@ typedef struct {
   uint64_t random;
 } Modem;
 
-void modem_send(Modem *modem, Datagram datagram);
+// Returns false if the datagram was refused, as when `sendto` fails. A loss is silent.
+bool modem_send(Modem *modem, Datagram datagram);
 
 // Call this once for each millisecond.
 void modem_tick(Modem *modem, int64_t now);

@@ -115,6 +115,12 @@ static void set_rate(Stream *stream, int64_t rate) {
   stream->rate = rate > stream->max_rate ? stream->max_rate : rate < stream->min_rate ? stream->min_rate : rate;
 }
 
+// A datagram that's refused never left. Once the library knows, the next action can send it elsewhere.
+static void send_on(Stream *stream, int64_t link, Datagram datagram) {
+  if (modem_send(&stream->modems[link], datagram) || stream->never_reports) return;
+  bonder_Bonder_report_unsent(&stream->bonder, link, datagram.sequence, stream->now);
+}
+
 // Does what the library says, until it has nothing more.
 static void transmit(Stream *stream) {
   for (;;) {
@@ -126,13 +132,13 @@ static void transmit(Stream *stream) {
         Packet *packet = find_packet(stream, action.send.packet);
         assert(packet->is_held && stream->now <= packet->deadline);
         stream->duplicated += ++packet->copies == 2 && packet->importance == bonder_Importance_critical;
-        modem_send(&stream->modems[action.send.link],
-                   (Datagram){.sequence = action.send.sequence, .packet = action.send.packet, .bytes = packet->size + OVERHEAD});
+        send_on(stream, action.send.link,
+                (Datagram){.sequence = action.send.sequence, .packet = action.send.packet, .bytes = packet->size + OVERHEAD});
         break;
       }
       case bonder_Action_probe:
-        modem_send(&stream->modems[action.probe.link],
-                   (Datagram){.sequence = action.probe.sequence, .packet = NO_PACKET, .bytes = action.probe.size + OVERHEAD});
+        send_on(stream, action.probe.link,
+                (Datagram){.sequence = action.probe.sequence, .packet = NO_PACKET, .bytes = action.probe.size + OVERHEAD});
         break;
       case bonder_Action_release:
         assert(find_packet(stream, action.release.packet)->is_held);

@@ -23,6 +23,7 @@ typedef struct {
   Modem modems[LINKS];
   int64_t now;
   int64_t read_interval;  // How often acknowledgments are passed on.
+  bool never_reports;     // The library isn't told of the datagrams that a modem refuses.
   int64_t rate;  // The encoder's, in bytes per second.
   int64_t min_rate, max_rate;
   int64_t slideshow_rate;  // At this rate or less, it only makes one frame a second, and no sound.
