@@ -47,7 +47,7 @@
 - A late acknowledgment counts for ten seconds after the packet was sent, and so does a report that a datagram never left. The first report or acknowledgment of a datagram stands. A later one only moves the clock, as does one with an unknown link or sequence.
 - A report gives the plan back what the datagram cost, with its overhead, unless the allowance has been set since the send. What the plan holds back doesn't change.
 - A report stalls its link at once, unless something sent on it later has been acknowledged. Either way the link no longer carries that copy, so the packet or its duplicate goes again without waiting to be overdue. Probes are timed and limited as though the datagram had left.
-- A reported datagram isn't a loss, so it doesn't count toward resting its link. A packet that reaches its deadline with every copy reported is released as `dropped`.
+- A reported packet doesn't add to its link's `loss`, but does count toward resting the link, as a drop does. A packet that reaches its deadline with every copy reported is released as `dropped`.
 - The answer to a probe that was sent before a stall ends it too, unless something later has been acknowledged.
 - A small probe is 16 bytes, plus overhead. A quiet link gets one each second, or every five if its plan is nearly used up. For the first five seconds of a stall it gets four a second.
 - A large probe is 1,200 bytes. A working link gets one about every five seconds while it's below 60,000 bytes a second, even if that's its usual speed, unless its packets are being timed anyway. It's every second while the last timing doesn't fit the link's speed, if the limit on probes allows.

@@ -318,9 +318,11 @@ export fn Bonder.report_unsent(edit self, link: Int, sequence: Int, now: Moment)
   @now = max(@now, now)
   if not 0 <= link < @links.size { return }
   was_working = @links[link].health == :working
+  was_resting = @links[link].drops.is_resting(@now)
   unsent = @links[link].report_unsent(sequence, @now) else return
   @queues.note_lost(unsent.lost, link)
   if unsent.packet is some(packet) { @queues.note_unsent(packet) }
+  if not was_resting and @links[link].drops.is_resting(@now) { @advisor.note_rest(@now) }
   if was_working and @links[link].has_cut_out(@now) { @advisor.burst_limit.note_stall(@now) }
 }
 

@@ -77,7 +77,9 @@ pub type Link {
   // The claims on quiet links and on stalls are stated in terms of these two.
   claim every pub method except [transmit] { @last_sent_at == old @last_sent_at }
   claim every pub method except [acknowledge] { @newest_acknowledged == old @newest_acknowledged }
-  claim every pub method except [give_up_overdue] { @drops.caught_at == old @drops.caught_at }
+  claim every pub method except [give_up_overdue, report_unsent] {
+    @drops.caught_at == old @drops.caught_at
+  }
   claim every pub method except [acknowledge, give_up_overdue, report_unsent] {
     @health == old @health
   }
@@ -466,6 +468,12 @@ pub fn Link.report_unsent(edit self, sequence: Int, now: Moment) -> Unsent? {
   }
 
   if sequence >= @first_refundable { @meter.refund(flight.bytes) }
+
+  // A link that keeps refusing packets spoils a stream as one that drops them does.
+  if flight.packet is not none and sequence >= @first_uncounted {
+    @drops.note_drop(flight.bytes, now)
+  }
+
   if not @is_overtaken(flight) {
     while @in_flight.pop_front() is some(oldest) {
       if oldest.packet is some(packet) { lost.push(packet) }

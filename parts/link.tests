@@ -321,7 +321,7 @@ test "packets that were given up in stalls only rest a link if later ones got pa
   expect link.health == :working and link.drops.is_resting(at(9000)) == not were_only_late
 }
 
-test "a flight that never left isn't a loss, however many there are" {
+test "packets that never left aren't losses, but rest a link that keeps refusing them" {
   var link = probed()
   for ms in 0..20_000 by 200 {
     sequences = List.filled_by(2, number => link.transmit(packet(number), at(ms)))
@@ -330,7 +330,22 @@ test "a flight that never left isn't a loss, however many there are" {
     expect link.give_up_overdue(at(ms + 200)) == []
   }
 
-  expect link.estimate.loss == 0.0 and link.drops.standing(at(20_000)) == :sound
+  expect link.estimate.loss == 0.0 and link.drops.is_resting(at(20_000))
+}
+
+test "a packet that has been counted as a drop isn't counted again when it's reported" {
+  var link = carrying(2)
+  _ = link.acknowledge(2, at(120))
+  _ = link.give_up_overdue(at(300))
+  drops = link.drops
+  expect link.report_unsent(1, at(300))?.packet == packet(1) and link.drops == drops
+}
+
+test "one outage doesn't rest a link, however many packets and probes it refuses" {
+  var link = carrying(20)
+  for sequence in 1..=20 { _ = link.report_unsent(sequence, at(0)) }
+  for ms in 250..30_000 by 250 { _ = link.report_unsent(link.transmit(none, at(ms)), at(ms)) }
+  expect link.drops.caught_at is none
 }
 
 test "a link that refuses a probe is no longer just overrun, and its stall doesn't start again" {

@@ -56,7 +56,7 @@ data Account {
   transmissions: List<Transmission> = [],
   newest_answered: Int = -1,
   longest_trip: Duration = 0s,
-  // When an answer first skipped over something.
+  // When an answer first skipped over something, or a packet was first reported.
   first_skip_at: Moment? = none,
   // What was held back at the last change, and when that was.
   held: Int = 0,
@@ -219,6 +219,7 @@ fn Books.report(edit self, link: Int, sequence: Int) {
       and @now - sent.sent_at <= 10s {
     (sent.is_reported, sent.is_given_up) = (true, true)
     account.left += sent.refund
+    if not sent.is_probe { account.first_skip_at = account.first_skip_at else @now }
     if sequence > account.newest_answered {
       healths[link] = :stalled
       for edit other in account.transmissions { other.is_given_up = true }

@@ -77,10 +77,41 @@ static void data_lasts_through_outages(void) {
   stream_close(stream);
 }
 
+// Returns the stream's mean rate over two minutes, after one to settle. Its other counts are for those too.
+static double rate_with_refusals(Stream *stream, int percent) {
+  stream_run(stream, 20 * SECOND);
+  stream->modems[0].refusal_percent = percent;
+  stream_run(stream, 60 * SECOND);
+  stream->key_frames = (Tally){0, 0};
+  stream->bytes_submitted = stream->modems[0].billed = 0;
+  stream_run(stream, 120 * SECOND);
+  return stream->bytes_submitted / 120.0;
+}
+
+// The stream should do about as well as it would without that link, and use it again once it recovers.
+static void link_keeps_refusing(int percent, int seed) {
+  Stream *stream = start(ALLOWANCE, seed), *without = start(ALLOWANCE, seed);
+  double rate_without = rate_with_refusals(without, 100);
+  CHECK(rate_with_refusals(stream, percent) >= 0.7 * rate_without);
+  CHECK(stream->key_frames.on_time >= 0.9 * stream->key_frames.due);
+
+  Stream *sound = start(ALLOWANCE, seed);
+  CHECK(rate_with_refusals(stream, 0) >= 0.7 * rate_with_refusals(sound, 0));
+  CHECK(stream->modems[0].billed >= stream->bytes_submitted / 3);
+  stream_close(stream);
+  stream_close(without);
+  stream_close(sound);
+}
+
 int main(void) {
   outages_are_reported();
   outages_are_not_reported();
   data_lasts_through_outages();
+  for (int seed = 1; seed <= 5; seed++) {
+    link_keeps_refusing(10, seed);
+    link_keeps_refusing(30, seed);
+  }
+
   if (!failures) puts("Every stream got past its refusals.");
   return failures != 0;
 }
