@@ -197,6 +197,7 @@ export fn Bonder.set_allowance(edit self, link: Int, allowance: Int) fails Probl
         and after.meter.reserve == before.reserve
         and after.meter.overhead == before.overhead
         and has_adjusted_hold(after.meter, before, @now)
+        and every sequence: Int { after.refund_for(sequence) == 0 }
     } else {
       after.meter == before
     }
@@ -289,6 +290,9 @@ export fn Bonder.acknowledge(edit self, link: Int, sequence: Int, now: Moment) {
     none => @delivered == old @delivered
   }
 
+  // **Reports.** Once a datagram has been acknowledged, a report of it doesn't count.
+  claim if 0 <= link < @links.size { not @links[link].awaits(sequence) }
+
   // **Stalls.** A link is marked as working just when it answers a probe.
   claim every index, before in old @links {
     @links[index].health
@@ -315,6 +319,41 @@ export fn Bonder.acknowledge(edit self, link: Int, sequence: Int, now: Moment) {
 // or acknowledgment of a datagram counts, for ten seconds after the send. Unknown numbers are
 // ignored.
 export fn Bonder.report_unsent(edit self, link: Int, sequence: Int, now: Moment) {
+  claim @queues.submitted == old @queues.submitted and @history == old @history
+  claim @delivered == old @delivered and has_same_probes(@links, old @links)
+  claim @now == max(old @now, now) and @advisor.largest_offer() == (old @advisor).largest_offer()
+
+  // **Reports.** One that doesn't count only moves the clock, and none changes another link.
+  claim if not (old self).awaits_report(link, sequence, @now) {
+    identical(self, Bonder { ..old self, now: @now })
+  }
+
+  claim every index, before in old @links { index == link or identical(@links[index], before) }
+
+  // One that counts is the last word on its datagram. The plan gets back just what that cost, and
+  // the link stalls unless something later has been acknowledged.
+  claim if (old self).awaits_report(link, sequence, @now) {
+    (before, after) = ((old @links)[link], @links[link])
+    not after.awaits(sequence)
+      and after.given == before.given
+      and after.has_probe_timing_of(before)
+      and after.meter.has_terms_of(before.meter)
+      and after.meter.allowance == before.meter.allowance + before.refund_for(sequence)
+      and if before.has_acknowledged_after(sequence) {
+        after.health == before.health and after.has_kept_flights_but(before, sequence)
+      } else {
+        after.health == :stalled
+      }
+  }
+
+  // The link no longer carries the packet, so the claim on progress in `next` says that it goes
+  // again if it can.
+  claim if (old self).awaits_report(link, sequence, @now)
+      and (old @links)[link].packet_carried_as(sequence) is some(packet)
+      and @queues.by_number.has(packet.number) {
+    @links[link].copies_of(packet.number) == 0
+  }
+
   @now = max(@now, now)
   if not 0 <= link < @links.size { return }
   was_working = @links[link].health == :working
@@ -539,6 +578,7 @@ fn Bonder.requeue_lost(edit self) {
 
 fn Bonder.next_send(edit self) -> Send? {
   proved require @has_nothing_to_release()
+  claim has_all_flights(@links, old @links)
   claim if result is none { @has_nothing_to_send() }
   claim match result {
     some(send) => send.link < @links.size
@@ -589,6 +629,11 @@ fn Bonder.next_send(edit self) -> Send? {
 }
 
 fn Bonder.next_probe(edit self) -> Probe? {
+  claim if result is none {
+    every link in @links { not needs_probe(link, @now) }
+  }
+
+  claim has_all_flights(@links, old @links)
   claim match result {
     some(probe) => probe.link < @links.size
       and is_billed(:probe(probe), @links, old @links, @queues.submitted)
@@ -603,6 +648,20 @@ fn Bonder.next_probe(edit self) -> Probe? {
 }
 
 fn Bonder.next_advice(edit self) -> Advice? {
+  claim identical(self, Bonder { ..old self, advisor: @advisor, history: @history })
+  claim @history
+    == if result is some(advice) {
+      (old @history).after_advice(advice is :lower(_), @now)
+    } else {
+      old @history
+    }
+
+  claim if (old self).has_nothing_to_send() { @has_nothing_to_send() }
+  claim if result is some(:lower(rate) | :raise(rate)) {
+    rate >= 0 and is_at_least_ago((old @history).advised_at, 500ms, @now)
+  }
+
+  claim if result is some(:raise(_)) { is_at_least_ago(@history.strained_at, 2s, @now) }
   claim if result is some(:raise(rate)) {
     has_data_to_spare(@links) or (rate == 8000 and @may_restart())
   }

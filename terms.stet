@@ -154,6 +154,11 @@ spec fn has_same_copies(links: [Link], before: [Link], queues: Queues) -> Bool {
   }
 }
 
+spec fn has_all_flights(links: [Link], before: [Link]) -> Bool {
+  links.size == before.size
+    and every link in 0..links.size { links[link].has_all_flights_of(before[link]) }
+}
+
 spec fn has_same_health(links: [Link], before: [Link]) -> Bool {
   links.size == before.size
     and every link in 0..links.size { links[link].health == before[link].health }
@@ -164,6 +169,11 @@ spec fn Bonder.packet_awaited_as(self, link: Int, sequence: Int) -> Size? {
   found = try @links.get(link)
   packet = try (try found.given.get(sequence))
   if found.awaits(sequence) and @queues.by_number.has(packet.number) { packet.number } else { none }
+}
+
+// Says that these numbers are awaited, and were sent at most ten seconds before this time.
+spec fn Bonder.awaits_report(self, link: Int, sequence: Int, now: Moment) -> Bool {
+  0 <= link < @links.size and @links[link].awaits_report(sequence, now)
 }
 
 spec fn Bonder.has_nothing_to_release(self) -> Bool {

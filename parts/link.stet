@@ -59,9 +59,26 @@ pub type Link {
   // All that the link has been given, by sequence number, with none for a probe. This takes no
   // memory.
   pub readonly given: ProofOnly<List<Packet?>> = proof_only([]),
+  // What the plan was charged for each of those.
+  costs: ProofOnly<List<Int>> = proof_only([]),
 }
   claim @given.size == @next_sequence and @newest_acknowledged < @next_sequence
   claim are_as_given(@in_flight.items(), @given) and are_as_given(@missing.items(), @given)
+  claim @costs.size == @next_sequence and @first_refundable <= @next_sequence
+  claim are_as_charged(@in_flight.items(), @costs) and are_as_charged(@missing.items(), @costs)
+  // Nothing is awaited twice, or again once it has been acknowledged, reported or forgotten.
+  claim every sequence: Int {
+    times_in(@in_flight.items(), sequence) + times_in(@missing.items(), sequence) <= 1
+  }
+  claim every pub method {
+    every sequence in 0..old @next_sequence { (old self).awaits(sequence) or not @awaits(sequence) }
+  }
+  // Reports can't make the allowance overflow.
+  claim @meter.allowance
+      + refundable(@in_flight.items(), @first_refundable)
+      + refundable(@missing.items(), @first_refundable)
+    <= Int.max_value()
+  claim every pub method except [set_allowance] { @first_refundable == old @first_refundable }
   claim @health == :working or every flight in @in_flight.items() { flight.packet is none }
   claim @stalled_at is none or @health == :stalled
   // Nothing is overdue in its first 100 ms, whatever the estimates are.
@@ -72,7 +89,7 @@ pub type Link {
   claim every pub method except [set_allowance, set_end, transmit, report_unsent] {
     @meter == old @meter
   }
-  claim every pub method except [transmit] { @given == old @given }
+  claim every pub method except [transmit] { @given == old @given and @costs == old @costs }
   claim every pub method except [transmit] { @probe_budget.sent == old @probe_budget.sent }
   // The claims on quiet links and on stalls are stated in terms of these two.
   claim every pub method except [transmit] { @last_sent_at == old @last_sent_at }
@@ -91,6 +108,27 @@ spec fn are_as_given(flights: [Flight], given: [Packet?]) -> Bool {
   every flight in flights {
     flight.sequence < given.size and given[flight.sequence] == flight.packet
   }
+}
+
+spec fn are_as_charged(flights: [Flight], costs: [Int]) -> Bool {
+  every flight in flights {
+    flight.sequence < costs.size and costs[flight.sequence] == flight.bytes
+  }
+}
+
+spec fn times_in(flights: [Flight], sequence: Int) -> Int {
+  claim result >= 0 and (result > 0) == has_flight(flights, sequence)
+
+  flights.count(flight => flight.sequence == sequence)
+}
+
+spec fn refundable(flights: [Flight], first: Int) -> Int {
+  flights.sum(flight => if flight.sequence >= first { flight.bytes } else { 0 })
+}
+
+// Returns what was charged for this sequence number, or 0 if the allowance has been set since.
+pub spec fn Link.refund_for(self, sequence: Int) -> Int {
+  if sequence < @first_refundable { 0 } else { @costs.get(sequence) else 0 }
 }
 
 // Returns how many copies of a packet the link is carrying. Those are the ones that it was given,
@@ -139,6 +177,41 @@ pub spec fn Link.awaits(self, sequence: Int) -> Bool {
   has_flight(@in_flight.items(), sequence) or has_flight(@missing.items(), sequence)
 }
 
+// Says that a report of this sequence number would count.
+pub spec fn Link.awaits_report(self, sequence: Int, now: Moment) -> Bool {
+  has_recent_flight(@in_flight.items(), sequence, now)
+    or has_recent_flight(@missing.items(), sequence, now)
+}
+
+spec fn has_recent_flight(flights: [Flight], sequence: Int, now: Moment) -> Bool {
+  any flight in flights { flight.sequence == sequence and now - flight.sent_at <= 10s }
+}
+
+pub spec fn Link.has_acknowledged_after(self, sequence: Int) -> Bool {
+  sequence < @newest_acknowledged
+}
+
+// Returns the packet that was sent with this sequence number, if the link still carries that copy.
+pub spec fn Link.packet_carried_as(self, sequence: Int) -> Packet? {
+  if has_flight(@in_flight.items(), sequence) { try @given.get(sequence) } else { none }
+}
+
+pub spec fn Link.has_all_flights_of(self, before: Link) -> Bool {
+  every flight in before.in_flight.items() { @in_flight.items().has(flight) }
+}
+
+// Says that the link still has each flight that it had before, except for this one.
+pub spec fn Link.has_kept_flights_but(self, before: Link, sequence: Int) -> Bool {
+  every flight in before.in_flight.items() {
+    flight.sequence == sequence or @in_flight.items().has(flight)
+  }
+}
+
+// Says that the link has been quiet for as long as before, and has as much left for probes.
+pub spec fn Link.has_probe_timing_of(self, before: Link) -> Bool {
+  @last_sent_at == before.last_sent_at and identical(@probe_budget, before.probe_budget)
+}
+
 spec fn has_flight(flights: [Flight], sequence: Int) -> Bool {
   any flight in flights { flight.sequence == sequence }
 }
@@ -166,6 +239,8 @@ pub fn Link.new(meter: Meter, usual_speed: Speed) -> Link {
 }
 
 pub fn Link.set_allowance(edit self, allowance: ByteCount, now: Moment) {
+  claim every sequence: Int { @refund_for(sequence) == 0 }
+
   @meter.set_allowance(allowance, now)
   @first_refundable = @next_sequence
 }
@@ -234,7 +309,7 @@ pub fn Link.transmit(
 
   claim result == (old @given).size and @given == old @given + [packet] and @awaits(result)
   claim @in_flight.size == old @in_flight.size + 1
-  claim (old @in_flight).items().is_prefix_of(@in_flight.items())
+  claim (old @in_flight).items().is_prefix_of(@in_flight.items()) and @has_all_flights_of(old self)
   claim every number: Size {
     @copies_of(number)
       == (old self).copies_of(number) + if packet?.number == number { 1 } else { 0 }
@@ -243,6 +318,7 @@ pub fn Link.transmit(
   claim @has_just_sent(now) and @backlog_before_last(now) == (old self).backlog(now)
   claim @meter.has_terms_of(old @meter)
   claim @meter.allowance == old @meter.allowance - (packet?.size else probe_size) - @meter.overhead
+  claim @costs == old @costs + [old @meter.allowance - @meter.allowance]
 
   size = packet?.size else probe_size
   var bytes_ahead = 0
@@ -270,6 +346,7 @@ pub fn Link.transmit(
   if packet is none and size == large_probe { @stopwatch.note_test(now) }
   @next_sequence += 1
   @given = proof_only(@given + [packet])
+  @costs = proof_only(@costs + [@meter.cost(size)])
   @last_sent_at = now
   sequence
 }
@@ -286,7 +363,7 @@ fn Link.is_small_probe(self, flight: Flight) -> Bool {
 // `is_alone` says that no other link is working.
 pub fn Link.acknowledge(edit self, sequence: Int, now: Moment, is_alone: Bool = false) -> Packet? {
   proved require @was_all_sent_by(now)
-  claim @was_all_sent_by(now)
+  claim @was_all_sent_by(now) and not @awaits(sequence)
   claim if (old self).awaits(sequence) { result == @given[sequence] } else { result is none }
   claim @newest_acknowledged
     == if (old self).awaits(sequence) {
@@ -379,6 +456,14 @@ fn Link.note_probe(edit self, probe: Flight, round_trip: Duration, gap: Duration
 }
 
 fn find_flight(flights: Deque<Flight>, sequence: Int) -> Flight? {
+  claim match result {
+    some(flight) => flight.sequence == sequence
+      and flights.items().has(flight)
+      and (times_in(flights.items(), sequence) > 1
+        or every other in flights.items() { other.sequence != sequence or other == flight })
+    none => not has_flight(flights.items(), sequence)
+  }
+
   for flight in flights {
     if flight.sequence == sequence { return flight }
   }
@@ -393,6 +478,8 @@ fn remove_flight(edit flights: Deque<Flight>, sequence: Int) -> Flight? {
     }
     none => flights == old flights and not has_flight(flights.items(), sequence)
   }
+
+  claim times_in(flights.items(), sequence) == max(times_in((old flights).items(), sequence) - 1, 0)
 
   for index in 0..flights.size {
     if flights[index].sequence == sequence { return flights.remove(index) }
@@ -454,6 +541,31 @@ pub data Unsent {
 // Forgets a flight that never left, gives back its cost, and stalls the link unless something later
 // has got through. Returns none, and changes nothing, if the flight isn't awaited or is too old.
 pub fn Link.report_unsent(edit self, sequence: Int, now: Moment) -> Unsent? {
+  claim (result is not none) == (old self).awaits_report(sequence, now)
+  claim if result is none { identical(self, old self) }
+  claim if (old self).was_all_sent_by(now) { @was_all_sent_by(now) }
+  claim @has_probe_timing_of(old self) and @meter.has_terms_of(old @meter)
+  claim if result is some(unsent) {
+    0 <= sequence < @given.size
+      and unsent.packet == @given[sequence]
+      and not @awaits(sequence)
+      and @meter.allowance == old @meter.allowance + @refund_for(sequence)
+      and if @has_acknowledged_after(sequence) {
+        @health == old @health and @has_kept_flights_but(old self, sequence)
+      } else {
+        @health == :stalled
+      }
+  }
+
+  claim if result is some(unsent) {
+    (every packet in unsent.lost { @given.has(some(packet)) })
+      and (if (old self).packet_carried_as(sequence) is some(packet) { unsent.lost.has(packet) })
+      and every number: Size {
+        @copies_of(number) + unsent.lost.count(packet => packet.number == number)
+          == (old self).copies_of(number)
+      }
+  }
+
   carried = find_flight(@in_flight, sequence)
   flight = try (carried else find_flight(@missing, sequence))
   if now - flight.sent_at > memory { return none }
@@ -476,6 +588,11 @@ pub fn Link.report_unsent(edit self, sequence: Int, now: Moment) -> Unsent? {
 
   if not @is_overtaken(flight) {
     while @in_flight.pop_front() is some(oldest) {
+      invariant every number: Size {
+        @copies_of(number) + lost.count(packet => packet.number == number)
+          == (old self).copies_of(number)
+      }
+
       if oldest.packet is some(packet) { lost.push(packet) }
       @missing.push_back(oldest)
     }

@@ -23,6 +23,18 @@ pub spec fn Carriers.are_among(self, links: Int) -> Bool {
   }
 }
 
+// Says that these are what's left once a link has lost this many copies.
+pub spec fn Carriers.are_left_of(self, before: Carriers, link: Size, lost: Int) -> Bool {
+  if lost == 0 { return self == before }
+  match before {
+    :one(only) if only == link => self == :nobody
+    :two(first, second) if first == link and second == link => self == :nobody or self == :one(link)
+    :two(first, second) if first == link => self == :one(second)
+    :two(first, second) if second == link => self == :one(first)
+    else => self == before
+  }
+}
+
 // How things stood when an essential packet was submitted: the size of its burst up to there, and
 // how many bytes the links were thought able to deliver by its deadline.
 pub data Burst { bytes: F64, room: F64 }
@@ -130,6 +142,17 @@ pub spec fn Queues.differs_only_at(self, before: Queues, number: Size) -> Bool {
   }
 }
 
+// Says that the same packets are held, and that only these copies on this link are gone.
+pub spec fn Queues.has_lost(self, before: Queues, lost: [Packet], link: Size) -> Bool {
+  every number: Size {
+    match before.by_number.get(number) {
+      some(was) => @by_number.get(number) is some(held)
+        and held.carriers.are_left_of(was.carriers, link, lost.count(each => each.number == number))
+      none => not @by_number.has(number)
+    }
+  }
+}
+
 pub fn Queues.new() -> Queues {
   Queues { by_stage: [Deque(), Deque(), Deque(), Deque(), Deque()] }
 }
@@ -196,8 +219,11 @@ pub fn Queues.remove(edit self, packet: Packet) -> Held? {
 // Notes that a link is no longer carrying these packets, so that those still held may go again.
 pub fn Queues.note_lost(edit self, lost: [Packet], link: Size) {
   proved require every packet in lost { is_as_submitted(packet, @submitted) }
+  claim @has_lost(old self, lost, link)
 
-  for packet in lost {
+  for done, packet in lost {
+    invariant @has_lost(old self, lost[..done], link)
+
     var held = @remove(packet) else continue
     held.note_lost(link)
     @put(held)
@@ -207,6 +233,9 @@ pub fn Queues.note_lost(edit self, lost: [Packet], link: Size) {
 // Notes that one of a packet's copies never left.
 pub fn Queues.note_unsent(edit self, packet: Packet) {
   proved require is_as_submitted(packet, @submitted)
+  claim every number: Size {
+    @by_number.get(number)?.carriers == (old @by_number).get(number)?.carriers
+  }
 
   var held = @remove(packet) else return
   held.copies_sent -= 1
