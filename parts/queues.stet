@@ -221,9 +221,7 @@ pub fn Queues.note_lost(edit self, lost: [Packet], link: Size) {
   proved require every packet in lost { is_as_submitted(packet, @submitted) }
   claim @has_lost(old self, lost, link)
 
-  for done, packet in lost {
-    invariant @has_lost(old self, lost[..done], link)
-
+  for packet in lost {
     var held = @remove(packet) else continue
     held.note_lost(link)
     @put(held)
