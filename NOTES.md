@@ -2,6 +2,7 @@
 
 ## Open questions
 - **Should a report add to an allowance that was set after the send?** Today it doesn't. `set_allowance` says what the plan has left, and the carrier never billed that datagram, so adding its cost would break rule 1. A caller that works out a top-up from `link_status` should report first, or it loses those bytes.
+- **Should the advice wait out a brief stall of every link?** Today it doesn't. A report stalls a link for at least 250 ms and a round trip, and the encoder can be told to go down to 0 while no link works. So if the only link refuses something every few seconds, a caller that reports may get a far lower rate than one that doesn't.
 
 ## Rules that must always hold
 1. No link is given more bytes than its plan has left, counting tests, duplicates, resends and headers.

@@ -1,6 +1,6 @@
 // Spreads a live video's packets over several unreliable mobile connections. The caller keeps the
 // encoder, the sockets and the clock. It describes each packet to `submit`, passes on each
-// acknowledgment, and does what `next` says.
+// acknowledgment, reports each datagram that never left, and does what `next` says.
 
 // A panic would end the caller's stream.
 must only panic explicitly
